@@ -1,0 +1,158 @@
+// Reads the agent's CSV file of parcels.
+import csv
+import time
+import unicode
+import ./land { Area, Hectares, Land, Parcel, ParcelId, Soil, TenantId, Tenure, max_area }
+
+pub data BadFile { line: Int, message: Text }
+
+// Every column is required, so that a misspelled heading can't set a fixed parcel free.
+const columns: List<Text> = [
+  "parcel", "tenant", "hectares", "soil", "borders", "road", "lease_end", "fixed", "farmyard",
+]
+
+// A parcel whose borders are still names, since they may refer to later rows.
+data Row { line: Int, parcel: Parcel, borders: Text }
+
+// Tenants in the order of their first rows, and under the spelling that's used there.
+type Tenants { names: List<Text> = [], ids: Map<Text, TenantId> = Map() }
+
+fn Tenants.id_of(edit self, name: Str) -> TenantId {
+  key = unicode.name_key(name)
+  if @ids.get(key) is some(id) { return id }
+  @ids[key] = @names.size
+  @names.push(name)
+  @names.size - 1
+}
+
+pub fn parse(text: Str) -> Land {
+  var tenants = Tenants {}
+  rows = read_rows(text, edit tenants) catch csv.ParseError(e) {
+    fail BadFile { line: e.line, message: "{e.kind.message()}" }
+  }
+
+  check_total_area(rows)
+  Land(tenants.names, rows.map(row => row.parcel), find_borders(rows))
+}
+
+fn read_rows(text: Str, edit tenants: Tenants) -> List<Row> {
+  var reader = csv.named_reader(text, ','), rows = List<Row>()
+  reader.rename_columns(name => name.trim().lower_ascii())
+  missing = columns.filter(column => not reader.names.has(column))
+  if not missing.is_empty() {
+    fail BadFile { line: 1, message: "the headings lack {missing.join(", ")}" }
+  }
+
+  while reader.next() {
+    // Spreadsheets often export rows of empty cells.
+    if reader.row.all(each => each.is_blank()) { continue }
+    parcel = read_parcel(reader, edit tenants)
+    rows.push(Row { line: reader.line, parcel, borders: cell(reader, "borders") })
+  }
+
+  rows
+}
+
+fn read_parcel(row: csv.Reader, edit tenants: Tenants) -> Parcel {
+  area = read_area(cell(row, "hectares")) else fail bad_cell(
+    row,
+    "hectares",
+    "a number above 0 and up to 10000000, with at most 4 decimals",
+  )
+  soil = read_soil(cell(row, "soil"))
+    else fail bad_cell(row, "soil", "a number from 0 to 1000, with at most 2 decimals")
+  Parcel {
+    name: read_name(row, "parcel"),
+    tenant: tenants.id_of(read_name(row, "tenant")),
+    area,
+    soil,
+    has_road: read_flag(row, "road"),
+    tenure: read_tenure(row),
+  }
+}
+
+fn read_area(text: Str) -> Area? { Area.of(try Hectares.read(text)) }
+fn read_soil(text: Str) -> Soil? { Soil.of(try land.Rating.read(text)) }
+
+// A semicolon separates the parcels in `borders`, and among tenants it would suggest two of them.
+fn read_name(row: csv.Reader, column: Str) -> Text {
+  name = cell(row, column)
+  if name.is_empty() or name.chars.any(c => c == ';' or c.is_unsafe_to_print()) {
+    fail bad_cell(row, column, "one name, with no semicolon or control character")
+  }
+
+  name
+}
+
+fn read_flag(row: csv.Reader, column: Str) -> Bool {
+  match cell(row, column).lower_ascii() {
+    "yes" => true
+    "no" | "" => false
+    else => fail bad_cell(row, column, "yes, no or empty")
+  }
+}
+
+fn read_tenure(row: csv.Reader) -> Tenure {
+  is_fixed = read_flag(row, "fixed")
+  is_farmyard = read_flag(row, "farmyard")
+  lease_end = cell(row, "lease_end")
+  last_day = time.Date.parse(lease_end)
+  if last_day is not none or lease_end.is_empty() {
+    if is_farmyard { return :farmyard }
+    if is_fixed { return :fixed }
+  }
+
+  :leased(last_day else fail bad_cell(row, "lease_end", "a date such as 2027-09-30"))
+}
+
+fn cell(row: csv.Reader, column: Str) -> Text {
+  unicode.trim(row.get(column) else panic("the headings were checked"))
+}
+
+fn bad_cell(row: csv.Reader, column: Str, expected: Str) -> BadFile {
+  BadFile { line: row.line, message: "{column} must be {expected}, but is \"{cell(row, column)}\"" }
+}
+
+fn check_total_area(rows: [Row]) {
+  var total: Hectares = 0
+  for row in rows {
+    total += row.parcel.area
+    if total > max_area {
+      fail BadFile { line: row.line, message: "the parcels add up to over 10000000 hectares" }
+    }
+  }
+}
+
+fn index_by_name(rows: [Row]) -> Map<Text, ParcelId> {
+  var ids = Map<Text, ParcelId>()
+  for id, row in rows {
+    if ids.get(row.parcel.name) is some(first) {
+      message = "parcel \"{row.parcel.name}\" is already on line {rows[first].line}"
+      fail BadFile { line: row.line, message }
+    }
+
+    ids[row.parcel.name] = id
+  }
+
+  ids
+}
+
+fn find_borders(rows: [Row]) -> List<(ParcelId, ParcelId)> {
+  ids = index_by_name(rows)
+  var borders = List<(ParcelId, ParcelId)>()
+  for id, row in rows {
+    for piece in row.borders.split(';') {
+      name = unicode.trim(piece)
+      if name.is_empty() { continue }
+      neighbor = ids.get(name)
+        else fail BadFile { line: row.line, message: "borders names \"{name}\", which has no row" }
+      if neighbor == id {
+        fail BadFile { line: row.line, message: "parcel \"{name}\" can't border itself" }
+      }
+
+      borders.push((id, neighbor))
+    }
+  }
+
+  borders
+}
