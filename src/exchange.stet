@@ -1,0 +1,46 @@
+// An exchange of parcels, and the terms that the tenants have agreed on for all of them.
+import time
+import ./land { ParcelId, Points, TenantId }
+
+pub type Money = Decimal(2)
+pub type Percent = Decimal(2)
+
+// The yearly rent for one point of land value.
+pub type Rate = Money where 0 <= it <= 100_000
+pub type Tolerance = Percent where 0 <= it <= 100
+
+pub data Terms {
+  tolerance: Tolerance,
+  rate: Rate,
+  first_day: time.Date,
+  last_day: time.Date? = none,
+}
+
+pub data Transfer { parcel: ParcelId, from: TenantId, to: TenantId }
+
+// All of an exchange's transfers happen together, on its date.
+pub data Exchange { date: time.Date, transfers: List<Transfer> }
+
+pub fn Exchange.involves(self, tenant: TenantId) -> Bool {
+  @transfers.any(transfer => transfer.from == tenant or transfer.to == tenant)
+}
+
+// Whether `now` is no more than the tolerance above or below `first`. The amounts are in millionths
+// of a point, and the tolerance is in hundredths of a percent.
+pub spec fn is_tolerable(tolerance: Tolerance, first: Int, now: Int) -> Bool {
+  first * (10_000 - tolerance.units) <= now * 10_000 <= first * (10_000 + tolerance.units)
+}
+
+pub fn Terms.tolerates(self, first: Points, now: Points) -> Bool {
+  claim result == is_tolerable(@tolerance, first.units, now.units)
+
+  change = (i128(now.units) - i128(first.units)) * 10_000
+  allowed = i128(first.units) * i128(@tolerance.units)
+  -allowed <= change <= allowed
+}
+
+test "a value at either edge of the tolerance is inside it" {
+  terms = Terms { tolerance: 2.5, rate: 1, first_day: time.Date.from_day_number(0) }
+  expect terms.tolerates(200, 195) and terms.tolerates(200, 205) and terms.tolerates(0, 0)
+  expect not terms.tolerates(200, 194.999999) and not terms.tolerates(200, 205.000001)
+}

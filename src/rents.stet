@@ -1,0 +1,45 @@
+// Works out the rent adjustments that balance the differences in land value.
+import ./exchange { Money, Rate, Transfer }
+import ./land { Land, Parcel }
+
+// This is the only rounding. Both sides of a transfer use the same rounded rent, so no cent is left
+// over, and the adjustments of several exchanges add up to that of the whole plan.
+pub fn yearly_rent(parcel: Parcel, rate: Rate) -> Money {
+  // It's the nearest cent to the value times the rate, and half a cent is rounded up.
+  claim -500_000
+    < result.units * 1_000_000 - parcel.area.units * parcel.soil.units * rate.units
+    <= 500_000
+
+  cents = parcel.value().units.mul_div(rate.units, 1_000_000, :half_up)
+  Money.units(cents else panic("the limits on area, soil and rate keep a rent in range"))
+}
+
+// What a transfer adds to a tenant's rent, in cents.
+spec fn rent_change(land: Land, transfer: Transfer, rate: Rate, tenant: Int) -> Int {
+  parcel = land.parcels.get(transfer.parcel) else return 0
+  cents = (parcel.area.units * parcel.soil.units * rate.units + 500_000) / 1_000_000
+  (if transfer.to == tenant { cents } else { 0 })
+    - (if transfer.from == tenant { cents } else { 0 })
+}
+
+// How much more each tenant pays a year after these transfers.
+pub fn adjustments(land: Land, transfers: [Transfer], rate: Rate) -> List<Money> {
+  claim result.size == land.tenants.size and result.sum(amount => amount.units) == 0
+  claim every tenant, amount in result {
+    amount.units == transfers.sum(each => rent_change(land, each, rate, tenant))
+  }
+
+  var amounts = List.filled(land.tenants.size, Money(0))
+  for at, transfer in transfers {
+    invariant amounts.size == land.tenants.size and amounts.sum(amount => amount.units) == 0
+    invariant every tenant, amount in amounts {
+      amount.units == transfers[..at].sum(each => rent_change(land, each, rate, tenant))
+    }
+
+    rent = yearly_rent(land.parcels[transfer.parcel], rate)
+    amounts[transfer.to] += rent
+    amounts[transfer.from] -= rent
+  }
+
+  amounts
+}
