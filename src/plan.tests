@@ -1,0 +1,68 @@
+import ./helpers { day, sketch, sketch_with, swap_of, terms }
+import ./land { Tenure }
+
+fn try_swap(land: Land, a: ParcelId, b: ParcelId, date: Str = "2027-10-01") -> Breach? {
+  var plan = Plan(land, terms(5))
+  plan.add(swap_of(land, a, b, date)) catch breach { return breach }
+  none
+}
+
+test "a fair swap is carried out" {
+  var plan = Plan(sketch("ABAB"), terms(0))
+  plan.add(swap_of(plan.land, 1, 2))
+  expect plan.after.holders == [0, 0, 1, 1] and plan.before.holders == [0, 1, 0, 1]
+  expect plan.steps[0].changes == [
+    Change { tenant: 1, blocks_before: 2, blocks_after: 1 },
+    Change { tenant: 0, blocks_before: 2, blocks_after: 1 },
+  ]
+}
+
+test "one tenant's gain doesn't make up for splitting another's block" {
+  expect try_swap(sketch("AAACA/CBCCB"), 1, 9) == :more_blocks
+}
+
+test "a field can't be cut off from the road, or be received without access" {
+  expect try_swap(sketch("aABCA"), 1, 3) == :no_access
+  expect try_swap(sketch("AbCB"), 0, 1) == :no_access
+}
+
+test "a field that already lacks access keeps its tenant out, unless the swap mends that" {
+  expect try_swap(sketch("ABABCa"), 1, 2) == :no_access
+  expect try_swap(sketch("ABaB"), 1, 2) is none
+  expect try_swap(sketch("ABABc"), 1, 2) is none
+}
+
+test "losses that are each inside the tolerance can't add up past it" {
+  land =
+    sketch_with("ABABBBAACACCC", (id, edit parcel) => if id == 1 or id == 8 { parcel.soil = 43 })
+  var plan = Plan(land, terms(5))
+  expect try_swap(land, 8, 9) is none
+  plan.add(swap_of(land, 1, 2))
+  expect plan.add(swap_of(land, 8, 9)) fails :value_outside_tolerance
+}
+
+test "a fixed parcel or a farmyard never moves" {
+  tenure = each(Tenure.fixed, Tenure.farmyard)
+  land = sketch_with("ABAB", (id, edit parcel) => if id == 2 { parcel.tenure = tenure })
+  expect try_swap(land, 1, 2, "9999-12-31") == :parcel_not_free
+}
+
+test "the last day of a lease still belongs to its tenant" {
+  expect try_swap(sketch("ABAB"), 1, 2, "2027-09-30") == :parcel_not_free
+}
+
+test "a parcel moves only once" {
+  var plan = Plan(sketch("ABC"), terms(5))
+  twice = swap_of(plan.land, 0, 1).transfers + swap_of(plan.land, 0, 2).transfers
+  expect plan.add(Exchange { date: day("2028-01-01"), transfers: twice }) fails :wrong_tenant
+  plan.add(swap_of(plan.land, 0, 1))
+  expect plan.add(swap_of(plan.land, 0, 2)) fails :wrong_tenant
+}
+
+test "exchanges are in date order, and inside the agreed period" {
+  period = Terms { ..terms(5), first_day: day("2028-01-01"), last_day: day("2028-12-31") }
+  var plan = Plan(sketch("ABCD"), period)
+  expect plan.add(swap_of(plan.land, 0, 1, each("2027-12-31", "2029-01-01"))) fails :out_of_order
+  plan.add(swap_of(plan.land, 0, 1, "2028-12-31"))
+  expect plan.add(swap_of(plan.land, 2, 3, "2028-12-30")) fails :out_of_order
+}
