@@ -16,6 +16,10 @@ pub data Terms {
   last_day: time.Date? = none,
 }
 
+pub fn Terms.allows_date(self, date: time.Date) -> Bool {
+  date >= @first_day and not (@last_day is some(last_day) and date > last_day)
+}
+
 pub data Transfer { parcel: ParcelId, from: TenantId, to: TenantId }
 
 // All of an exchange's transfers happen together, on its date.

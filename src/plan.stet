@@ -167,7 +167,7 @@ pub fn Plan.add(edit self, exchange: Exchange) {
 
 fn Plan.is_next_date(self, date: time.Date) -> Bool {
   if @steps.last() is some(step) and date < step.exchange.date { return false }
-  date >= @terms.first_day and not (@terms.last_day is some(last_day) and date > last_day)
+  @terms.allows_date(date)
 }
 
 fn Plan.is_free(self, id: ParcelId, date: time.Date) -> Bool {
