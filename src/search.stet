@@ -1,0 +1,175 @@
+// Looks for swaps and circles of exchange, and takes the best that it finds until none is left.
+//
+// A circle is grown from a first lot. Its tenant picks a lot that borders the farm, that lot's
+// tenant picks another, and so on, until someone accepts the first lot.
+import ./blocks
+import ./exchange { Terms }
+import ./farm { Farm, Gain, Lot }
+import ./land { Land, TenantId }
+import ./lots
+
+// The most tenants that one exchange may have.
+pub type CircleSize = Int where it >= 2
+
+// How many unfinished circles of each length are grown further, for each first lot.
+const beam_width = 4
+
+// How many lots a tenant weighs up in return for one lot, among those of about the right value.
+const max_choices = 64
+
+// Each lot's tenant gives it up and takes the next lot, and the last tenant takes the first.
+pub data Circle { lots: List<Lot> }
+
+pub fn Circle.taken_for(self, at: Size) -> read Lot { @lots[(at + 1) % @lots.size] }
+
+// A circle, finished or not, as positions in `Round.lots`.
+data Chain { lots: List<Size>, gain: Gain }
+
+// The gain is shared among the participants, so a long circle has to achieve more than a swap.
+fn Chain.is_better(self, other: Chain) -> Bool {
+  (@gain.blocks * other.lots.size, @gain.nearness * F64(other.lots.size))
+    > (other.gain.blocks * @lots.size, other.gain.nearness * F64(@lots.size))
+}
+
+type Search {
+  land: read Land,
+  terms: Terms,
+  max_size: CircleSize,
+  holders: List<TenantId>,
+  farms: List<Farm>,
+  circles: List<Circle> = [],
+}
+
+// What's on offer at the start of a round. `wanted` has, for each tenant, the lots that border the
+// farm, with the most promising first.
+data Round { lots: List<Lot>, wanted: List<List<Size>> }
+
+// The circles keep the rules if they're carried out in this order.
+pub fn find_circles(land: Land, terms: Terms, max_size: CircleSize) -> List<Circle> {
+  farms = List.filled_by(land.tenants.size, tenant => Farm(land, tenant))
+  var search = Search { land, terms, max_size, holders: land.first_holders(), farms }
+
+  // Each round but the last moves some parcels, and none moves twice, so these loops end.
+  while search.run_round(:plain) {}
+  while search.run_round(:with_bundles) {}
+  search.circles
+}
+
+// Returns whether it found any circle.
+fn Search.run_round(edit self, kinds: lots.Kinds) -> Bool {
+  round = @new_round(kinds)
+  found_before = @circles.size
+  var queue = Heap<Chain>()
+  for first in 0..round.lots.size {
+    if @best_circle(round, first) is some(chain) { queue.push(chain, Chain.is_better) }
+  }
+
+  while queue.pop(Chain.is_better) is some(chain) {
+    // An exchange that was taken since may have spoiled this one.
+    if @gain_now(round, chain) is some(gain) and gain.blocks >= chain.gain.blocks {
+      @carry_out(Circle { lots: chain.lots.map(id => round.lots[id]) })
+    } else if @best_circle(round, chain.lots[0]) is some(other) {
+      queue.push(other, Chain.is_better)
+    }
+  }
+
+  @circles.size > found_before
+}
+
+fn Search.new_round(self, kinds: lots.Kinds) -> Round {
+  offers = lots.find(@land, @terms, @holders, kinds)
+  heads = blocks.find_heads(@land, @holders)
+  var ranked = List.filled(@farms.size, List<(Int, Int, Size)>())
+  for id, lot in offers {
+    var touched = Set<Size>(), is_whole = true
+    for parcel in lot.parcels {
+      for next in @land.neighbors[parcel] {
+        if @holders[next] != lot.tenant {
+          touched.add(heads[next])
+        } else if not lot.parcels.has(next) {
+          is_whole = false
+        }
+      }
+    }
+
+    // A rough guess at what the move does for both tenants.
+    for tenant, joined in touched.keys().group_by(head => @holders[head]) {
+      nearer = @farms[lot.tenant].distances.to(lot.parcels[0])
+        - @farms[tenant].distances.to(lot.parcels[0])
+      ranked[tenant].push((-joined.size - Int(is_whole), -nearer, id))
+    }
+  }
+
+  Round { lots: offers, wanted: ranked.map(own => own.sorted().map(entry => entry.2)) }
+}
+
+fn Search.is_on_offer(self, lot: Lot) -> Bool { lot.parcels.all(id => @holders[id] == lot.tenant) }
+
+fn Search.gain(edit self, gives: Lot, takes: Lot) -> Gain? {
+  @farms[gives.tenant].gain(@land, @terms, gives, takes)
+}
+
+fn Search.gain_now(edit self, round: Round, chain: Chain) -> Gain? {
+  if not chain.lots.all(id => @is_on_offer(round.lots[id])) { return none }
+  var total = Gain {}
+  for at, id in chain.lots {
+    total =
+      total.plus(try @gain(round.lots[id], round.lots[chain.lots[(at + 1) % chain.lots.size]]))
+  }
+
+  total
+}
+
+// Only a circle that saves a block is worth its paperwork.
+fn Search.best_circle(edit self, round: Round, first: Size) -> Chain? {
+  if not @is_on_offer(round.lots[first]) { return none }
+  var best: Chain? = none, beam: List<Chain> = [Chain { lots: [first], gain: Gain {} }]
+  while not beam.is_empty() and beam[0].lots.size < @max_size {
+    var longer = List<Chain>()
+    for chain in beam { @extend(round, chain, edit longer) }
+    for chain in longer {
+      last_gain =
+        @gain(round.lots[chain.lots[chain.lots.size - 1]], round.lots[first]) else continue
+      closed = Chain { ..chain, gain: chain.gain.plus(last_gain) }
+      if closed.gain.blocks > 0 and not (best is some(other) and not closed.is_better(other)) {
+        best = closed
+      }
+    }
+
+    longer.sort_with(Chain.is_better)
+    longer.truncate(beam_width)
+    beam = longer
+  }
+
+  best
+}
+
+// Adds a chain to `longer` for each lot that the last tenant would take.
+fn Search.extend(edit self, round: Round, chain: Chain, edit longer: List<Chain>) {
+  gives = round.lots[chain.lots[chain.lots.size - 1]]
+  var choices = 0
+  for id in round.wanted[gives.tenant] {
+    takes = round.lots[id]
+    if not @farms[gives.tenant].can_afford(@terms, gives, takes) or not @is_on_offer(takes) {
+      continue
+    }
+
+    if chain.lots.any(other => round.lots[other].tenant == takes.tenant) { continue }
+    if @gain(gives, takes) is some(gain) {
+      longer.push(Chain { lots: chain.lots + [id], gain: chain.gain.plus(gain) })
+    }
+
+    choices += 1
+    if choices == max_choices { return }
+  }
+}
+
+fn Search.carry_out(edit self, take circle: Circle) {
+  for at, gives in circle.lots {
+    takes = circle.taken_for(at)
+    @farms[gives.tenant].trade(@land, gives, takes)
+    for id in takes.parcels { @holders[id] = gives.tenant }
+  }
+
+  @circles.push(circle)
+}

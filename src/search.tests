@@ -1,0 +1,90 @@
+import ./helpers { random_land, sketch, sketch_with, terms }
+import ./land { ParcelId }
+import ./model
+
+fn holders_after(land: Land, circles: [Circle]) -> List<TenantId> {
+  var holders = land.first_holders()
+  for circle in circles {
+    for at, lot in circle.lots {
+      for id in circle.taken_for(at).parcels { holders[id] = lot.tenant }
+    }
+  }
+
+  holders
+}
+
+fn outcome(land: Land, max_size: CircleSize = 4) -> Text {
+  holders_after(land, find_circles(land, terms(0), max_size))
+    .map(holder => land.tenants[holder])
+    .join("")
+}
+
+// Each parcel that's listed is a farmyard.
+fn with_yards(picture: Str, yards: [Int]) -> Land {
+  sketch_with(picture, (id, edit parcel) => if yards.has(id) { parcel.tenure = :farmyard })
+}
+
+test "two neighbors swap their stray fields" {
+  expect outcome(with_yards("ABAB", [0, 3])) == "AABB"
+}
+
+test "land that's already in blocks is left alone" {
+  expect find_circles(sketch(each("", "A", "AAB", "AABB/CCDD")), terms(100), 4) == []
+}
+
+test "a circle of three does what no swap can" {
+  land = with_yards("ABDBCDCA", [0, 2, 3, 5, 6])
+  expect outcome(land, 3) == "AADBBDCC"
+  expect outcome(land, 2) != "AADBBDCC"
+}
+
+test "a circle of four needs a limit of four" {
+  // Each stray field lies beside the farmyard before its tenant's, and has no road of its own.
+  land =
+    sketch_with("AbEBcECdEDa", (id, edit parcel) => if id % 3 != 1 { parcel.tenure = :farmyard })
+  expect outcome(land, 4) == "AAEBBECCEDD"
+  expect find_circles(land, terms(0), 3) == []
+}
+
+test "two small fields go for one large one" {
+  land = sketch_with("ABCBACBA", (id, edit parcel) => match id {
+    1 => parcel.area = 2
+    4 | 7 => {}
+    else => parcel.tenure = :fixed
+  })
+
+  expect outcome(land) == "AACBBCBB"
+}
+
+test "of two fields that would join a block, the one by the farmyard is chosen" {
+  land = sketch_with("BABCABCBA", (id, edit parcel) => match id {
+    4 => parcel.tenure = :farmyard
+    0 | 5 | 8 => {}
+    else => parcel.tenure = :fixed
+  })
+
+  expect outcome(land) == "BABCAACBB"
+}
+
+type Percent = Int where 0 <= it <= 30
+
+test "by the model, each circle is fair, and no fair swap is left" (seed: u64, percent: Percent) {
+  land = random_land(seed)
+  circles = find_circles(land, terms(exchange.Percent(percent)), 4)
+  for at in 0..circles.size {
+    (was, now) = (holders_after(land, circles[..at]), holders_after(land, circles[..at + 1]))
+    expect model.blocks_saved(land, percent, was, now) is some(saved) and saved > 0
+  }
+
+  last = holders_after(land, circles)
+  unmoved = List
+    .filled_by(last.size, id => ParcelId(id))
+    .filter(id => last[id] == land.parcels[id].tenant and land.parcels[id].tenure is :leased(_))
+  for at, a in unmoved {
+    for b in unmoved[..at] {
+      var swapped = copy last
+      swapped.swap(a, b)
+      expect model.blocks_saved(land, percent, last, swapped) is none | some(0)
+    }
+  }
+}
