@@ -1,6 +1,6 @@
 // An exchange of parcels, and the terms that the tenants have agreed on for all of them.
 import time
-import ./land { ParcelId, Points, TenantId }
+import ./land { Land, ParcelId, Points, TenantId }
 
 pub type Money = Decimal(2)
 pub type Percent = Decimal(2)
@@ -27,6 +27,15 @@ pub data Exchange { date: time.Date, transfers: List<Transfer> }
 
 pub fn Exchange.involves(self, tenant: TenantId) -> Bool {
   @transfers.any(transfer => transfer.from == tenant or transfer.to == tenant)
+}
+
+// The first day on which every lease among these transfers has ended.
+pub fn leases_allow(land: Land, transfers: [Transfer]) -> time.Date {
+  days = transfers.map(
+    transfer => land.parcels[transfer.parcel].free_from()
+      else panic("only a parcel whose lease ends is transferred")
+  )
+  days.max() else panic("an exchange has transfers")
 }
 
 // Whether `now` is no more than the tolerance above or below `first`. The amounts are in millionths

@@ -1,0 +1,56 @@
+import ./helpers { day, random_land, sketch, sketch_with, terms }
+import ./land { ParcelId }
+import ./model
+
+// Dates these swaps, which were found in this order. The lease of parcel `late` runs to 2030.
+fn dates(picture: Str, late: Int, swaps: [(ParcelId, ParcelId)]) -> List<Text> {
+  land = sketch_with(picture, (id, edit parcel) => if id == late {
+    parcel.tenure = :leased(day("2030-12-31"))
+  })
+
+  circles = swaps.map(((a, b)) => Circle { lots: [Lot.of(land, [a]), Lot.of(land, [b])] })
+  date_circles(land, terms(5), circles).map(each => "{each.transfers[0].parcel} on {each.date}")
+}
+
+test "an exchange comes on the day after its last lease ends" {
+  expect dates("ABAB", each(1, 2), [(1, 2)]) == ["2 on 2031-01-01"]
+}
+
+test "a lease that has already ended doesn't put an exchange in the past" {
+  plan = propose(sketch("ABAB"), Terms { ..terms(5), first_day: day("2029-03-01") }, 4)
+  expect plan.steps.map(step => step.exchange.date) == [day("2029-03-01")]
+}
+
+test "an exchange doesn't wait for one that it doesn't need" {
+  expect dates("ABABCABAB", 1, [(1, 2), (6, 7)]) == ["7 on 2027-10-01", "2 on 2031-01-01"]
+}
+
+test "an exchange waits for the one that brings its way to the road" {
+  // Parcel 2 has no road, so A can take it only after parcel 1.
+  expect dates("ABcCDABDAC", 1, [(1, 5), (2, 8)]) == ["5 on 2031-01-01", "8 on 2031-01-01"]
+}
+
+type Percent = Int where 0 <= it <= 30
+
+test "by the model, every exchange is fair on its date" (seed: u64, percent: Percent) {
+  land = random_land(seed)
+  plan = propose(land, terms(exchange.Percent(percent)), 4)
+  var holders = land.first_holders(), today = day("2027-01-07")
+  for step in plan.steps {
+    was = copy holders
+    expect step.exchange.date >= today
+    today = step.exchange.date
+    for transfer in step.exchange.transfers {
+      expect land.parcels[transfer.parcel].tenure is :leased(last_day) and last_day < today
+      holders[transfer.parcel] = transfer.to
+    }
+
+    expect model.blocks_saved(land, percent, was, holders) is some(saved) and saved > 0
+    for change in step.changes {
+      expect change.blocks_before == model.standing(land, was, change.tenant).blocks
+      expect change.blocks_after == model.standing(land, holders, change.tenant).blocks
+    }
+  }
+
+  expect holders == plan.after.holders
+}
