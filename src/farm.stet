@@ -17,12 +17,20 @@ pub fn Lot.of(land: Land, take parcels: List<ParcelId>) -> Lot {
   }
 }
 
-// How many blocks fewer a trade leaves, and how many borders nearer the average hectare is.
+// How many blocks fewer a trade leaves, and how many borders nearer to the farmyard it brings the
+// land. The borders are added up over fields of the farm's usual size, so that farms can be
+// compared.
 pub data Gain { blocks: Int = 0, nearness: F64 = 0.0 }
 
 pub fn Gain.plus(self, other: Gain) -> Gain {
   Gain { blocks: @blocks + other.blocks, nearness: @nearness + other.nearness }
 }
+
+// Saving a block counts as much as bringing one field this many borders nearer. With blocks alone,
+// fields gather wherever they happen to lie.
+pub const borders_per_block = 4
+
+pub fn Gain.merit(self) -> F64 { F64(@blocks * borders_per_block) + @nearness }
 
 // The blocks in some part of a farm, and how many of them have no road.
 data Survey { blocks: Int = 0, landlocked: Int = 0 }
@@ -35,6 +43,7 @@ fn Spread.distance(self) -> F64 { F64(@travel) / F64(@area) }
 pub type Farm {
   pub readonly distances: Distances,
   holds: List<Bool>,  // by parcel
+  first_count: Size,
   first_value: Points,
   value: Points,
   spread: Spread = Spread {},
@@ -52,6 +61,7 @@ pub fn Farm.new(land: Land, tenant: TenantId) -> Farm {
   var farm = Farm {
     distances: Distances(land, tenant),
     holds: land.parcels.map(parcel => parcel.tenant == tenant),
+    first_count: own.size,
     first_value: value,
     value,
   }
@@ -74,11 +84,8 @@ pub fn Farm.gain(edit self, land: Land, terms: Terms, gives: Lot, takes: Lot) ->
     return none
   }
 
-  gain = Gain {
-    blocks: before.blocks - after.blocks,
-    nearness: @spread.distance() - @spread_after(land, gives.parcels, takes.parcels).distance(),
-  }
-
+  nearer = @spread.distance() - @spread_after(land, gives.parcels, takes.parcels).distance()
+  gain = Gain { blocks: before.blocks - after.blocks, nearness: nearer * F64(@first_count) }
   if gain.blocks == 0 and gain.nearness < 0.0 { none } else { gain }
 }
 

@@ -13,7 +13,7 @@ test "a field that bridges two blocks, in return for a stray one, saves two bloc
 
 test "with as many blocks as before, a tenant moves only toward the farmyard" {
   land = sketch_with("ABBAB", (id, edit parcel) => if id == 0 { parcel.tenure = :farmyard })
-  expect first_gain(land, [3], [2]) == Gain { nearness: 0.5 }
+  expect first_gain(land, [3], [2]) == Gain { nearness: 1.0 }
   expect first_gain(land, [3], [4]) is none
 }
 

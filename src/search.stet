@@ -27,8 +27,7 @@ data Chain { lots: List<Size>, gain: Gain }
 
 // The gain is shared among the participants, so a long circle has to achieve more than a swap.
 fn Chain.is_better(self, other: Chain) -> Bool {
-  (@gain.blocks * other.lots.size, @gain.nearness * F64(other.lots.size))
-    > (other.gain.blocks * @lots.size, other.gain.nearness * F64(@lots.size))
+  @gain.merit() / F64(@lots.size) > other.gain.merit() / F64(other.lots.size)
 }
 
 type Search {
@@ -79,7 +78,7 @@ fn Search.run_round(edit self, kinds: lots.Kinds) -> Bool {
 fn Search.new_round(self, kinds: lots.Kinds) -> Round {
   offers = lots.find(@land, @terms, @holders, kinds)
   heads = blocks.find_heads(@land, @holders)
-  var ranked = List.filled(@farms.size, List<(Int, Int, Size)>())
+  var ranked = List.filled(@farms.size, List<(Int, Size)>())
   for id, lot in offers {
     var touched = Set<Size>(), is_whole = true
     for parcel in lot.parcels {
@@ -96,11 +95,12 @@ fn Search.new_round(self, kinds: lots.Kinds) -> Round {
     for tenant, joined in touched.keys().group_by(head => @holders[head]) {
       nearer = @farms[lot.tenant].distances.to(lot.parcels[0])
         - @farms[tenant].distances.to(lot.parcels[0])
-      ranked[tenant].push((-joined.size - Int(is_whole), -nearer, id))
+      promise = (joined.size + Int(is_whole)) * farm.borders_per_block + nearer
+      ranked[tenant].push((-promise, id))
     }
   }
 
-  Round { lots: offers, wanted: ranked.map(own => own.sorted().map(entry => entry.2)) }
+  Round { lots: offers, wanted: ranked.map(own => own.sorted().map(entry => entry.1)) }
 }
 
 fn Search.is_on_offer(self, lot: Lot) -> Bool { lot.parcels.all(id => @holders[id] == lot.tenant) }

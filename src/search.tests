@@ -66,6 +66,16 @@ test "of two fields that would join a block, the one by the farmyard is chosen" 
   expect outcome(land) == "BABCAACBB"
 }
 
+test "a field by the farmyard is chosen over one that would bridge two far blocks" {
+  land = sketch_with("ABCCCCCCCCABACBA", (id, edit parcel) => match id {
+    0 => parcel.tenure = :farmyard
+    1 | 11 | 15 => {}
+    else => parcel.tenure = :fixed
+  })
+
+  expect outcome(land) == "AACCCCCCCCABACBB"
+}
+
 type Percent = Int where 0 <= it <= 30
 
 test "by the model, each circle is fair, and no fair swap is left" (seed: u64, percent: Percent) {
