@@ -1,0 +1,111 @@
+#!/usr/bin/env python3
+"""Runs the built program on a large map, and checks every rule from the printed report alone."""
+import os
+import random
+import re
+import subprocess
+from collections import Counter, defaultdict
+
+SIDE, TOLERANCE, RATE_CENTS = 100, 5, 725
+rng = random.Random(1)
+
+# Each tenant has a farmyard in a 6 by 6 square, and fields scattered around it.
+tenant_of, value, lease_end, neighbors = {}, {}, {}, defaultdict(set)
+roads, immovable = set(), set()
+rows = ["parcel,tenant,hectares,soil,borders,road,lease_end,fixed,farmyard"]
+for y in range(SIDE):
+    for x in range(SIDE):
+        name, is_yard, is_fixed = f"{x}/{y}", x % 6 == y % 6 == 2, rng.random() < 0.04
+        home = [(n if is_yard else min(max(n + rng.randint(-6, 6), 0), SIDE - 1)) // 6 for n in (x, y)]
+        ares, soil = rng.randint(50, 600), rng.randint(30, 80)
+        borders = [f"{a}/{b}" for a, b in [(x - 1, y), (x, y - 1)] if min(a, b) >= 0]
+        tenant_of[name], value[name] = f"farm-{home[0]}-{home[1]}", ares * soil
+        lease_end[name] = f"{rng.randint(2025, 2035)}-09-30"
+        for other in borders:
+            neighbors[name].add(other)
+            neighbors[other].add(name)
+        if rng.random() < 0.98:
+            roads.add(name)
+        if is_yard or is_fixed:
+            immovable.add(name)
+        road, fixed, yard = ("yes" if flag else "no" for flag in (name in roads, is_fixed, is_yard))
+        cells = [name, tenant_of[name], ares / 100, soil, ";".join(borders), road, lease_end[name], fixed, yard]
+        rows.append(",".join(map(str, cells)))
+
+report = subprocess.run(
+    [os.environ["PROGRAM"], "-", f"--tolerance={TOLERANCE}", f"--rate={RATE_CENTS / 100}", "--from=2027-01-07"],
+    input="\n".join(rows), stdout=subprocess.PIPE, text=True, check=True,
+).stdout
+
+held = defaultdict(set)
+for name, tenant in tenant_of.items():
+    held[tenant].add(name)
+
+
+def blocks_of(tenant):
+    left, blocks = set(held[tenant]), set()
+    while left:
+        block = [left.pop()]
+        for name in block:
+            block += neighbors[name] & left
+            left -= neighbors[name]
+        blocks.add(frozenset(block))
+    return blocks
+
+
+def value_of(tenant):
+    return sum(value[name] for name in held[tenant])
+
+
+def cents(amount):
+    return int(amount.replace(".", ""))
+
+
+def check_holdings(title):
+    printed = defaultdict(set)
+    for line in report.split(title + "\n")[1].split("\n\n")[0].splitlines():
+        if line.startswith(" "):
+            printed[tenant].add(frozenset(re.findall(r"\d+/\d+", line)))
+        else:
+            tenant = line.split(":")[0]
+    assert printed == {tenant: blocks_of(tenant) for tenant in held}, title
+
+
+check_holdings("HOLDINGS BEFORE")
+first_value = {tenant: value_of(tenant) for tenant in held}
+first_blocks = sum(len(blocks_of(tenant)) for tenant in held)
+today, total_rent = "2027-01-07", Counter()
+for section in report.split("HOLDINGS AFTER")[0].split("EXCHANGE ")[1:]:
+    date = re.search(r" on (\S+)", section)[1]
+    assert date >= today, section
+    today, rent = date, Counter()
+    moves = re.findall(r"^  (\d+/\d+) +(\S+) +(\S+)", section, re.M)
+    blocks_before = {tenant: len(blocks_of(tenant)) for move in moves for tenant in move[1:]}
+    for name, giver, taker in moves:
+        assert name not in immovable and lease_end[name] < date, section
+        held[giver].remove(name)
+        held[taker].add(name)
+        immovable.add(name)
+        parcel_rent = (value[name] * RATE_CENTS + 50) // 100
+        rent[taker] += parcel_rent
+        rent[giver] -= parcel_rent
+
+    changes = re.findall(r"^  (farm\S+) +(\d+) -> (\d+) +(\S+)$", section, re.M)
+    assert {change[0] for change in changes} == set(blocks_before), section
+    assert sum(cents(change[3]) for change in changes) == 0, section
+    for tenant, before, after, amount in changes:
+        blocks = blocks_of(tenant)
+        assert len(blocks) == int(after) <= int(before) == blocks_before[tenant], section
+        assert all(block & roads for block in blocks), section
+        assert abs(value_of(tenant) - first_value[tenant]) * 100 <= first_value[tenant] * TOLERANCE, section
+        assert cents(amount) == rent[tenant], section
+        total_rent[tenant] += rent[tenant]
+
+check_holdings("HOLDINGS AFTER")
+summary = re.findall(r"^  (farm\S+) .*% +(\S+)$", report.split("SUMMARY")[1], re.M)
+assert {tenant: cents(amount) for tenant, amount in summary} == {tenant: total_rent[tenant] for tenant in held}
+
+# A search that proposed little would keep every rule too.
+last_blocks = sum(len(blocks_of(tenant)) for tenant in held)
+print(f"{first_blocks} blocks became {last_blocks}")
+assert last_blocks * 2 < first_blocks
