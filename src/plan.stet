@@ -121,6 +121,9 @@ fn add_up_values(land: Land, holders: [TenantId]) -> List<Points> {
 }
 
 pub fn Plan.new(take land: Land, terms: Terms) -> Plan {
+  claim result.land == old land and result.terms == terms
+  claim result.after == result.before and result.steps.is_empty()
+
   before = Holdings.of(land, land.first_holders())
   Plan { land, terms, after: before, before, steps: [] }
 }
@@ -128,6 +131,7 @@ pub fn Plan.new(take land: Land, terms: Terms) -> Plan {
 // Carries out the exchange after those that are in the plan, or fails with a rule that it breaks.
 pub fn Plan.add(edit self, exchange: Exchange) {
   claim if fails { identical(self, old self) }
+  claim identical(self, Plan { ..old self, after: @after, steps: @steps })
   claim if succeeds {
     @steps.map(step => step.exchange) == (old @steps).map(step => step.exchange) + [exchange]
   }
@@ -140,7 +144,9 @@ pub fn Plan.add(edit self, exchange: Exchange) {
   claim every tenant, count in @after.block_counts { count <= (old @after).block_counts[tenant] }
   claim if succeeds {
     every id, holder in @after.holders {
-      if exchange.involves(holder) { has_access(@land, @after.heads, id) }
+      has_access(@land, @after.heads, id) or every transfer in exchange.transfers {
+        transfer.from != holder and transfer.to != holder
+      }
     }
   }
 
