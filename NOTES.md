@@ -21,3 +21,22 @@
 5. My land is never worth more or less than the agreed tolerance allows, however many exchanges I join.
 6. A fixed parcel or a farmyard never moves.
 7. No parcel is taken from me before its lease has ended.
+
+## Other rules
+- An exchange is proposed only if it leaves at least one participant with fewer blocks.
+- A participant who saves no block isn't moved further from the farmyard, on average by area. One who
+  saves a block may be.
+- In choosing among exchanges, saving a block counts as much as bringing a field four borders nearer.
+  The gain is divided by the number of participants. Lease dates play no part in the choice.
+- Single parcels and whole blocks are exchanged first. Then bundles are tried: two adjoining parcels,
+  two separate blocks, or all of a tenant's fields without access.
+- An exchange is dated the day after its last lease ends, or the first day if that's later. If it
+  works only after another exchange, it waits for that one, and the report says so.
+- A lease that ends on 9999-12-31 never ends.
+- A tenant may have several farmyards, and the nearest counts. With none, distance is ignored.
+- A parcel that no chain of borders links to the farmyard counts as one border beyond the furthest
+  that is linked. The report shows its tenant's distance as `?`, as it does with no farmyard.
+- Tenants' names match whatever their case, and parcels' names match exactly. Spaces around a cell are
+  dropped, and a name can't hold a semicolon or a control character.
+- `road`, `fixed` and `farmyard` take `yes`, `no` or nothing, which means no.
+- Numbers with too many decimals are refused, and never rounded. The rate is at most 100,000.
