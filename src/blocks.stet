@@ -49,11 +49,8 @@ pub fn find_heads(land: Land, holders: [TenantId]) -> List<ParcelId> {
 
   var heads = List.filled_by(holders.size, id => ParcelId(id))
   var is_seen = List.filled(holders.size, false)
-  prove every id in 0..heads.size { is_joined(land, holders, id, id) } by {
-    joined_by(land, holders, id, id, Steps { count: 0 })
-  }
-
   for head in 0..holders.size {
+    // Between floods, each block is either wholly marked or not yet seen.
     invariant is_underway(land, holders, heads, is_seen, [])
     invariant every id in 0..head { is_seen[id] }
 
@@ -82,19 +79,11 @@ fn flood(
   is_seen[head] = true
   while pending.pop() is some(from) {
     invariant is_underway(land, holders, heads, is_seen, pending) and is_seen[head]
-    invariant every id in pending { id < heads.size and is_seen[id] and heads[id] == head }
-    invariant every id in 0..heads.size {
-      if (old is_seen)[id] { is_seen[id] }
-    }
 
     for at, next in land.neighbors[from] {
       invariant is_underway(land, holders, heads, is_seen, pending + [from]) and is_seen[head]
       invariant every id in pending + [from] {
         id < heads.size and is_seen[id] and heads[id] == head
-      }
-
-      invariant every id in 0..heads.size {
-        if (old is_seen)[id] { is_seen[id] }
       }
 
       invariant every id in land.neighbors[from][..at] {

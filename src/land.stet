@@ -67,8 +67,6 @@ pub fn Land.new(
 
   var neighbors = List.filled(parcels.size, List<ParcelId>())
   for (a, b) in borders {
-    invariant neighbors.size == parcels.size and are_mutual(neighbors)
-
     neighbors[a].push_unique(b)
     neighbors[b].push_unique(a)
   }

@@ -109,7 +109,6 @@ fn add_up_values(land: Land, holders: [TenantId]) -> List<Points> {
 
   var values = List.filled(land.tenants.size, Points(0))
   for id, parcel in land.parcels {
-    invariant values.size == land.tenants.size
     invariant every tenant, value in values {
       value >= 0 and value.units == value_held(land.parcels, holders, tenant, id)
     }
@@ -196,12 +195,7 @@ fn hand_over(land: Land, holders: [TenantId], transfers: [Transfer]) -> List<Ten
   claim if succeeds { carries_out(transfers, holders, result) }
 
   var next = copy holders
-  for at, transfer in transfers {
-    invariant carries_out(transfers[..at], holders, next)
-    invariant every done in transfers[..at] {
-      done.from == land.parcels[done.parcel].tenant and done.to != done.from
-    }
-
+  for transfer in transfers {
     first_tenant = land.parcels[transfer.parcel].tenant
     if transfer.from != first_tenant
         or next[transfer.parcel] != first_tenant

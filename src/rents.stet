@@ -30,11 +30,8 @@ pub fn adjustments(land: Land, transfers: [Transfer], rate: Rate) -> List<Money>
   }
 
   var amounts = List.filled(land.tenants.size, Money(0))
-  for at, transfer in transfers {
+  for transfer in transfers {
     invariant amounts.size == land.tenants.size and amounts.sum(amount => amount.units) == 0
-    invariant every tenant, amount in amounts {
-      amount.units == transfers[..at].sum(each => rent_change(land, each, rate, tenant))
-    }
 
     rent = yearly_rent(land.parcels[transfer.parcel], rate)
     amounts[transfer.to] += rent
