@@ -64,6 +64,12 @@ pub fn Land.new(
 ) -> Land {
   require parcels.all(parcel => parcel.tenant < tenants.size)
   require borders.all(((a, b)) => a < parcels.size and b < parcels.size)
+  claim result.tenants == old tenants and result.parcels == old parcels
+  claim every a: ParcelId, b: ParcelId {
+    if a < result.parcels.size {
+      result.neighbors[a].has(b) == (borders.has((a, b)) or borders.has((b, a)))
+    }
+  }
 
   var neighbors = List.filled(parcels.size, List<ParcelId>())
   for (a, b) in borders {
