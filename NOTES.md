@@ -1,17 +1,7 @@
 # Notes
 
 ## Open questions about the spec
-1. **May a tenant who already has a field without access take part?** The spec says that no exchange
-   leaves a participant with one, and that's taken literally. Such a tenant takes part only in an
-   exchange that gives away or connects every such field. The report names those fields.
-2. **What is the tolerance measured against?** It's a percentage of the value of the tenant's whole
-   holding at the start, fixed parcels included, so that small losses can't add up past it.
-3. **What is land worth, and what does it rent for?** The spec gives no rents. A parcel's value is its
-   area times its soil rating, and the agent gives one yearly rent for a unit of that value.
-4. **How near is a field to a farmyard?** The spec gives no coordinates, so distance is the number of
-   borders to cross. A road that has no shared borders across it hides what's on the other side.
-5. **Does a lease that ends early run on until its exchange?** It's assumed that the tenant keeps the
-   parcel until then. A parcel moves at most once, since the end of its new lease isn't known.
+None.
 
 ## Rules that must always hold
 1. Every parcel has exactly one tenant, before and after each exchange.
@@ -23,6 +13,16 @@
 7. No parcel is taken from me before its lease has ended.
 
 ## Other rules
+- A tenant who has a field without access joins only an exchange that leaves them none, by giving away
+  or connecting every such field. The report names the fields that keep a tenant out.
+- The tolerance is a percentage of the value of the tenant's whole holding at the start, fixed parcels
+  included, so that small losses can't add up past it.
+- A parcel's value is its area times its soil rating, and the agent gives one yearly rent for a unit of
+  that value.
+- Distance is the number of borders to cross. A road that has no shared borders across it hides what's
+  on the other side.
+- A tenant whose lease ends early keeps the parcel until its exchange. A parcel moves at most once,
+  since the end of its new lease isn't known.
 - An exchange is proposed only if it leaves at least one participant with fewer blocks.
 - A participant who saves no block isn't moved further from the farmyard, on average by area. One who
   saves a block may be.

@@ -71,4 +71,4 @@ The search is greedy, so a better plan or an earlier date may exist. It takes ab
 2,000 parcels among 50 tenants, and a minute for 40,000 among 1,000. Tenants who each have thousands
 of scattered parcels take several minutes or more.
 
-[NOTES.md](NOTES.md) has the open questions, and the decisions made where the spec is silent.
+[NOTES.md](NOTES.md) has the rules, including those on which the spec is silent.
