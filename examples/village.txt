@@ -14,26 +14,25 @@ Conrad: 3 blocks, 14.2000 ha, 719.50 points
      3.9000 ha  a3
      3.0000 ha  b2
 
-EXCHANGE 1: a swap on 2029-10-01
-  Parcel  From    To      Hectares  Points  Lease ends
-  b3      Albers  Conrad    3.1000  182.90  2029-09-30
-  b2      Conrad  Albers    3.0000  180.00  2027-09-30
-
-  Tenant  Blocks  Rent a year
-  Albers  2 -> 1       -21.03
-  Conrad  3 -> 1       +21.03
-
-EXCHANGE 2: a circle of 3 on 2029-10-01
-Its leases end sooner, but it has to follow an earlier exchange of this day.
+EXCHANGE 1: a circle of 3 on 2028-10-01
   Parcel  From    To      Hectares  Points  Lease ends
   c2      Albers  Conrad    4.4000  220.00  2027-09-30
   a2      Brandt  Albers    4.2000  218.40  2027-09-30
   a3      Conrad  Brandt    3.9000  218.40  2028-09-30
 
   Tenant  Blocks  Rent a year
-  Albers  1 -> 1       -11.60
+  Albers  2 -> 2       -11.60
   Brandt  2 -> 1         0.00
-  Conrad  1 -> 1       +11.60
+  Conrad  3 -> 1       +11.60
+
+EXCHANGE 2: a swap on 2029-10-01
+  Parcel  From    To      Hectares  Points  Lease ends
+  b3      Albers  Conrad    3.1000  182.90  2029-09-30
+  b2      Conrad  Albers    3.0000  180.00  2027-09-30
+
+  Tenant  Blocks  Rent a year
+  Albers  2 -> 1       -21.03
+  Conrad  1 -> 1       +21.03
 
 HOLDINGS AFTER
 Albers: 1 block, 16.6000 ha, 954.40 points

@@ -3,6 +3,7 @@ import server/scenarios { CommandResult, run_command }
 
 const village: [u8] = embed "../examples/village.csv"
 const village_plan: [u8] = embed "../examples/village.txt"
+const cases = embed "../test/cases/"
 const headings = "parcel,tenant,hectares,soil,borders,road,lease_end,fixed,farmyard\n"
 const agreed = "--tolerance 5 --rate 7.25 --from 2027-01-07"
 
@@ -19,6 +20,32 @@ test "the example's whole report" with scenarios {
 }
 
 fn village_with(options: Str) -> Text { run_command("village.csv {options}").stdout }
+
+test "an exchange whose leases have ended comes on the first day" with scenarios {
+  expected = village_plan.utf8_lossy()
+    .replace("2027-01-07", "2029-01-01")
+    .replace("2028-10-01", "2029-01-01")
+  with_tool(() => expect village_with("--tolerance 5 --rate 7.25 --from 2029-01-01") == expected)
+}
+
+fn case_file(name: Str) -> Text {
+  (_, bytes) = cases.first_where(file => file.0 == name) else panic("test/cases has the file")
+  bytes.utf8_lossy()
+}
+
+test "an exchange is held back only when it must be" with scenarios {
+  name = each(
+    "need-not-wait",
+    "waits-for-a-nearer-day",
+    "waits-for-access",
+    "waits-for-tolerance",
+    "waits-to-keep-anothers-blocks",
+    "waits-to-leave-another-a-saving",
+  )
+
+  expected = CommandResult { stdout: case_file("{name}.txt") }
+  with_tool(() => expect run_command("- {agreed}", input: case_file("{name}.csv")) == expected)
+}
 
 test "each option narrows the plan" with scenarios {
   with_tool(() => {
