@@ -1,4 +1,6 @@
 // A slow and plain reading of the rules, which shares no logic with the program.
+import time
+import ./exchange { Exchange }
 import ./land { Land, TenantId }
 
 pub data Standing { blocks: Int, is_landlocked: Bool, value: Int, area: Int, travel: Int }
@@ -60,4 +62,28 @@ pub fn blocks_saved(land: Land, percent: Int, was: [TenantId], now: [TenantId]) 
   }
 
   saved
+}
+
+// Whether each exchange, in this order, saves a block and gives nobody grounds to refuse it.
+fn are_fair(land: Land, percent: Int, exchanges: [Exchange]) -> Bool {
+  var holders = land.parcels.map(parcel => parcel.tenant)
+  for exchange in exchanges {
+    was = copy holders
+    for transfer in exchange.transfers { holders[transfer.parcel] = transfer.to }
+    if blocks_saved(land, percent, was, holders) is none | some(0) { return false }
+  }
+
+  true
+}
+
+// Whether the exchange at `at` could be moved alone to `day`, after that day's other exchanges.
+pub fn can_move(land: Land, percent: Int, exchanges: [Exchange], at: Size, day: time.Date) -> Bool {
+  var others = copy exchanges
+  moved = others.remove(at)
+  leases_are_over = moved.transfers.all(
+    transfer => land.parcels[transfer.parcel].tenure is :leased(last_day) and last_day < day
+  )
+
+  order = others.filter(other => other.date <= day) + [moved] + others.filter(other => other.date > day)
+  leases_are_over and are_fair(land, percent, order)
 }

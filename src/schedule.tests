@@ -54,3 +54,18 @@ test "by the model, every exchange is fair on its date" (seed: u64, percent: Per
 
   expect holders == plan.after.holders
 }
+
+test "by the model, no exchange could come sooner by itself" (seed: u64, percent: Percent) {
+  land = random_land(seed)
+  agreed = terms(exchange.Percent(percent))
+  exchanges = propose(land, agreed, 4).steps.map(step => step.exchange)
+
+  // Nothing changes between these days.
+  var days = Set.of([agreed.first_day])
+  days.extend(land.parcels.filter_map(parcel => parcel.free_from()))
+  days.extend(exchanges.map(each => each.date))
+  for at, dated in exchanges {
+    sooner = days.keys().filter(other => agreed.first_day <= other < dated.date)
+    expect sooner.filter(other => model.can_move(land, percent, exchanges, at, other)) == []
+  }
+}

@@ -4,14 +4,16 @@ import os
 import random
 import re
 import subprocess
-from collections import Counter, defaultdict
+from collections import Counter, defaultdict, namedtuple
+from fractions import Fraction
+from functools import cache
 
 SIDE, TOLERANCE, RATE_CENTS = 100, 5, 725
 rng = random.Random(1)
 
 # Each tenant has a farmyard in a 6 by 6 square, and fields scattered around it.
 tenant_of, value, lease_end, neighbors = {}, {}, {}, defaultdict(set)
-roads, immovable = set(), set()
+roads, immovable, area, yard_of = set(), set(), {}, {}
 rows = ["parcel,tenant,hectares,soil,borders,road,lease_end,fixed,farmyard"]
 for y in range(SIDE):
     for x in range(SIDE):
@@ -21,6 +23,9 @@ for y in range(SIDE):
         borders = [f"{a}/{b}" for a, b in [(x - 1, y), (x, y - 1)] if min(a, b) >= 0]
         tenant_of[name], value[name] = f"farm-{home[0]}-{home[1]}", ares * soil
         lease_end[name] = f"{rng.randint(2025, 2035)}-09-30"
+        area[name] = ares
+        if is_yard:
+            yard_of[tenant_of[name]] = (x, y)
         for other in borders:
             neighbors[name].add(other)
             neighbors[other].add(name)
@@ -42,8 +47,8 @@ for name, tenant in tenant_of.items():
     held[tenant].add(name)
 
 
-def blocks_of(tenant):
-    left, blocks = set(held[tenant]), set()
+def blocks_in(parcels):
+    left, blocks = set(parcels), set()
     while left:
         block = [left.pop()]
         for name in block:
@@ -53,12 +58,59 @@ def blocks_of(tenant):
     return blocks
 
 
+def blocks_of(tenant):
+    return blocks_in(held[tenant])
+
+
 def value_of(tenant):
     return sum(value[name] for name in held[tenant])
 
 
 def cents(amount):
     return int(amount.replace(".", ""))
+
+
+Standing = namedtuple("Standing", "blocks distance is_allowed")
+
+# `held` has each participant's parcels just before the exchange.
+Exchange = namedtuple("Exchange", "date soonest moves held")
+
+
+@cache
+def standing(tenant, parcels):
+    blocks, (yard_x, yard_y), travel = blocks_in(parcels), yard_of[tenant], 0
+    for name in parcels:
+        x, y = map(int, name.split("/"))
+        travel += area[name] * (abs(x - yard_x) + abs(y - yard_y))
+    change = sum(value[name] for name in parcels) - first_value[tenant]
+    is_allowed = all(block & roads for block in blocks) and abs(change) * 100 <= first_value[tenant] * TOLERANCE
+    return Standing(len(blocks), Fraction(travel, sum(area[name] for name in parcels)), is_allowed)
+
+
+def carried_out(exchange, holdings):
+    return {
+        tenant: parcels ^ {name for name, giver, taker in exchange.moves if tenant in (giver, taker)}
+        for tenant, parcels in holdings.items()
+    }
+
+
+def is_fair(exchange, holdings):
+    pairs = [
+        (standing(tenant, holdings[tenant]), standing(tenant, parcels))
+        for tenant, parcels in carried_out(exchange, holdings).items()
+    ]
+    return any(now.blocks < was.blocks for was, now in pairs) and all(
+        now.is_allowed and (now.blocks, now.distance) <= (was.blocks, was.distance) for was, now in pairs
+    )
+
+
+def can_go_before(exchange, passed):
+    """`passed` has the exchanges of its tenants that would now come after it, in order."""
+    holdings = {
+        tenant: next(other.held[tenant] for other in passed + [exchange] if tenant in other.held)
+        for tenant in exchange.held
+    }
+    return is_fair(exchange, holdings) and all(is_fair(other, carried_out(exchange, other.held)) for other in passed)
 
 
 def check_holdings(title):
@@ -74,13 +126,24 @@ def check_holdings(title):
 check_holdings("HOLDINGS BEFORE")
 first_value = {tenant: value_of(tenant) for tenant in held}
 first_blocks = sum(len(blocks_of(tenant)) for tenant in held)
-today, total_rent = "2027-01-07", Counter()
+today, total_rent, exchanges = "2027-01-07", Counter(), []
 for section in report.split("HOLDINGS AFTER")[0].split("EXCHANGE ")[1:]:
     date = re.search(r" on (\S+)", section)[1]
     assert date >= today, section
     today, rent = date, Counter()
     moves = re.findall(r"^  (\d+/\d+) +(\S+) +(\S+)", section, re.M)
     blocks_before = {tenant: len(blocks_of(tenant)) for move in moves for tenant in move[1:]}
+    soonest = max("2027-01-07", max(lease_end[move[0]] for move in moves).replace("09-30", "10-01"))
+    exchange = Exchange(date, soonest, moves, {tenant: frozenset(held[tenant]) for tenant in blocks_before})
+    assert is_fair(exchange, exchange.held), section
+    assert ("it has to follow an earlier exchange of this day" in section) == (date > soonest), section
+    earlier = [other for other in exchanges if other.held.keys() & exchange.held.keys()]
+    for day in {soonest} | {other.date for other in earlier}:
+        if soonest <= day < date:
+            passed = [other for other in earlier if other.date > day]
+            assert not can_go_before(exchange, passed), f"{section}could come on {day}"
+    exchanges.append(exchange)
+
     for name, giver, taker in moves:
         assert name not in immovable and lease_end[name] < date, section
         held[giver].remove(name)
