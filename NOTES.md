@@ -11,6 +11,9 @@ None.
 5. My land is never worth more or less than the agreed tolerance allows, however many exchanges I join.
 6. A fixed parcel or a farmyard never moves.
 7. No parcel is taken from me before its lease has ended.
+8. If I'm told that my exchange has to wait, it can't be brought forward by itself without breaking a
+   rule for someone.
+9. On its printed date, and in the printed order, every exchange keeps every rule.
 
 ## Other rules
 - A tenant who has a field without access joins only an exchange that leaves them none, by giving away
@@ -23,15 +26,20 @@ None.
   on the other side.
 - A tenant whose lease ends early keeps the parcel until its exchange. A parcel moves at most once,
   since the end of its new lease isn't known.
-- An exchange is proposed only if it leaves at least one participant with fewer blocks.
+- Each exchange saves at least one participant a block. It doesn't matter which of a tenant's exchanges
+  saves them the block.
 - A participant who saves no block isn't moved further from the farmyard, on average by area. One who
   saves a block may be.
 - In choosing among exchanges, saving a block counts as much as bringing a field four borders nearer.
   The gain is divided by the number of participants. Lease dates play no part in the choice.
 - Single parcels and whole blocks are exchanged first. Then bundles are tried: two adjoining parcels,
   two separate blocks, or all of a tenant's fields without access.
-- An exchange is dated the day after its last lease ends, or the first day if that's later. If it
-  works only after another exchange, it waits for that one, and the report says so.
+- An exchange is dated the day after its last lease ends, or the first day if that's later. It
+  waits longer only if, moved alone to the end of any earlier day that those allow, it or a later
+  exchange would break a rule. That counts the rules on saving a block and on distance from the
+  farmyard. The report says when an exchange waits.
+- Where several sets of dates would do, any one is printed, and it's the same on every run.
+- Exchanges are numbered and printed in date order, with the block counts of that order.
 - A lease that ends on 9999-12-31 never ends.
 - A tenant may have several farmyards, and the nearest counts. With none, distance is ignored.
 - A parcel that no chain of borders links to the farmyard counts as one border beyond the furthest

@@ -9,18 +9,23 @@ after, the date of each exchange, and the rent adjustments that balance it.
 
 That prints [examples/village.txt](examples/village.txt), whose first exchange is:
 
-    EXCHANGE 1: a swap on 2029-10-01
+    EXCHANGE 1: a circle of 3 on 2028-10-01
       Parcel  From    To      Hectares  Points  Lease ends
-      b3      Albers  Conrad    3.1000  182.90  2029-09-30
-      b2      Conrad  Albers    3.0000  180.00  2027-09-30
+      c2      Albers  Conrad    4.4000  220.00  2027-09-30
+      a2      Brandt  Albers    4.2000  218.40  2027-09-30
+      a3      Conrad  Brandt    3.9000  218.40  2028-09-30
 
       Tenant  Blocks  Rent a year
-      Albers  2 -> 1       -21.03
-      Conrad  3 -> 1       +21.03
+      Albers  2 -> 2       -11.60
+      Brandt  2 -> 1         0.00
+      Conrad  3 -> 1       +11.60
 
 Land value is in points: hectares times soil rating. Everyone goes on paying their old rent, plus
 the adjustment. An exchange may rely on earlier ones, so if a tenant turns one down, mark its
 parcels as fixed and run the command again.
+
+An exchange is dated later than its leases and `--from` allow only if it can't be brought forward by
+itself without breaking a rule for someone, and the report then says that it waits.
 
 | Option | Meaning |
 |-|-|
@@ -64,11 +69,12 @@ proposed one, the program would stop and print no plan.
 
 **Only tested:** reading the file, printing the report, keeping to `--from`, `--until` and `--circle`,
 distances, and the search and its dates. On small random maps, a separate model confirms that each
-exchange is fair on its date, and that no fair swap of two parcels is left. test/audit.py checks the
-rules from the printed report for 10,000 parcels.
+exchange is fair on its date, that none could come sooner by itself, and that no fair swap of two
+parcels is left. test/audit.py checks the rules and the waits from the printed report for 10,000
+parcels.
 
-The search is greedy, so a better plan or an earlier date may exist. It takes about a second for
-2,000 parcels among 50 tenants, and a minute for 40,000 among 1,000. Tenants who each have thousands
-of scattered parcels take several minutes or more.
+The search is greedy, so a better plan may exist, and so may earlier dates if several exchanges moved
+together. It takes about a second for 2,000 parcels among 50 tenants, and a minute for 40,000 among
+1,000. Tenants who each have thousands of scattered parcels take several minutes or more.
 
 [NOTES.md](NOTES.md) has the rules, including those on which the spec is silent.

@@ -84,6 +84,7 @@ pub fn can_move(land: Land, percent: Int, exchanges: [Exchange], at: Size, day: 
     transfer => land.parcels[transfer.parcel].tenure is :leased(last_day) and last_day < day
   )
 
-  order = others.filter(other => other.date <= day) + [moved] + others.filter(other => other.date > day)
+  order =
+    others.filter(other => other.date <= day) + [moved] + others.filter(other => other.date > day)
   leases_are_over and are_fair(land, percent, order)
 }

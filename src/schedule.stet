@@ -1,17 +1,24 @@
 // Gives each circle a date. The search finds circles in order of merit, and one may rely on another
-// that was found before it, as when it adds to a field that the other brings in.
+// that was found before it, as when it adds to a field that the other brings in. So each starts
+// behind those, and is brought forward as far as the rules allow.
 import time
 import ./exchange { Exchange, Terms, Transfer }
-import ./farm { Farm, Lot }
-import ./land { Land }
+import ./history { History, Slot, Trade }
+import ./land { Land, TenantId }
 import ./plan { Plan }
 import ./search { Circle, CircleSize }
 
-// One tenant's part in a circle. If it saved that tenant a block, it has to in any new order too.
-data Trade { gives: read Lot, takes: read Lot, saves_block: Bool }
+// A circle's place in the schedule. `soonest` is the first day that its leases and the terms allow.
+data Booking { tenants: List<TenantId>, transfers: List<Transfer>, soonest: time.Date, slot: Slot }
 
-// A tenant's trades in date order, and the farm after all of them.
-type History { farm: Farm, trades: List<(time.Date, Trade)> = [] }
+// Every circle keeps the rules in its slot, at each stage of the work.
+type Schedule {
+  land: read Land,
+  terms: Terms,
+  histories: List<History>,      // by tenant
+  bookings: List<Booking> = [],  // by circle
+  next_turn: Int = 0,
+}
 
 pub fn propose(land: Land, terms: Terms, max_size: CircleSize) -> Plan {
   var plan = Plan(land, terms)
@@ -24,66 +31,127 @@ pub fn propose(land: Land, terms: Terms, max_size: CircleSize) -> Plan {
 
 // The circles have to keep the rules in the order given. The result is in date order.
 fn date_circles(land: Land, terms: Terms, circles: [Circle]) -> List<Exchange> {
-  var histories = List.filled_by(land.tenants.size, tenant => History { farm: Farm(land, tenant) })
-  var exchanges = List<Exchange>()
-  for circle in circles {
-    var transfers = List<Transfer>(), trades = List<Trade>(), waits_until = terms.first_day
-    for at, gives in circle.lots {
-      takes = circle.taken_for(at)
-      for parcel in takes.parcels {
-        transfers.push(Transfer { parcel, from: takes.tenant, to: gives.tenant })
-      }
-
-      edit history = histories[gives.tenant]
-      gain = history.farm.gain(land, terms, gives, takes) else panic("the search made this trade")
-      trade = Trade { gives, takes, saves_block: gain.blocks > 0 }
-      waits_until = max(waits_until, history.earliest_date(land, terms, trade))
-      trades.push(trade)
-    }
-
-    date = max(waits_until, exchange.leases_allow(land, transfers))
-    for trade in trades { histories[trade.gives.tenant].insert(land, date, trade) }
-    exchanges.push(Exchange { date, transfers })
+  histories = List.filled_by(land.tenants.size, tenant => History(land, tenant))
+  var schedule = Schedule { land, terms, histories }
+  for id, circle in circles {
+    schedule.add_last(circle)
+    _ = schedule.bring_forward(id)
   }
 
-  // The sort is stable, so that the exchanges of one day are in the order of the histories.
-  exchanges.sorted_by(each => each.date)
+  // One move can clear the way for another. Dates only get earlier, so this ends.
+  while schedule.bring_each_forward() {}
+  schedule.bookings
+    .sorted_by(booking => booking.slot)
+    .map(booking => Exchange { date: booking.slot.date, transfers: booking.transfers })
 }
 
-// Moves a new trade back past the tenant's others, for as long as both still work the other way
-// round. Returns the date of the one that stops it, and leaves the farm as it was.
-fn History.earliest_date(edit self, land: Land, terms: Terms, trade: Trade) -> time.Date {
-  var earliest = terms.first_day, at = @trades.size
-  while at > 0 {
-    at -= 1
-    (date, other) = @trades[at]
-    @farm.trade(land, other.takes, other.gives)
-    if not works_in_order(edit @farm, land, terms, trade, other) {
-      earliest = date
-      break
+// The slot that's after all the exchanges that this day has so far.
+fn Schedule.end_of(self, date: time.Date) -> Slot { Slot { date, turn: @next_turn } }
+
+// Books a circle behind every other one of its tenants.
+fn Schedule.add_last(edit self, circle: Circle) {
+  from circle
+
+  var transfers = List<Transfer>()
+  for at, gives in circle.lots {
+    takes = circle.taken_for(at)
+    for parcel in takes.parcels {
+      transfers.push(Transfer { parcel, from: takes.tenant, to: gives.tenant })
     }
   }
 
-  for (_, undone) in @trades[at..] { @farm.trade(land, undone.gives, undone.takes) }
-  earliest
+  tenants = circle.lots.map(lot => lot.tenant)
+  soonest = max(@terms.first_day, exchange.leases_allow(@land, transfers))
+  var date = soonest
+  for tenant in tenants {
+    if @histories[tenant].trades.last() is some(last) { date = max(date, last.slot.date) }
+  }
+
+  slot = @end_of(date)
+  for at, gives in circle.lots {
+    trade = Trade { circle: @bookings.size, slot, gives, takes: circle.taken_for(at) }
+    @histories[gives.tenant].push(@land, @terms, trade)
+  }
+
+  @bookings.push(Booking { tenants, transfers, soonest, slot })
+  @next_turn += 1
 }
 
-fn works_in_order(edit farm: Farm, land: Land, terms: Terms, first: Trade, second: Trade) -> Bool {
-  if not works(edit farm, land, terms, first) { return false }
-  farm.trade(land, first.gives, first.takes)
-  second_works = works(edit farm, land, terms, second)
-  farm.trade(land, first.takes, first.gives)
-  second_works
+// Returns whether any circle moved.
+fn Schedule.bring_each_forward(edit self) -> Bool {
+  var has_moved = false
+  for id in List.filled_by(@bookings.size, id => Size(id)).sorted_by(id => @bookings[id].slot) {
+    if @bring_forward(id) { has_moved = true }
+  }
+
+  has_moved
 }
 
-fn works(edit farm: Farm, land: Land, terms: Terms, trade: Trade) -> Bool {
-  farm.gain(land, terms, trade.gives, trade.takes) is some(gain)
-    and (gain.blocks > 0 or not trade.saves_block)
+// Returns whether the circle moved.
+fn Schedule.bring_forward(edit self, id: Size) -> Bool {
+  booking = copy @bookings[id]
+  slot = @end_of(@earliest_date(booking))
+  if slot.date == booking.slot.date { return false }
+  for tenant in booking.tenants { @histories[tenant].move(@land, @terms, booking.slot, slot) }
+  @bookings[id].slot = slot
+  @next_turn += 1
+  true
 }
 
-fn History.insert(edit self, land: Land, date: time.Date, trade: Trade) {
-  from trade
+// The first day to whose end the circle could be moved alone, or else the date that it has.
+fn Schedule.earliest_date(edit self, booking: Booking) -> time.Date {
+  var earliest = booking.slot.date, day = booking.slot.date
+  if day == booking.soonest { return day }
+  for id in reverse @circles_to_pass(booking) {
+    other = copy @bookings[id]
 
-  @farm.trade(land, trade.gives, trade.takes)
-  @trades.insert(@trades.partition_point(((other, _)) => other <= date), (date, trade))
+    // A circle that doesn't work on one day may still work on an earlier one.
+    if other.slot.date < day {
+      day = other.slot.date
+      if @works_on(booking, day) { earliest = day }
+    }
+
+    // But what it does to a circle that it passes is the same however far ahead it goes.
+    if not @can_pass(booking, other) { return earliest }
+  }
+
+  if @works_on(booking, booking.soonest) { booking.soonest } else { earliest }
+}
+
+// The circles of the same tenants that lie between the soonest day and this circle, in order.
+fn Schedule.circles_to_pass(self, booking: Booking) -> List<Size> {
+  var ids = Set<Size>()
+  for tenant in booking.tenants {
+    history = @histories[tenant]
+    start = history.count_before(@end_of(booking.soonest))
+    for trade in history.trades[start..history.count_before(booking.slot)] { ids.add(trade.circle) }
+  }
+
+  ids.keys().sorted_by(id => @bookings[id].slot)
+}
+
+// Whether the circle itself would keep the rules at the end of an earlier day.
+fn Schedule.works_on(edit self, booking: Booking, day: time.Date) -> Bool {
+  slot = @end_of(day)
+  var saved = 0
+  for tenant in booking.tenants {
+    saved += @histories[tenant].saved_if_moved(@land, @terms, booking.slot, slot) else return false
+  }
+
+  saved > 0
+}
+
+// Whether `other` would still keep the rules if `booking` were moved ahead of it.
+fn Schedule.can_pass(edit self, booking: Booking, other: Booking) -> Bool {
+  var saved = 0
+  for tenant in other.tenants {
+    edit history = @histories[tenant]
+    saved += if booking.tenants.has(tenant) {
+      history.saved_if_passed(@land, @terms, other.slot, booking.slot) else return false
+    } else {
+      history.trade_in(other.slot).blocks_saved
+    }
+  }
+
+  saved > 0
 }

@@ -1,3 +1,4 @@
+import ./farm { Lot }
 import ./helpers { day, random_land, sketch, sketch_with, terms }
 import ./land { ParcelId }
 import ./model

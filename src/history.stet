@@ -1,0 +1,89 @@
+// One tenant's trades in date order, and what they would save in another order.
+import time
+import ./exchange { Terms }
+import ./farm { Farm, Lot }
+import ./land { Land, TenantId }
+
+// A place in the order of the exchanges. No two exchanges have the same turn.
+pub data Slot { date: time.Date, turn: Int }
+
+pub Slot is Ordered
+
+// The tenant's part in one circle, and the blocks that it saves them in its present slot.
+pub data Trade { circle: Size, slot: Slot, gives: read Lot, takes: read Lot, blocks_saved: Int = 0 }
+
+// The farm has the first `done` trades carried out. It stays where it was last needed, since the
+// next question is usually about a slot nearby, and a trade is slow on a large farm.
+pub type History { farm: Farm, done: Size = 0, pub readonly trades: List<Trade> = [] }
+
+pub fn History.new(land: Land, tenant: TenantId) -> History { History { farm: Farm(land, tenant) } }
+
+pub fn History.count_before(self, slot: Slot) -> Size {
+  @trades.partition_point(trade => trade.slot < slot)
+}
+
+// The tenant has to have a trade in this slot.
+pub fn History.trade_in(self, slot: Slot) -> read Trade { @trades[@count_before(slot)] }
+
+// The blocks that the trade in slot `from` would save in the earlier slot `to`, or none if it would
+// break a rule there.
+pub fn History.saved_if_moved(edit self, land: Land, terms: Terms, from: Slot, to: Slot) -> Int? {
+  @go_to(land, @count_before(to))
+  moved = @trades[@count_before(from)]
+  @farm.gain(land, terms, moved.gives, moved.takes)?.blocks
+}
+
+// The same for the trade in `slot`, if the later trade in `from` were moved ahead of it.
+pub fn History.saved_if_passed(
+  edit self,
+  land: Land,
+  terms: Terms,
+  slot: Slot,
+  from: Slot,
+) -> Int? {
+  @go_to(land, @count_before(slot))
+  passed = @trades[@done]
+  moved = @trades[@count_before(from)]
+  @farm.trade(land, moved.gives, moved.takes)
+  gain = @farm.gain(land, terms, passed.gives, passed.takes)
+  @farm.trade(land, moved.takes, moved.gives)
+  gain?.blocks
+}
+
+// The trade has to come after all the others, and keep the rules there.
+pub fn History.push(edit self, land: Land, terms: Terms, trade: Trade) {
+  from trade
+
+  @trades.push(trade)
+  @recount(land, terms, @trades.size - 1, @trades.size)
+}
+
+// Moves a trade to an earlier slot. It and those that it passes have to keep the rules.
+pub fn History.move(edit self, land: Land, terms: Terms, from: Slot, to: Slot) {
+  (old_at, new_at) = (@count_before(from), @count_before(to))
+  @go_to(land, new_at)
+  moved = @trades.remove(old_at)
+  @trades.insert(new_at, Trade { ..moved, slot: to })
+  @recount(land, terms, new_at, old_at + 1)
+}
+
+fn History.recount(edit self, land: Land, terms: Terms, start: Size, end: Size) {
+  for at in start..end {
+    @go_to(land, at)
+    edit trade = @trades[at]
+    gain = @farm.gain(land, terms, trade.gives, trade.takes) else panic("this order was tried")
+    trade.blocks_saved = gain.blocks
+  }
+}
+
+fn History.go_to(edit self, land: Land, count: Size) {
+  while @done < count {
+    @farm.trade(land, @trades[@done].gives, @trades[@done].takes)
+    @done += 1
+  }
+
+  while @done > count {
+    @done -= 1
+    @farm.trade(land, @trades[@done].takes, @trades[@done].gives)
+  }
+}
