@@ -34,7 +34,39 @@ test "an exchange waits for the one that brings its way to the road" {
 type Percent = Int where 0 <= it <= 30
 
 test "by the model, every exchange is fair on its date" (seed: u64, percent: Percent) {
-  land = random_land(seed)
+  expect_fair(random_land(seed), percent)
+}
+
+test "by the model, no exchange could come sooner by itself" (seed: u64, percent: Percent) {
+  expect_no_needless_wait(random_land(seed), percent)
+}
+
+// Random maps seldom have these. In `leases`, a digit is the year in the 2030s when the parcel's
+// lease ends, and Y is a farmyard.
+test "one exchange's move changes what the others can do" {
+  (picture, leases) = each(
+    // Each move clears the way for another that was tried before it.
+    ("CBACA/AACBB/BACAC", "Y406Y/21732/Y0488"),
+    // An exchange that's been passed saves other blocks than it did, so that a second one can't
+    // pass it here, and can in the next map.
+    ("CACC/BABC/CABA", "Y529/98Y1/2Y57"),
+    ("ABBC/BCBB/AACA", "Y340/YY81/0729"),
+  )
+
+  marks = leases.replace("/", "")
+  land = sketch_with(picture, (id, edit parcel) => {
+    parcel.tenure = if marks[id] == 'Y' {
+      :farmyard
+    } else {
+      :leased(day("203{Char(marks[id])}-09-30"))
+    }
+  })
+
+  expect_fair(land, 5)
+  expect_no_needless_wait(land, 5)
+}
+
+fn expect_fair(land: Land, percent: Percent) {
   plan = propose(land, terms(exchange.Percent(percent)), 4)
   var holders = land.first_holders(), today = day("2027-01-07")
   for step in plan.steps {
@@ -56,8 +88,7 @@ test "by the model, every exchange is fair on its date" (seed: u64, percent: Per
   expect holders == plan.after.holders
 }
 
-test "by the model, no exchange could come sooner by itself" (seed: u64, percent: Percent) {
-  land = random_land(seed)
+fn expect_no_needless_wait(land: Land, percent: Percent) {
   agreed = terms(exchange.Percent(percent))
   exchanges = propose(land, agreed, 4).steps.map(step => step.exchange)
 
