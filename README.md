@@ -63,7 +63,7 @@ needed, in any order, and other columns are ignored.
 **Checked on every exchange, by a check that's proved to let no breach through.** If the search ever
 proposed one, the program would stop and print no plan.
 - Each parcel has exactly one tenant, and only the parcels that an exchange lists change hands.
-- Nobody gets more blocks, and no participant is left with a field without access.
+- Somebody saves a block, nobody gets more, and no participant is left with a field without access.
 - Each tenant's land stays within the tolerance of its value at the start.
 - Fixed parcels and farmyards never move, and no parcel moves before its lease has ended.
 

@@ -12,6 +12,7 @@ pub type Breach =
   | more_blocks
   | no_access
   | value_outside_tolerance
+  | saves_no_block
 
 // Who farms what, at one time.
 pub data Holdings {
@@ -149,6 +150,13 @@ pub fn Plan.add(edit self, exchange: Exchange) {
     }
   }
 
+  // It saves somebody a block.
+  claim if succeeds {
+    any tenant in 0..@land.tenants.size {
+      @after.block_counts[tenant] < (old @after).block_counts[tenant]
+    }
+  }
+
   if not @is_next_date(exchange.date) { fail Breach.out_of_order }
   if not exchange.transfers.all(transfer => @is_free(transfer.parcel, exchange.date)) {
     fail Breach.parcel_not_free
@@ -166,6 +174,7 @@ pub fn Plan.add(edit self, exchange: Exchange) {
     if not after.has_access[id] and exchange.involves(holder) { fail Breach.no_access }
   }
 
+  if after.block_counts == @after.block_counts { fail Breach.saves_no_block }
   @steps.push(Step { exchange, changes: changes(exchange, @after, after) })
   @after = after
 }

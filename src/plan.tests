@@ -21,6 +21,11 @@ test "one tenant's gain doesn't make up for splitting another's block" {
   expect try_swap(sketch("AAACA/CBCCB"), 1, 9) == :more_blocks
 }
 
+test "an exchange has to save somebody a block, but not everybody" {
+  expect try_swap(sketch("ABC"), 0, 1) == :saves_no_block
+  expect try_swap(sketch("ABA"), 0, 1) is none
+}
+
 test "a field can't be cut off from the road, or be received without access" {
   expect try_swap(sketch("aABCA"), 1, 3) == :no_access
   expect try_swap(sketch("AbCB"), 0, 1) == :no_access
@@ -52,7 +57,7 @@ test "the last day of a lease still belongs to its tenant" {
 }
 
 test "a parcel moves only once" {
-  var plan = Plan(sketch("ABC"), terms(5))
+  var plan = Plan(sketch("ABC/BAC"), terms(5))
   twice = swap_of(plan.land, 0, 1).transfers + swap_of(plan.land, 0, 2).transfers
   expect plan.add(Exchange { date: day("2028-01-01"), transfers: twice }) fails :wrong_tenant
   plan.add(swap_of(plan.land, 0, 1))
@@ -61,7 +66,7 @@ test "a parcel moves only once" {
 
 test "exchanges are in date order, and inside the agreed period" {
   period = Terms { ..terms(5), first_day: day("2028-01-01"), last_day: day("2028-12-31") }
-  var plan = Plan(sketch("ABCD"), period)
+  var plan = Plan(sketch("ABCD/BACD"), period)
   expect plan.add(swap_of(plan.land, 0, 1, each("2027-12-31", "2029-01-01"))) fails :out_of_order
   plan.add(swap_of(plan.land, 0, 1, "2028-12-31"))
   expect plan.add(swap_of(plan.land, 2, 3, "2028-12-30")) fails :out_of_order
