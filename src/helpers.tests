@@ -1,7 +1,7 @@
 // Small maps for tests.
 import random
 import time
-import ./exchange { Exchange, Terms, Tolerance, Transfer }
+import ./exchange { Exchange, Money, Percent, Terms, Tolerance, Transfer }
 import ./land { Hectares, Land, Parcel, ParcelId, Rating, TenantId }
 
 pub fn day(text: Str) -> time.Date { time.Date.parse(text) else panic("a test's date is valid") }
@@ -83,4 +83,83 @@ pub fn random_land(seed: u64) -> Land {
   }
 
   grid(parcels, width)
+}
+
+// A random map that's less tidy. It may be in several pieces, some borders are missing and others
+// cut across the grid, and its figures and dates are uneven. It has up to 8 tenants, who are
+// numbered as in a file.
+fn rough_land(seed: u64) -> Land {
+  tidy = random_land(seed)
+  var rng = random.new(~seed), parcels = copy tidy.parcels, tenants = List<Text>()
+  (is_uneven, is_crowded) = (rng.chance(0.5), rng.chance(0.3))
+  for edit parcel in parcels {
+    name = "Farm{if is_crowded { rng.below(8) } else { parcel.tenant }}"
+    parcel.tenant = tenants.find(name) else tenants.size
+    tenants.push_unique(name)
+    if is_uneven {
+      parcel.area = Hectares.units(parcel.area.units + rng.below(500))
+    }
+
+    if rng.below(30) == 0 { parcel.soil = 0 }
+    if parcel.tenure is :leased(last_day) {
+      parcel.tenure =
+        :leased(if rng.below(30) == 0 { day("9999-12-31") } else { near(last_day, edit rng) })
+    }
+  }
+
+  // No border crosses the cut.
+  cut = if rng.below(3) == 0 { 0 } else { rng.below(parcels.size) }
+  var borders = List<(ParcelId, ParcelId)>()
+  for id in 0..parcels.size {
+    for other in 0..id {
+      odds = if tidy.neighbors[id].has(other) { 0.9 } else { 0.01 }
+      if not other < cut <= id and rng.chance(odds) { borders.push((id, other)) }
+    }
+  }
+
+  Land(tenants, parcels, borders)
+}
+
+// Long circles hardly ever arise by chance. Here each of 3 to 7 tenants has one or two stray
+// fields, mostly without a road, beside the next tenant's farmyard.
+fn ring_land(seed: u64) -> Land {
+  var rng = random.new(seed), parcels = List<Parcel>(), borders = List<(ParcelId, ParcelId)>()
+  size = rng.between(3, 7)
+  for id in 0..size * rng.between(2, 3) {
+    var parcel = Parcel { ..plain_parcel(id, id % size), tenure: :farmyard }
+    if id >= size {
+      parcel.has_road = rng.chance(0.3)
+      parcel.tenure = :leased(day("{2026 + rng.below(3)}-09-30"))
+      borders.push((id, (id + 1) % size))
+    }
+
+    parcels.push(parcel)
+  }
+
+  Land(List.filled_by(size, tenant => "Farm{tenant}"), parcels, borders)
+}
+
+// The same day, or one on either side of it.
+fn near(date: time.Date, edit rng: random.Rng) -> time.Date {
+  date.plus_days(rng.between(-1, 1)) else panic("a test's date is far from the calendar's ends")
+}
+
+// All that an agent gives the program.
+pub data Job { land: Land, terms: Terms, max_size: Int = 4 }
+
+// A rough map or a ring, with a period that often starts or ends within a day of a lease.
+pub fn random_job(seed: u64) -> Job {
+  var rng = random.new(seed +% 1), agreed = terms(5)
+  if rng.below(2) == 0 {
+    agreed.first_day = near(day("{2026 + rng.below(4)}-10-01"), edit rng)
+  }
+
+  if rng.below(2) == 0 {
+    agreed.last_day = max(agreed.first_day, near(day("{2027 + rng.below(4)}-10-01"), edit rng))
+  }
+
+  agreed.tolerance = Percent.units(if rng.below(10) == 0 { 10_000 } else { rng.below(3000) })
+  agreed.rate = Money.units(rng.below(2000))
+  land = if rng.chance(0.15) { ring_land(seed) } else { rough_land(seed) }
+  Job { land, terms: agreed, max_size: rng.between(2, 6) }
 }

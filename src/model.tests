@@ -1,9 +1,16 @@
 // A slow and plain reading of the rules, which shares no logic with the program.
 import time
-import ./exchange { Exchange }
+import ./exchange { Exchange, Terms }
 import ./land { Land, TenantId }
 
-pub data Standing { blocks: Int, is_landlocked: Bool, value: Int, area: Int, travel: Int }
+pub data Standing {
+  blocks: Int,
+  is_landlocked: Bool,
+  value: Int,
+  area: Int,
+  travel: Int,
+  has_unlinked: Bool,
+}
 
 // Lowers each number to a neighbor's plus `cost`, wherever `may_cross` allows, until none changes.
 fn settle(
@@ -24,18 +31,25 @@ fn settle(
   }
 }
 
-// The map has to be all in one piece.
+const unlinked = 9999
+
+// The borders to cross from each parcel to the tenant's nearest farmyard, or `unlinked`.
+fn borders_to_yard(land: Land, tenant: Int) -> List<Int> {
+  yards = land.parcels.map(parcel => if parcel.tenant == tenant and parcel.tenure is :farmyard {
+    0
+  } else {
+    unlinked
+  })
+
+  settle(land, yards, 1, (_, _) => true)
+}
+
 pub fn standing(land: Land, holders: [TenantId], tenant: Int) -> Standing {
   ids = List.filled_by(holders.size, id => id)
   own = ids.filter(id => holders[id] == tenant)
   labels = settle(land, ids, 0, (a, b) => holders[a] == holders[b])
-  yards = land.parcels.map(parcel => if parcel.tenant == tenant and parcel.tenure is :farmyard {
-    0
-  } else {
-    9999
-  })
-
-  steps = settle(land, yards, 1, (_, _) => true)
+  steps = borders_to_yard(land, tenant)
+  furthest = steps.filter(count => count != unlinked).max() else 0
   Standing {
     blocks: Set.of(own.map(id => labels[id])).size,
     is_landlocked: own.any(
@@ -43,12 +57,13 @@ pub fn standing(land: Land, holders: [TenantId], tenant: Int) -> Standing {
     ),
     value: own.sum(id => land.parcels[id].area.units * land.parcels[id].soil.units),
     area: own.sum(id => land.parcels[id].area.units),
-    travel: own.sum(id => land.parcels[id].area.units * steps[id]),
+    travel: own.sum(id => land.parcels[id].area.units * min(steps[id], furthest + 1)),
+    has_unlinked: own.any(id => steps[id] == unlinked),
   }
 }
 
 // How many blocks the change saves, or none if a participant has grounds to refuse it.
-pub fn blocks_saved(land: Land, percent: Int, was: [TenantId], now: [TenantId]) -> Int? {
+pub fn blocks_saved(land: Land, terms: Terms, was: [TenantId], now: [TenantId]) -> Int? {
   var saved = 0
   for tenant in 0..land.tenants.size {
     if was.map(holder => holder == tenant) == now.map(holder => holder == tenant) { continue }
@@ -56,7 +71,10 @@ pub fn blocks_saved(land: Land, percent: Int, was: [TenantId], now: [TenantId]) 
     (before, after) = (standing(land, was, tenant), standing(land, now, tenant))
     is_further = after.travel * before.area > before.travel * after.area
     if after.blocks > before.blocks or after.is_landlocked { return none }
-    if (after.value - first.value).abs() * 100 > first.value * percent { return none }
+    if (after.value - first.value).abs() * 10_000 > first.value * terms.tolerance.units {
+      return none
+    }
+
     if after.blocks == before.blocks and is_further { return none }
     saved += before.blocks - after.blocks
   }
@@ -64,27 +82,30 @@ pub fn blocks_saved(land: Land, percent: Int, was: [TenantId], now: [TenantId]) 
   saved
 }
 
+// Whether the parcel's lease and the agreed period let it change hands on this day.
+pub fn may_move(land: Land, terms: Terms, id: Size, day: time.Date) -> Bool {
+  :leased(lease_end) = land.parcels[id].tenure else return false
+  lease_end < day and terms.first_day <= day <= (terms.last_day else day)
+}
+
 // Whether each exchange, in this order, saves a block and gives nobody grounds to refuse it.
-fn are_fair(land: Land, percent: Int, exchanges: [Exchange]) -> Bool {
+fn are_fair(land: Land, terms: Terms, exchanges: [Exchange]) -> Bool {
   var holders = land.parcels.map(parcel => parcel.tenant)
   for exchange in exchanges {
     was = copy holders
     for transfer in exchange.transfers { holders[transfer.parcel] = transfer.to }
-    if blocks_saved(land, percent, was, holders) is none | some(0) { return false }
+    if blocks_saved(land, terms, was, holders) is none | some(0) { return false }
   }
 
   true
 }
 
 // Whether the exchange at `at` could be moved alone to `day`, after that day's other exchanges.
-pub fn can_move(land: Land, percent: Int, exchanges: [Exchange], at: Size, day: time.Date) -> Bool {
+pub fn can_move(land: Land, terms: Terms, exchanges: [Exchange], at: Size, day: time.Date) -> Bool {
   var others = copy exchanges
   moved = others.remove(at)
-  leases_are_over = moved.transfers.all(
-    transfer => land.parcels[transfer.parcel].tenure is :leased(last_day) and last_day < day
-  )
-
+  is_free = moved.transfers.all(transfer => may_move(land, terms, transfer.parcel, day))
   order =
     others.filter(other => other.date <= day) + [moved] + others.filter(other => other.date > day)
-  leases_are_over and are_fair(land, percent, order)
+  is_free and are_fair(land, terms, order)
 }

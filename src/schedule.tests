@@ -1,5 +1,5 @@
 import ./farm { Lot }
-import ./helpers { day, random_land, sketch, sketch_with, terms }
+import ./helpers { Job, day, random_job, random_land, sketch, sketch_with, terms }
 import ./land { ParcelId }
 import ./model
 
@@ -34,11 +34,52 @@ test "an exchange waits for the one that brings its way to the road" {
 type Percent = Int where 0 <= it <= 30
 
 test "by the model, every exchange is fair on its date" (seed: u64, percent: Percent) {
-  expect_fair(random_land(seed), percent)
+  expect_fair(Job { land: random_land(seed), terms: terms(exchange.Percent(percent)) })
 }
 
 test "by the model, no exchange could come sooner by itself" (seed: u64, percent: Percent) {
-  expect_no_needless_wait(random_land(seed), percent)
+  expect_no_needless_wait(Job { land: random_land(seed), terms: terms(exchange.Percent(percent)) })
+}
+
+test "by the model, both hold on rough maps, in any period and with any circles" (seed: u64) {
+  expect_fair(random_job(seed))
+  expect_no_needless_wait(random_job(seed))
+}
+
+test "the random jobs lead to each kind of exchange that they're meant to try" {
+  var seen = Set<Text>()
+  for seed in 0..400 {
+    job = random_job(u64(seed))
+    for step in propose(job.land, job.terms, job.max_size).steps {
+      date = step.exchange.date
+      soonest = max(job.terms.first_day, exchange.leases_allow(job.land, step.exchange.transfers))
+      seen.add("among {step.changes.size}")
+      if date == job.terms.last_day { seen.add("on the last day") }
+      if date == job.terms.first_day and date.year > 2027 { seen.add("on a late first day") }
+      if date > soonest and job.terms.last_day is not none { seen.add("waits in a period") }
+      for change in step.changes {
+        has_yard =
+          job.land.parcels.any(each => each.tenant == change.tenant and each.tenure is :farmyard)
+        if has_yard
+            and change.blocks_after == change.blocks_before
+            and model.standing(job.land, job.land.first_holders(), change.tenant).has_unlinked {
+          seen.add("weighs unlinked land")
+        }
+      }
+    }
+  }
+
+  expect seen.keys().sorted() == [
+    "among 2",
+    "among 3",
+    "among 4",
+    "among 5",
+    "among 6",
+    "on a late first day",
+    "on the last day",
+    "waits in a period",
+    "weighs unlinked land",
+  ]
 }
 
 // Random maps seldom have these. In `leases`, a digit is the year in the 2030s when the parcel's
@@ -62,23 +103,29 @@ test "one exchange's move changes what the others can do" {
     }
   })
 
-  expect_fair(land, 5)
-  expect_no_needless_wait(land, 5)
+  expect_fair(Job { land, terms: terms(5) })
+  expect_no_needless_wait(Job { land, terms: terms(5) })
 }
 
-fn expect_fair(land: Land, percent: Percent) {
-  plan = propose(land, terms(exchange.Percent(percent)), 4)
-  var holders = land.first_holders(), today = day("2027-01-07")
+fn expect_fair(job: Job) {
+  (land, agreed) = (job.land, job.terms)
+  plan = propose(land, agreed, job.max_size)
+  var holders = land.first_holders(), today = agreed.first_day
   for step in plan.steps {
     was = copy holders
     expect step.exchange.date >= today
     today = step.exchange.date
     for transfer in step.exchange.transfers {
-      expect land.parcels[transfer.parcel].tenure is :leased(last_day) and last_day < today
+      expect model.may_move(land, agreed, transfer.parcel, today)
       holders[transfer.parcel] = transfer.to
     }
 
-    expect model.blocks_saved(land, percent, was, holders) is some(saved) and saved > 0
+    // Each participant both gives and takes.
+    givers = Set.of(step.exchange.transfers.map(transfer => transfer.from))
+    expect givers == Set.of(step.exchange.transfers.map(transfer => transfer.to))
+    expect givers.size <= job.max_size
+
+    expect model.blocks_saved(land, agreed, was, holders) is some(saved) and saved > 0
     for change in step.changes {
       expect change.blocks_before == model.standing(land, was, change.tenant).blocks
       expect change.blocks_after == model.standing(land, holders, change.tenant).blocks
@@ -88,9 +135,9 @@ fn expect_fair(land: Land, percent: Percent) {
   expect holders == plan.after.holders
 }
 
-fn expect_no_needless_wait(land: Land, percent: Percent) {
-  agreed = terms(exchange.Percent(percent))
-  exchanges = propose(land, agreed, 4).steps.map(step => step.exchange)
+fn expect_no_needless_wait(job: Job) {
+  (land, agreed) = (job.land, job.terms)
+  exchanges = propose(land, agreed, job.max_size).steps.map(step => step.exchange)
 
   // Nothing changes between these days.
   var days = Set.of([agreed.first_day])
@@ -98,6 +145,6 @@ fn expect_no_needless_wait(land: Land, percent: Percent) {
   days.extend(exchanges.map(each => each.date))
   for at, dated in exchanges {
     sooner = days.keys().filter(other => agreed.first_day <= other < dated.date)
-    expect sooner.filter(other => model.can_move(land, percent, exchanges, at, other)) == []
+    expect sooner.filter(other => model.can_move(land, agreed, exchanges, at, other)) == []
   }
 }

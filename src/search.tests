@@ -1,4 +1,4 @@
-import ./helpers { random_land, sketch, sketch_with, terms }
+import ./helpers { Job, day, random_job, random_land, sketch, sketch_with, terms }
 import ./land { ParcelId }
 import ./model
 
@@ -79,22 +79,33 @@ test "a field by the farmyard is chosen over one that would bridge two far block
 type Percent = Int where 0 <= it <= 30
 
 test "by the model, each circle is fair, and no fair swap is left" (seed: u64, percent: Percent) {
-  land = random_land(seed)
-  circles = find_circles(land, terms(exchange.Percent(percent)), 4)
+  expect_fair_and_finished(Job { land: random_land(seed), terms: terms(exchange.Percent(percent)) })
+}
+
+test "by the model, that holds on rough maps, in any period and with any circles" (seed: u64) {
+  expect_fair_and_finished(random_job(seed))
+}
+
+fn expect_fair_and_finished(job: Job) {
+  (land, agreed) = (job.land, job.terms)
+  circles = find_circles(land, agreed, job.max_size)
   for at in 0..circles.size {
     (was, now) = (holders_after(land, circles[..at]), holders_after(land, circles[..at + 1]))
-    expect model.blocks_saved(land, percent, was, now) is some(saved) and saved > 0
+    expect model.blocks_saved(land, agreed, was, now) is some(saved) and saved > 0
   }
 
   last = holders_after(land, circles)
+  last_day = agreed.last_day else day("9999-12-31")
   unmoved = List
     .filled_by(last.size, id => ParcelId(id))
-    .filter(id => last[id] == land.parcels[id].tenant and land.parcels[id].tenure is :leased(_))
+    .filter(
+      id => last[id] == land.parcels[id].tenant and model.may_move(land, agreed, id, last_day)
+    )
   for at, a in unmoved {
     for b in unmoved[..at] {
       var swapped = copy last
       swapped.swap(a, b)
-      expect model.blocks_saved(land, percent, last, swapped) is none | some(0)
+      expect model.blocks_saved(land, agreed, last, swapped) is none | some(0)
     }
   }
 }
