@@ -40,6 +40,11 @@ data Spread { area: Int = 0, travel: Int = 0 }
 
 fn Spread.distance(self) -> F64 { F64(@travel) / F64(@area) }
 
+// This is exact, since on a large farm two distances that differ can round to the same float.
+fn Spread.is_further_than(self, other: Spread) -> Bool {
+  i128(@travel) * i128(other.area) > i128(other.travel) * i128(@area)
+}
+
 pub type Farm {
   pub readonly distances: Distances,
   holds: List<Bool>,  // by parcel
@@ -84,9 +89,10 @@ pub fn Farm.gain(edit self, land: Land, terms: Terms, gives: Lot, takes: Lot) ->
     return none
   }
 
-  nearer = @spread.distance() - @spread_after(land, gives.parcels, takes.parcels).distance()
-  gain = Gain { blocks: before.blocks - after.blocks, nearness: nearer * F64(@first_count) }
-  if gain.blocks == 0 and gain.nearness < 0.0 { none } else { gain }
+  spread = @spread_after(land, gives.parcels, takes.parcels)
+  if after.blocks == before.blocks and spread.is_further_than(@spread) { return none }
+  nearer = @spread.distance() - spread.distance()
+  Gain { blocks: before.blocks - after.blocks, nearness: nearer * F64(@first_count) }
 }
 
 // Makes the trade, whether or not it's a good one. Trading the lots the other way undoes it.

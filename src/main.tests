@@ -101,6 +101,22 @@ test "the largest numbers fit" with scenarios {
   })
 }
 
+test "a large farm that saves no block isn't moved further, even by a hair" with scenarios {
+  // Ann's average is just over one border, so she's further away with less land at one border.
+  (hectares, start) = each(("0.9999", "0 exchanges"), ("1", "1 exchange"), ("1.0001", "1 exchange"))
+  rows = """
+    yard,Ann,10000,50,near;stray;wood,yes,,,yes
+    far,Ann,10000.0001,50,wood,yes,,yes,
+    near,Ann,1,50,home,yes,2027-09-30,,
+    stray,Bo,{hectares},50,,yes,2027-09-30,,
+    home,Bo,1,50,,yes,,,yes
+    wood,Cy,1,50,,yes,,yes,
+    """
+  with_tool(
+    () => expect run_command("- {agreed}", input: headings + rows).stdout.starts_with(start)
+  )
+}
+
 test "a mistake in the file exits with 1, and one in the command with 2" with scenarios {
   with_tool(() => {
     expect run_command("- {agreed}", input: headings + "a,Ann,1,1,x,,,yes,") == CommandResult {
