@@ -1,6 +1,6 @@
 // Works out which parcels form a block, and which can be reached from a road.
 //
-// `holders` has the tenant of each parcel. A block is named by one of its parcels, its head, and
+// `holders` has the tenant of each parcel. A block is named by its first parcel, its head, and
 // `heads` has the head of each parcel's block.
 part proofs/blocks
 
@@ -27,7 +27,7 @@ pub spec fn is_joined(land: Land, holders: [TenantId], from: Int, to: Int) -> Bo
 // No two blocks are run together: one can walk from each parcel to its head.
 pub spec fn leads_to_heads(land: Land, holders: [TenantId], heads: [ParcelId]) -> Bool {
   holders.size == land.parcels.size and heads.size == holders.size and every id in 0..heads.size {
-    heads[id] < heads.size
+    heads[id] <= id
       and heads[heads[id]] == heads[id]
       and holders[heads[id]] == holders[id]
       and is_joined(land, holders, id, heads[id])
@@ -70,6 +70,7 @@ fn flood(
 ) {
   proved require is_underway(land, holders, heads, is_seen, [])
   proved require head < heads.size and not is_seen[head]
+  proved require every id in 0..head { is_seen[id] }
   claim is_underway(land, holders, heads, is_seen, []) and is_seen[head]
   claim every id in 0..heads.size {
     if (old is_seen)[id] { is_seen[id] }
@@ -79,9 +80,11 @@ fn flood(
   is_seen[head] = true
   while pending.pop() is some(from) {
     invariant is_underway(land, holders, heads, is_seen, pending) and is_seen[head]
+    invariant every id in 0..head { is_seen[id] }
 
     for at, next in land.neighbors[from] {
       invariant is_underway(land, holders, heads, is_seen, pending + [from]) and is_seen[head]
+      invariant every id in 0..head { is_seen[id] }
       invariant every id in pending + [from] {
         id < heads.size and is_seen[id] and heads[id] == head
       }
@@ -99,40 +102,53 @@ fn flood(
   }
 }
 
-pub spec fn block_count(holders: [TenantId], heads: [ParcelId], tenant: Int) -> Int {
-  range_list(0, holders.size).count(id => holders.get(id) == tenant and heads.get(id) == id)
+// Each block is counted at its first parcel, from which no walk leads to an earlier one.
+pub spec fn starts_block(land: Land, holders: [TenantId], id: Int) -> Bool {
+  every earlier in 0..id { not is_joined(land, holders, id, earlier) }
+}
+
+pub spec fn block_count(land: Land, holders: [TenantId], tenant: Int) -> Int {
+  opaque
+  range_list(0, holders.size)
+    .count(id => holders.get(id) == tenant and starts_block(land, holders, id))
 }
 
 // How many blocks each tenant has.
 pub fn count_blocks(land: Land, holders: [TenantId], heads: [ParcelId]) -> List<Int> {
   require heads.size == holders.size, holders.all(holder => holder < land.tenants.size)
+  proved require marks_blocks(land, holders, heads)
   claim result.size == land.tenants.size
-  claim every tenant, count in result { count == block_count(holders, heads, tenant) }
+  claim every tenant, count in result { count == block_count(land, holders, tenant) }
 
   var counts = List.filled(land.tenants.size, 0)
   for id, holder in holders {
     invariant counts.size == land.tenants.size and every tenant, count in counts {
-      count
-        == range_list(0, id).count(each => holders.get(each) == tenant and heads.get(each) == each)
+      count == range_list(0, id)
+        .count(each => holders.get(each) == tenant and starts_block(land, holders, each))
     }
 
+    proof head_starts_block(land, holders, heads, id)
     if heads[id] == id { counts[holder] += 1 }
   }
 
   counts
 }
 
-// A parcel has access if it, or another parcel of its block, is on a road.
-pub spec fn has_access(land: Land, heads: [ParcelId], id: Int) -> Bool {
+// A parcel has access if one can walk from it to a parcel on a road.
+pub spec fn has_access(land: Land, holders: [TenantId], id: Int) -> Bool {
+  opaque
   any gate in 0..land.parcels.size {
-    land.parcels[gate].has_road and heads.get(gate) == heads.get(id)
+    land.parcels[gate].has_road and is_joined(land, holders, id, gate)
   }
 }
 
-pub fn find_access(land: Land, heads: [ParcelId]) -> List<Bool> {
+pub fn find_access(land: Land, holders: [TenantId], heads: [ParcelId]) -> List<Bool> {
   require heads.size == land.parcels.size, heads.all(head => head < heads.size)
+  proved require marks_blocks(land, holders, heads)
   claim result.size == heads.size
-  claim every id in 0..heads.size { result[id] == has_access(land, heads, id) }
+  claim every id in 0..heads.size { result[id] == has_access(land, holders, id) } by {
+    gate_shares_head(land, holders, heads, id)
+  }
 
   var has_gate = List.filled(heads.size, false)
   for id, parcel in land.parcels {

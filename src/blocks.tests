@@ -17,5 +17,7 @@ test "parcels that touch only at a corner are separate blocks" {
 }
 
 test "access leads over the tenant's own land, and never over a neighbor's" {
-  expect find_access(sketch("aaABa"), heads_of("aaABa")) == [true, true, true, true, false]
+  land = sketch("aaABa")
+  expect find_access(land, land.first_holders(), heads_of("aaABa"))
+    == [true, true, true, true, false]
 }

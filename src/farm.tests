@@ -34,7 +34,7 @@ test "a farm's local survey agrees with counting the whole map, trade after trad
     for id in takes.parcels { holders[id] = 0 }
     heads = blocks.find_heads(land, holders)
     saved = blocks_before - blocks.count_blocks(land, holders, heads)[0]
-    access = blocks.find_access(land, heads)
+    access = blocks.find_access(land, holders, heads)
     is_landlocked = ids.any(id => holders[id] == 0 and not access[id])
     value = ids.filter(id => holders[id] == 0).sum(id => land.parcels[id].value())
     is_allowed = saved >= 0 and not is_landlocked and terms(50).tolerates(farm.first_value, value)

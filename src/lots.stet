@@ -37,7 +37,7 @@ pub fn find(land: Land, terms: Terms, holders: [TenantId], kinds: Kinds) -> List
     }
 
     for _, own in free_blocks.group_by(block => holders[block[0]]) { groups.extend(pairs(own)) }
-    has_access = blocks.find_access(land, heads)
+    has_access = blocks.find_access(land, holders, heads)
     groups.extend(free_ids.filter(id => not has_access[id]).group_by(id => holders[id]).values())
   }
 

@@ -68,11 +68,11 @@ pub spec fn describes(land: Land, holdings: Holdings) -> Bool {
   marks_blocks(land, holdings.holders, holdings.heads)
     and (every holder in holdings.holders { holder < land.tenants.size })
     and holdings.has_access.size == land.parcels.size
-    and (every id, flag in holdings.has_access { flag == has_access(land, holdings.heads, id) })
+    and (every id, flag in holdings.has_access { flag == has_access(land, holdings.holders, id) })
     and holdings.block_counts.size == land.tenants.size
     and holdings.values.size == land.tenants.size
     and every tenant in 0..land.tenants.size {
-      holdings.block_counts[tenant] == block_count(holdings.holders, holdings.heads, tenant)
+      holdings.block_counts[tenant] == block_count(land, holdings.holders, tenant)
         and holdings.values[tenant].units
           == value_held(land.parcels, holdings.holders, tenant, land.parcels.size)
         and holdings.values[tenant] >= 0
@@ -93,7 +93,7 @@ fn Holdings.of(land: Land, take holders: List<TenantId>) -> Holdings {
 
   heads = blocks.find_heads(land, holders)
   Holdings {
-    has_access: blocks.find_access(land, heads),
+    has_access: blocks.find_access(land, holders, heads),
     block_counts: blocks.count_blocks(land, holders, heads),
     values: add_up_values(land, holders),
     holders,
@@ -144,7 +144,7 @@ pub fn Plan.add(edit self, exchange: Exchange) {
   claim every tenant, count in @after.block_counts { count <= (old @after).block_counts[tenant] }
   claim if succeeds {
     every id, holder in @after.holders {
-      has_access(@land, @after.heads, id) or every transfer in exchange.transfers {
+      has_access(@land, @after.holders, id) or every transfer in exchange.transfers {
         transfer.from != holder and transfer.to != holder
       }
     }
