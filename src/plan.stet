@@ -3,7 +3,10 @@
 import time
 import ./blocks { block_count, has_access, marks_blocks }
 import ./exchange { Exchange, Terms, Transfer, is_tolerable }
-import ./land { Land, Parcel, ParcelId, Points, TenantId }
+import ./land { Land, ParcelId, Points, TenantId }
+import ./rules {
+  at_start, can_hand_over, is_fair, is_fair_outcome, moved, respects_leases, share, value_held,
+}
 
 pub type Breach =
   | out_of_order
@@ -35,7 +38,7 @@ pub type Plan {
   pub readonly steps: List<Step>,
 }
   claim describes(@land, @before) and describes(@land, @after)
-  claim every id, parcel in @land.parcels { @before.holders[id] == parcel.tenant }
+  claim @before.holders == at_start(@land)
 
   // A fixed parcel or a farmyard never moves.
   claim every id, parcel in @land.parcels {
@@ -52,17 +55,6 @@ pub type Plan {
   claim every at in 1..@steps.size { @steps[at - 1].exchange.date <= @steps[at].exchange.date }
   claim every step in @steps { respects_leases(@land, step.exchange) }
 
-// In millionths of a point.
-pub spec fn value_held(parcels: [Parcel], holders: [TenantId], tenant: Int, count: Int) -> Int {
-  range_list(0, count).sum(id => {
-    if holders.get(id) == tenant and parcels.get(id) is some(parcel) {
-      parcel.area.units * parcel.soil.units
-    } else {
-      0
-    }
-  })
-}
-
 // Each parcel has exactly one of the tenants, and everything else follows from that.
 pub spec fn describes(land: Land, holdings: Holdings) -> Bool {
   marks_blocks(land, holdings.holders, holdings.heads)
@@ -73,18 +65,9 @@ pub spec fn describes(land: Land, holdings: Holdings) -> Bool {
     and holdings.values.size == land.tenants.size
     and every tenant in 0..land.tenants.size {
       holdings.block_counts[tenant] == block_count(land, holdings.holders, tenant)
-        and holdings.values[tenant].units
-          == value_held(land.parcels, holdings.holders, tenant, land.parcels.size)
+        and holdings.values[tenant].units == value_held(land, holdings.holders, tenant)
         and holdings.values[tenant] >= 0
     }
-}
-
-pub spec fn respects_leases(land: Land, exchange: Exchange) -> Bool {
-  every transfer in exchange.transfers {
-    land.parcels.get(transfer.parcel) is some(parcel)
-      and parcel.tenure is :leased(last_day)
-      and last_day < exchange.date
-  }
 }
 
 fn Holdings.of(land: Land, take holders: List<TenantId>) -> Holdings {
@@ -105,13 +88,14 @@ fn add_up_values(land: Land, holders: [TenantId]) -> List<Points> {
   require holders.size == land.parcels.size
   claim result.size == land.tenants.size
   claim every tenant, value in result {
-    value >= 0 and value.units == value_held(land.parcels, holders, tenant, land.parcels.size)
+    value >= 0 and value.units == value_held(land, holders, tenant)
   }
 
   var values = List.filled(land.tenants.size, Points(0))
   for id, parcel in land.parcels {
     invariant every tenant, value in values {
-      value >= 0 and value.units == value_held(land.parcels, holders, tenant, id)
+      value >= 0
+        and value.units == range_list(0, id).sum(each => share(land, holders, tenant, each))
     }
 
     values[holders[id]] += parcel.value()
@@ -130,6 +114,10 @@ pub fn Plan.new(take land: Land, terms: Terms) -> Plan {
 
 // Carries out the exchange after those that are in the plan, or fails with a rule that it breaks.
 pub fn Plan.add(edit self, exchange: Exchange) {
+  // It accepts every fair exchange that comes in date order, and no other.
+  claim succeeds
+    == (is_fair(@land, @terms, old @after.holders, exchange)
+      and comes_last(old @steps, exchange.date))
   claim if fails { identical(self, old self) }
   claim identical(self, Plan { ..old self, after: @after, steps: @steps })
   claim if succeeds {
@@ -157,12 +145,39 @@ pub fn Plan.add(edit self, exchange: Exchange) {
     }
   }
 
-  if not @is_next_date(exchange.date) { fail Breach.out_of_order }
+  if @steps.last() is some(step) and exchange.date < step.exchange.date { fail Breach.out_of_order }
+  after = @try_out(exchange)
+  @steps.push(Step { exchange, changes: changes(exchange, @after, after) })
+  @after = after
+}
+
+pub spec fn comes_last(steps: [Step], date: time.Date) -> Bool {
+  if steps.last() is some(step) { step.exchange.date <= date }
+}
+
+// The holdings that the exchange would leave.
+fn Plan.try_out(self, exchange: Exchange) -> Holdings {
+  claim succeeds == is_fair(@land, @terms, @after.holders, exchange)
+  claim if succeeds {
+    describes(@land, result)
+      and result.holders == moved(@after.holders, exchange.transfers)
+      and carries_out(exchange.transfers, @after.holders, result.holders)
+  }
+
+  if not @terms.allows_date(exchange.date) { fail Breach.out_of_order }
   if not exchange.transfers.all(transfer => @is_free(transfer.parcel, exchange.date)) {
     fail Breach.parcel_not_free
   }
 
   after = Holdings.of(@land, hand_over(@land, @after.holders, exchange.transfers))
+  @check_outcome(exchange, after)
+  after
+}
+
+fn Plan.check_outcome(self, exchange: Exchange, after: Holdings) {
+  proved require describes(@land, after)
+  claim succeeds == is_fair_outcome(@land, @terms, exchange, @after.holders, after.holders)
+
   for tenant in 0..@land.tenants.size {
     if after.block_counts[tenant] > @after.block_counts[tenant] { fail Breach.more_blocks }
     if not @terms.tolerates(@before.values[tenant], after.values[tenant]) {
@@ -175,17 +190,10 @@ pub fn Plan.add(edit self, exchange: Exchange) {
   }
 
   if after.block_counts == @after.block_counts { fail Breach.saves_no_block }
-  @steps.push(Step { exchange, changes: changes(exchange, @after, after) })
-  @after = after
-}
-
-fn Plan.is_next_date(self, date: time.Date) -> Bool {
-  if @steps.last() is some(step) and date < step.exchange.date { return false }
-  @terms.allows_date(date)
 }
 
 fn Plan.is_free(self, id: ParcelId, date: time.Date) -> Bool {
-  @land.parcels[id].tenure is :leased(last_day) and last_day < date
+  @land.parcels.get(id)?.tenure is :leased(last_day) and last_day < date
 }
 
 // Each transfer's parcel goes from the one tenant to the other, and no other parcel moves.
@@ -201,14 +209,24 @@ pub spec fn carries_out(transfers: [Transfer], was: [TenantId], now: [TenantId])
 
 // Only a parcel's first tenant can give it away, since the end of a later lease isn't known.
 fn hand_over(land: Land, holders: [TenantId], transfers: [Transfer]) -> List<TenantId> {
-  claim if succeeds { carries_out(transfers, holders, result) }
+  proved require holders.size == land.parcels.size
+  proved require every transfer in transfers { transfer.parcel < holders.size }
+  claim succeeds == can_hand_over(land, holders, transfers)
+  claim if succeeds {
+    result == moved(holders, transfers) and carries_out(transfers, holders, result)
+  }
 
   var next = copy holders
-  for transfer in transfers {
+  for at, transfer in transfers {
+    invariant next == moved(holders, transfers[..at])
+      and carries_out(transfers[..at], holders, next)
+    invariant can_hand_over(land, holders, transfers[..at])
+
     first_tenant = land.parcels[transfer.parcel].tenant
     if transfer.from != first_tenant
         or next[transfer.parcel] != first_tenant
-        or transfer.to == first_tenant {
+        or transfer.to == first_tenant
+        or transfer.to >= land.tenants.size {
       fail Breach.wrong_tenant
     }
 

@@ -64,6 +64,20 @@ test "a parcel moves only once" {
   expect plan.add(swap_of(plan.land, 0, 2)) fails :wrong_tenant
 }
 
+test "an unknown parcel or tenant is refused" {
+  var plan = Plan(sketch("ABAB"), terms(5))
+  (transfer, breach) = each(
+    (Transfer { parcel: 4, from: 0, to: 1 }, Breach.parcel_not_free),
+    (Transfer { parcel: 2, from: 0, to: 5 }, Breach.wrong_tenant),
+  )
+
+  plan.add(Exchange { date: day("2028-01-01"), transfers: [transfer] }) catch found {
+    expect found == breach
+  }
+
+  expect plan.steps == []
+}
+
 test "exchanges are in date order, and inside the agreed period" {
   period = Terms { ..terms(5), first_day: day("2028-01-01"), last_day: day("2028-12-31") }
   var plan = Plan(sketch("ABCD/BACD"), period)

@@ -1,0 +1,91 @@
+// What makes an exchange fair. Nothing here runs: these are the terms in which a plan's claims are
+// stated. `was` and `now` have the tenant of each parcel, before an exchange and after it.
+import time
+import ./blocks { block_count, has_access }
+import ./exchange { Exchange, Terms, Transfer, is_tolerable }
+import ./land { Land, TenantId }
+
+pub spec fn is_fair(land: Land, terms: Terms, was: [TenantId], exchange: Exchange) -> Bool {
+  opaque
+  is_in_period(terms, exchange.date)
+    and respects_leases(land, exchange)
+    and can_hand_over(land, was, exchange.transfers)
+    and is_fair_outcome(land, terms, exchange, was, moved(was, exchange.transfers))
+}
+
+pub spec fn is_in_period(terms: Terms, date: time.Date) -> Bool {
+  terms.first_day <= date and if terms.last_day is some(last_day) { date <= last_day }
+}
+
+pub spec fn respects_leases(land: Land, exchange: Exchange) -> Bool {
+  every transfer in exchange.transfers {
+    land.parcels.get(transfer.parcel) is some(parcel)
+      and parcel.tenure is :leased(last_day)
+      and last_day < exchange.date
+  }
+}
+
+// Each parcel is listed once, and goes from its first tenant, who still has it, to another.
+pub spec fn can_hand_over(land: Land, was: [TenantId], transfers: [Transfer]) -> Bool {
+  transfers.all_distinct(transfer => transfer.parcel) and every transfer in transfers {
+    land.parcels.get(transfer.parcel) is some(parcel)
+      and transfer.from == parcel.tenant
+      and was.get(transfer.parcel) == transfer.from
+      and transfer.to != transfer.from
+      and transfer.to < land.tenants.size
+  }
+}
+
+// Nobody gets more blocks or strays from the tolerance, no participant is left with a field
+// without access, and somebody saves a block.
+pub spec fn is_fair_outcome(
+  land: Land,
+  terms: Terms,
+  exchange: Exchange,
+  was: [TenantId],
+  now: [TenantId],
+) -> Bool {
+  (every tenant in 0..land.tenants.size {
+    block_count(land, now, tenant) <= block_count(land, was, tenant)
+      and is_tolerable(
+        terms.tolerance,
+        value_held(land, at_start(land), tenant),
+        value_held(land, now, tenant),
+      )
+  })
+    and (every id, holder in now {
+      has_access(land, now, id) or not takes_part(exchange, holder)
+    })
+    and any tenant in 0..land.tenants.size {
+      block_count(land, now, tenant) < block_count(land, was, tenant)
+    }
+}
+
+pub spec fn takes_part(exchange: Exchange, tenant: Int) -> Bool {
+  any transfer in exchange.transfers { transfer.from == tenant or transfer.to == tenant }
+}
+
+pub spec fn at_start(land: Land) -> [TenantId] { land.parcels.map(parcel => parcel.tenant) }
+
+// The tenant of each parcel after these transfers.
+pub spec fn moved(was: [TenantId], transfers: [Transfer]) -> [TenantId] {
+  claim result.size == was.size
+
+  last = transfers.last() else return was
+  now = moved(was, transfers[..transfers.size - 1])
+  if last.parcel < now.size { now.with_item_at(last.parcel, last.to) } else { now }
+}
+
+// In millionths of a point.
+pub spec fn value_held(land: Land, holders: [TenantId], tenant: Int) -> Int {
+  opaque
+  range_list(0, land.parcels.size).sum(id => share(land, holders, tenant, id))
+}
+
+pub spec fn share(land: Land, holders: [TenantId], tenant: Int, id: Int) -> Int {
+  if holders.get(id) == tenant and land.parcels.get(id) is some(parcel) {
+    parcel.area.units * parcel.soil.units
+  } else {
+    0
+  }
+}
