@@ -29,6 +29,33 @@ pub fn Exchange.involves(self, tenant: TenantId) -> Bool {
   @transfers.any(transfer => transfer.from == tenant or transfer.to == tenant)
 }
 
+// Those who give come first, in the order of the transfers.
+pub fn Exchange.participants(self) -> List<TenantId> {
+  claim result.all_distinct(tenant => tenant)
+  claim every tenant in result { @involves(tenant) }
+  claim every transfer in @transfers { result.has(transfer.from) and result.has(transfer.to) }
+
+  var tenants = List<TenantId>()
+  for at, transfer in @transfers {
+    invariant tenants.all_distinct(tenant => tenant)
+      and every tenant in tenants { @involves(tenant) }
+    invariant every done in @transfers[..at] { tenants.has(done.from) }
+
+    tenants.push_unique(transfer.from)
+  }
+
+  for at, transfer in @transfers {
+    invariant tenants.all_distinct(tenant => tenant)
+      and every tenant in tenants { @involves(tenant) }
+    invariant every done in @transfers { tenants.has(done.from) }
+    invariant every done in @transfers[..at] { tenants.has(done.to) }
+
+    tenants.push_unique(transfer.to)
+  }
+
+  tenants
+}
+
 // The first day on which every lease among these transfers has ended.
 pub fn leases_allow(land: Land, transfers: [Transfer]) -> time.Date {
   days = transfers.map(

@@ -5,7 +5,8 @@ import ./blocks { block_count, has_access, marks_blocks }
 import ./exchange { Exchange, Terms, Transfer, is_tolerable }
 import ./land { Land, ParcelId, Points, TenantId }
 import ./rules {
-  at_start, can_hand_over, is_fair, is_fair_outcome, moved, respects_leases, share, value_held,
+  at_start, can_hand_over, is_fair, is_fair_outcome, is_in_period, takes_part, moved,
+  respects_leases, share, value_held,
 }
 
 pub type Breach =
@@ -54,6 +55,48 @@ pub type Plan {
   // Exchanges are in date order, and none takes a parcel before its lease has ended.
   claim every at in 1..@steps.size { @steps[at - 1].exchange.date <= @steps[at].exchange.date }
   claim every step in @steps { respects_leases(@land, step.exchange) }
+  claim every step in @steps { is_in_period(@terms, step.exchange.date) }
+
+  // The last holdings are what the steps make of the first, and no parcel moves twice.
+  claim @after.holders == holders_after(@land, @steps)
+  claim carries_out(all_transfers(@steps), @before.holders, @after.holders)
+  claim all_transfers(@steps).all_distinct(transfer => transfer.parcel)
+  claim every transfer in all_transfers(@steps) { transfer.from != transfer.to }
+
+  // Each step is fair after those before it, and has the block counts of that moment.
+  claim every at, step in @steps {
+    is_sound(@land, @terms, holders_after(@land, @steps[..at]), step)
+  }
+
+pub spec fn all_transfers(steps: [Step]) -> [Transfer] {
+  steps.flat_map(step => step.exchange.transfers)
+}
+
+pub spec fn holders_after(land: Land, steps: [Step]) -> [TenantId] {
+  last = steps.last() else return at_start(land)
+  moved(holders_after(land, steps[..steps.size - 1]), last.exchange.transfers)
+}
+
+pub spec fn is_sound(land: Land, terms: Terms, was: [TenantId], step: Step) -> Bool {
+  opaque
+  now = moved(was, step.exchange.transfers)
+  is_fair(land, terms, was, step.exchange)
+    and lists_participants(step.changes, step.exchange)
+    and every change in step.changes {
+      change.blocks_before == block_count(land, was, change.tenant)
+        and change.blocks_after == block_count(land, now, change.tenant)
+    }
+}
+
+// Each participant has one change, and nobody else has any.
+pub spec fn lists_participants(listed: [Change], exchange: Exchange) -> Bool {
+  listed.all_distinct(change => change.tenant)
+    and (every change in listed { takes_part(exchange, change.tenant) })
+    and every transfer in exchange.transfers {
+      (any change in listed { change.tenant == transfer.from })
+        and any change in listed { change.tenant == transfer.to }
+    }
+}
 
 // Each parcel has exactly one of the tenants, and everything else follows from that.
 pub spec fn describes(land: Land, holdings: Holdings) -> Bool {
@@ -237,10 +280,13 @@ fn hand_over(land: Land, holders: [TenantId], transfers: [Transfer]) -> List<Ten
 }
 
 fn changes(exchange: Exchange, before: Holdings, after: Holdings) -> List<Change> {
-  var tenants = List<TenantId>()
-  for transfer in exchange.transfers { tenants.push_unique(transfer.from) }
-  for transfer in exchange.transfers { tenants.push_unique(transfer.to) }
-  tenants.map(tenant => Change {
+  claim lists_participants(result, exchange)
+  claim every change in result {
+    before.block_counts.get(change.tenant) == change.blocks_before
+      and after.block_counts.get(change.tenant) == change.blocks_after
+  }
+
+  exchange.participants().map(tenant => Change {
     tenant,
     blocks_before: before.block_counts[tenant],
     blocks_after: after.block_counts[tenant],

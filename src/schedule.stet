@@ -21,6 +21,8 @@ type Schedule {
 }
 
 pub fn propose(land: Land, terms: Terms, max_size: CircleSize) -> Plan {
+  claim result.land == land and result.terms == terms
+
   var plan = Plan(land, terms)
   for exchange in date_circles(land, terms, search.find_circles(land, terms, max_size)) {
     plan.add(exchange) catch breach { panic("a proposed exchange broke a rule: {breach}") }
