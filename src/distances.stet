@@ -1,29 +1,111 @@
 // How far each parcel is from a tenant's nearest farmyard, in borders to cross over anyone's land.
+part proofs/distances
+
+import ./blocks { Steps }
 import ./land { Land, ParcelId, TenantId }
 
 // A parcel that no chain of borders leads to is `beyond` away, which is further than any other.
-pub type Distances { steps: List<u32>, beyond: u32 }
+pub type Distances { pub readonly steps: List<u32>, pub readonly beyond: u32 }
+
+pub spec fn is_yard(land: Land, tenant: Int, id: Int) -> Bool {
+  land.parcels.get(id) is some(parcel) and parcel.tenant == tenant and parcel.tenure is :farmyard
+}
+
+// Whether one of the tenant's farmyards is at most `count` borders from the parcel.
+pub spec fn is_within(land: Land, tenant: Int, id: Int, count: Int) -> Bool {
+  if count < 0 or not 0 <= id < land.neighbors.size { return false }
+  is_yard(land, tenant, id)
+    or any next in land.neighbors[id] { is_within(land, tenant, next, count - 1) }
+}
+
+pub spec fn is_exactly(land: Land, tenant: Int, id: Int, count: Int) -> Bool {
+  is_within(land, tenant, id, count) and not is_within(land, tenant, id, count - 1)
+}
+
+// What it means for distances to be right. `beyond` is one more than the furthest linked parcel's.
+pub spec fn measures(land: Land, tenant: Int, distances: Distances) -> Bool {
+  opaque
+  distances.steps.size == land.parcels.size
+    and (distances.beyond == 0 or any count in distances.steps { count == distances.beyond - 1 })
+    and every id, count in distances.steps {
+      if count < distances.beyond {
+        is_exactly(land, tenant, id, count)
+      } else {
+        count == distances.beyond
+          and every steps: Steps { not is_within(land, tenant, id, steps.count) }
+      }
+    }
+}
 
 pub fn Distances.new(land: Land, tenant: TenantId) -> Distances {
+  claim result.steps.size == land.parcels.size and measures(land, tenant, result)
+
   var found = List<u32?>.filled(land.parcels.size, none), ring = List<ParcelId>()
   for id, parcel in land.parcels {
-    if parcel.tenant == tenant and parcel.tenure is :farmyard { ring.push(id) }
+    invariant found.size == land.parcels.size and lists_ring(found, 0, ring)
+    invariant every each, count in found {
+      if each < id and is_yard(land, tenant, each) { count == 0 } else { count is none }
+    }
+
+    if parcel.tenant == tenant and parcel.tenure is :farmyard {
+      found[id] = 0
+      ring.push(id)
+    }
   }
 
   var beyond: u32 = 0
-  for id in ring { found[id] = 0 }
   while not ring.is_empty() {
+    invariant has_rings(land, tenant, found, beyond) and lists_ring(found, beyond, ring)
+    invariant beyond == 0 or any count in found { count == beyond - 1 }
+
+    ring = next_ring(land, tenant, ring, beyond, edit found)
     beyond += 1
-    for id in replace(edit ring, []) {
-      for next in land.neighbors[id] {
-        if found[next] is not none { continue }
-        found[next] = beyond
-        ring.push(next)
-      }
+  }
+
+  prove every id, count in found {
+    if count is none {
+      every steps: Steps { not is_within(land, tenant, id, steps.count) }
+    }
+  } by {
+    prove every steps: Steps { not is_within(land, tenant, id, steps.count) } by {
+      out_of_reach(land, tenant, found, beyond, id, steps.count)
     }
   }
 
   Distances { steps: found.map(steps => steps else beyond), beyond }
+}
+
+// Marks and returns the parcels that are one border further out than `ring`, which is `count` away.
+fn next_ring(
+  land: Land,
+  tenant: TenantId,
+  ring: [ParcelId],
+  count: u32,
+  edit found: List<u32?>,
+) -> List<ParcelId> {
+  proved require has_rings(land, tenant, found, count) and lists_ring(found, count, ring)
+  claim has_rings(land, tenant, found, count + 1) and lists_ring(found, count + 1, result)
+  claim every id, was in old found { was is none or found[id] == was }
+
+  spec first = found
+  var outer = List<ParcelId>()
+  for done, id in ring {
+    invariant is_growing(land, tenant, first, found, count) and lists_ring(found, count + 1, outer)
+    invariant every each in ring[..done] { is_surrounded(land, found, each) }
+
+    for at, next in land.neighbors[id] {
+      invariant is_growing(land, tenant, first, found, count)
+        and lists_ring(found, count + 1, outer)
+      invariant every each in ring[..done] { is_surrounded(land, found, each) }
+      invariant every each in land.neighbors[id][..at] { found[each] is not none }
+
+      if found[next] is not none { continue }
+      found[next] = count + 1
+      outer.push(next)
+    }
+  }
+
+  outer
 }
 
 pub fn Distances.to(self, id: ParcelId) -> Int { @steps[id] }
