@@ -2,11 +2,12 @@
 // trusts nothing of the search that proposes them.
 import time
 import ./blocks { block_count, has_access, marks_blocks }
+import ./distances { Distances, measures }
 import ./exchange { Exchange, Terms, Transfer, is_tolerable }
 import ./land { Land, ParcelId, Points, TenantId }
 import ./rules {
-  at_start, can_hand_over, is_fair, is_fair_outcome, is_in_period, takes_part, moved,
-  respects_leases, share, value_held,
+  area_held, at_start, can_hand_over, is_fair, is_fair_outcome, is_in_period, keeps_near, moved,
+  own_area, own_travel, own_value, respects_leases, takes_part, travel, value_held,
 }
 
 pub type Breach =
@@ -17,6 +18,7 @@ pub type Breach =
   | no_access
   | value_outside_tolerance
   | saves_no_block
+  | further_from_farmyard
 
 // Who farms what, at one time.
 pub data Holdings {
@@ -34,10 +36,15 @@ pub data Change { tenant: TenantId, blocks_before: Int, blocks_after: Int }
 pub type Plan {
   pub readonly land: Land,
   pub readonly terms: Terms,
+  pub readonly distances: List<Distances>,  // by tenant
   pub readonly before: Holdings,
   pub readonly after: Holdings,
   pub readonly steps: List<Step>,
 }
+  claim @distances.size == @land.tenants.size and every tenant, own in @distances {
+    own.steps.size == @land.parcels.size and measures(@land, tenant, own)
+  }
+
   claim describes(@land, @before) and describes(@land, @after)
   claim @before.holders == at_start(@land)
 
@@ -65,7 +72,7 @@ pub type Plan {
 
   // Each step is fair after those before it, and has the block counts of that moment.
   claim every at, step in @steps {
-    is_sound(@land, @terms, holders_after(@land, @steps[..at]), step)
+    is_sound(@land, @terms, @distances, holders_after(@land, @steps[..at]), step)
   }
 
 pub spec fn all_transfers(steps: [Step]) -> [Transfer] {
@@ -77,10 +84,16 @@ pub spec fn holders_after(land: Land, steps: [Step]) -> [TenantId] {
   moved(holders_after(land, steps[..steps.size - 1]), last.exchange.transfers)
 }
 
-pub spec fn is_sound(land: Land, terms: Terms, was: [TenantId], step: Step) -> Bool {
+pub spec fn is_sound(
+  land: Land,
+  terms: Terms,
+  distances: [Distances],
+  was: [TenantId],
+  step: Step,
+) -> Bool {
   opaque
   now = moved(was, step.exchange.transfers)
-  is_fair(land, terms, was, step.exchange)
+  is_fair(land, terms, distances, was, step.exchange)
     and lists_participants(step.changes, step.exchange)
     and every change in step.changes {
       change.blocks_before == block_count(land, was, change.tenant)
@@ -138,7 +151,7 @@ fn add_up_values(land: Land, holders: [TenantId]) -> List<Points> {
   for id, parcel in land.parcels {
     invariant every tenant, value in values {
       value >= 0
-        and value.units == range_list(0, id).sum(each => share(land, holders, tenant, each))
+        and value.units == range_list(0, id).sum(each => own_value(land, holders, tenant, each))
     }
 
     values[holders[id]] += parcel.value()
@@ -152,14 +165,15 @@ pub fn Plan.new(take land: Land, terms: Terms) -> Plan {
   claim result.after == result.before and result.steps.is_empty()
 
   before = Holdings.of(land, land.first_holders())
-  Plan { land, terms, after: before, before, steps: [] }
+  distances = List.filled_by(land.tenants.size, tenant => Distances(land, tenant))
+  Plan { land, terms, distances, after: before, before, steps: [] }
 }
 
 // Carries out the exchange after those that are in the plan, or fails with a rule that it breaks.
 pub fn Plan.add(edit self, exchange: Exchange) {
   // It accepts every fair exchange that comes in date order, and no other.
   claim succeeds
-    == (is_fair(@land, @terms, old @after.holders, exchange)
+    == (is_fair(@land, @terms, @distances, old @after.holders, exchange)
       and comes_last(old @steps, exchange.date))
   claim if fails { identical(self, old self) }
   claim identical(self, Plan { ..old self, after: @after, steps: @steps })
@@ -200,7 +214,7 @@ pub spec fn comes_last(steps: [Step], date: time.Date) -> Bool {
 
 // The holdings that the exchange would leave.
 fn Plan.try_out(self, exchange: Exchange) -> Holdings {
-  claim succeeds == is_fair(@land, @terms, @after.holders, exchange)
+  claim succeeds == is_fair(@land, @terms, @distances, @after.holders, exchange)
   claim if succeeds {
     describes(@land, result)
       and result.holders == moved(@after.holders, exchange.transfers)
@@ -214,6 +228,7 @@ fn Plan.try_out(self, exchange: Exchange) -> Holdings {
 
   after = Holdings.of(@land, hand_over(@land, @after.holders, exchange.transfers))
   @check_outcome(exchange, after)
+  @check_distances(exchange, after)
   after
 }
 
@@ -222,6 +237,11 @@ fn Plan.check_outcome(self, exchange: Exchange, after: Holdings) {
   claim succeeds == is_fair_outcome(@land, @terms, exchange, @after.holders, after.holders)
 
   for tenant in 0..@land.tenants.size {
+    invariant every done in 0..tenant {
+      after.block_counts[done] <= @after.block_counts[done]
+        and is_tolerable(@terms.tolerance, @before.values[done].units, after.values[done].units)
+    }
+
     if after.block_counts[tenant] > @after.block_counts[tenant] { fail Breach.more_blocks }
     if not @terms.tolerates(@before.values[tenant], after.values[tenant]) {
       fail Breach.value_outside_tolerance
@@ -233,6 +253,41 @@ fn Plan.check_outcome(self, exchange: Exchange, after: Holdings) {
   }
 
   if after.block_counts == @after.block_counts { fail Breach.saves_no_block }
+}
+
+fn Plan.check_distances(self, exchange: Exchange, after: Holdings) {
+  proved require describes(@land, after)
+  claim succeeds == keeps_near(@land, @distances, exchange, @after.holders, after.holders)
+
+  for tenant, own in @distances {
+    if after.block_counts[tenant] < @after.block_counts[tenant] or not exchange.involves(tenant) {
+      continue
+    }
+
+    (area_before, travel_before) = spread(@land, own, @after.holders, tenant)
+    (area_after, travel_after) = spread(@land, own, after.holders, tenant)
+    if travel_after * area_before > travel_before * area_after { fail Breach.further_from_farmyard }
+  }
+}
+
+// The tenant's area and travel.
+fn spread(land: Land, own: Distances, holders: [TenantId], tenant: TenantId) -> (i128, i128) {
+  require holders.size == land.parcels.size, own.steps.size == holders.size
+  claim result.0 == area_held(land, holders, tenant)
+    and result.1 == travel(land, own, holders, tenant)
+
+  var area: i128 = 0, weighted: i128 = 0
+  for id, holder in holders {
+    invariant area == range_list(0, id).sum(each => own_area(land, holders, tenant, each))
+    invariant weighted
+      == range_list(0, id).sum(each => own_travel(land, own, holders, tenant, each))
+
+    if holder != tenant { continue }
+    area += land.parcels[id].area.units
+    weighted += i128(land.parcels[id].area.units) * own.to(id)
+  }
+
+  (area, weighted)
 }
 
 fn Plan.is_free(self, id: ParcelId, date: time.Date) -> Bool {

@@ -1,5 +1,7 @@
-import ./helpers { day, sketch, sketch_with, swap_of, terms }
+import random
+import ./helpers { day, random_job, sketch, sketch_with, swap_of, terms }
 import ./land { Tenure }
+import ./model
 
 fn try_swap(land: Land, a: ParcelId, b: ParcelId, date: Str = "2027-10-01") -> Breach? {
   var plan = Plan(land, terms(5))
@@ -24,6 +26,17 @@ test "one tenant's gain doesn't make up for splitting another's block" {
 test "an exchange has to save somebody a block, but not everybody" {
   expect try_swap(sketch("ABC"), 0, 1) == :saves_no_block
   expect try_swap(sketch("ABA"), 0, 1) is none
+}
+
+test "only a participant who saves a block may be moved further from the farmyard" {
+  (picture, gives, takes, breach) = each(
+    ("ACBAB", 3, 4, some(Breach.further_from_farmyard)),
+    ("ACBAB", 3, 2, none),
+    ("ACACBA", 2, 4, none),
+  )
+
+  land = sketch_with(picture, (id, edit parcel) => if id == 0 { parcel.tenure = :farmyard })
+  expect try_swap(land, gives, takes) == breach
 }
 
 test "a field can't be cut off from the road, or be received without access" {
@@ -84,4 +97,28 @@ test "exchanges are in date order, and inside the agreed period" {
   expect plan.add(swap_of(plan.land, 0, 1, each("2027-12-31", "2029-01-01"))) fails :out_of_order
   plan.add(swap_of(plan.land, 0, 1, "2028-12-31"))
   expect plan.add(swap_of(plan.land, 2, 3, "2028-12-30")) fails :out_of_order
+}
+
+// The claims say that a plan follows rules.stet. This says that the model reads the rules alike.
+test "a plan accepts just the swaps that the model does, one after another" (seed: u64) {
+  job = random_job(seed)
+  var rng = random.new(seed), plan = Plan(job.land, job.terms), today = job.terms.first_day
+  for _ in 0..60 {
+    was = copy plan.after.holders
+    (a, b) = (rng.below(was.size), rng.below(was.size))
+    date = today.plus_days(rng.choice([-1, 0, 0, 1, 365, 730, 1096]) else 0) else return
+    var now = copy was
+    now.swap(a, b)
+    are_free = [a, b].all(
+      id => was[id] == job.land.parcels[id].tenant and model.may_move(job.land, job.terms, id, date)
+    )
+    is_right = date >= today
+      and are_free
+      and model.blocks_saved(job.land, job.terms, was, now) is some(saved)
+      and saved > 0
+
+    plan.add(swap_of(job.land, a, b, "{date}")) catch _ {}
+    expect plan.after.holders == if is_right { now } else { was }
+    if is_right { today = date }
+  }
 }

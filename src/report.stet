@@ -1,6 +1,5 @@
 // Writes a plan out for the agent and the tenants to read.
 import unicode
-import ./distances { Distances }
 import ./exchange { Percent, Transfer }
 import ./land { Hectares, Land, ParcelId, Points }
 import ./plan { Holdings, Plan, Step }
@@ -13,8 +12,8 @@ data Holding { blocks: List<Block>, value: Points, distance: F64? }
 data Block { parcels: List<ParcelId>, area: Hectares, has_access: Bool }
 
 pub fn write(plan: Plan) -> Text {
-  before = by_tenant(plan.land, plan.before)
-  after = by_tenant(plan.land, plan.after)
+  before = by_tenant(plan, plan.before)
+  after = by_tenant(plan, plan.after)
   var sections: List<Text> = [heading(plan), "HOLDINGS BEFORE\n" + holdings(plan.land, before)]
   if plan.steps.is_empty() {
     sections.push("No exchange was found that joins fields and keeps the rules.\n")
@@ -26,7 +25,8 @@ pub fn write(plan: Plan) -> Text {
   sections.join("\n") + warnings(plan.land, after)
 }
 
-fn by_tenant(land: Land, state: Holdings) -> List<Holding> {
+fn by_tenant(plan: Plan, state: Holdings) -> List<Holding> {
+  land = plan.land
   var owned = List.filled(land.tenants.size, List<ParcelId>())
   for id, holder in state.holders { owned[holder].push(id) }
   List.filled_by(owned.size, tenant => {
@@ -39,7 +39,7 @@ fn by_tenant(land: Land, state: Holdings) -> List<Holding> {
     Holding {
       blocks: blocks.sorted_by(block => -block.area.units),
       value: state.values[tenant],
-      distance: Distances(land, tenant).average(land, owned[tenant]),
+      distance: plan.distances[tenant].average(land, owned[tenant]),
     }
   })
 }

@@ -1,16 +1,25 @@
 // What makes an exchange fair. Nothing here runs: these are the terms in which a plan's claims are
 // stated. `was` and `now` have the tenant of each parcel, before an exchange and after it.
+// `distances` is by tenant.
 import time
 import ./blocks { block_count, has_access }
+import ./distances { Distances }
 import ./exchange { Exchange, Terms, Transfer, is_tolerable }
 import ./land { Land, TenantId }
 
-pub spec fn is_fair(land: Land, terms: Terms, was: [TenantId], exchange: Exchange) -> Bool {
+pub spec fn is_fair(
+  land: Land,
+  terms: Terms,
+  distances: [Distances],
+  was: [TenantId],
+  exchange: Exchange,
+) -> Bool {
   opaque
   is_in_period(terms, exchange.date)
     and respects_leases(land, exchange)
     and can_hand_over(land, was, exchange.transfers)
     and is_fair_outcome(land, terms, exchange, was, moved(was, exchange.transfers))
+    and keeps_near(land, distances, exchange, was, moved(was, exchange.transfers))
 }
 
 pub spec fn is_in_period(terms: Terms, date: time.Date) -> Bool {
@@ -61,6 +70,34 @@ pub spec fn is_fair_outcome(
     }
 }
 
+// A participant who saves no block isn't moved further from the farmyard.
+pub spec fn keeps_near(
+  land: Land,
+  distances: [Distances],
+  exchange: Exchange,
+  was: [TenantId],
+  now: [TenantId],
+) -> Bool {
+  every tenant, own in distances {
+    if takes_part(exchange, tenant)
+        and block_count(land, now, tenant) >= block_count(land, was, tenant) {
+      not is_further(land, own, tenant, was, now)
+    }
+  }
+}
+
+// The average distance is travel divided by area, and this compares two without dividing.
+pub spec fn is_further(
+  land: Land,
+  own: Distances,
+  tenant: Int,
+  was: [TenantId],
+  now: [TenantId],
+) -> Bool {
+  travel(land, own, now, tenant) * area_held(land, was, tenant)
+    > travel(land, own, was, tenant) * area_held(land, now, tenant)
+}
+
 pub spec fn takes_part(exchange: Exchange, tenant: Int) -> Bool {
   any transfer in exchange.transfers { transfer.from == tenant or transfer.to == tenant }
 }
@@ -76,13 +113,43 @@ pub spec fn moved(was: [TenantId], transfers: [Transfer]) -> [TenantId] {
   if last.parcel < now.size { now.with_item_at(last.parcel, last.to) } else { now }
 }
 
+// In square metres, and 0 if the parcel isn't the tenant's.
+pub spec fn own_area(land: Land, holders: [TenantId], tenant: Int, id: Int) -> Int {
+  if holders.get(id) == tenant and land.parcels.get(id) is some(parcel) {
+    parcel.area.units
+  } else {
+    0
+  }
+}
+
+pub spec fn area_held(land: Land, holders: [TenantId], tenant: Int) -> Int {
+  opaque
+  range_list(0, land.parcels.size).sum(id => own_area(land, holders, tenant, id))
+}
+
+// The sum of each square metre's distance from the farmyard.
+pub spec fn travel(land: Land, own: Distances, holders: [TenantId], tenant: Int) -> Int {
+  opaque
+  range_list(0, land.parcels.size).sum(id => own_travel(land, own, holders, tenant, id))
+}
+
+pub spec fn own_travel(
+  land: Land,
+  own: Distances,
+  holders: [TenantId],
+  tenant: Int,
+  id: Int,
+) -> Int {
+  own_area(land, holders, tenant, id) * (own.steps.get(id) else 0)
+}
+
 // In millionths of a point.
 pub spec fn value_held(land: Land, holders: [TenantId], tenant: Int) -> Int {
   opaque
-  range_list(0, land.parcels.size).sum(id => share(land, holders, tenant, id))
+  range_list(0, land.parcels.size).sum(id => own_value(land, holders, tenant, id))
 }
 
-pub spec fn share(land: Land, holders: [TenantId], tenant: Int, id: Int) -> Int {
+pub spec fn own_value(land: Land, holders: [TenantId], tenant: Int, id: Int) -> Int {
   if holders.get(id) == tenant and land.parcels.get(id) is some(parcel) {
     parcel.area.units * parcel.soil.units
   } else {

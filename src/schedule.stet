@@ -23,8 +23,10 @@ type Schedule {
 pub fn propose(land: Land, terms: Terms, max_size: CircleSize) -> Plan {
   claim result.land == land and result.terms == terms
 
+  // The plan comes last, so that its distances don't take up memory beside those of the farms.
+  exchanges = date_circles(land, terms, search.find_circles(land, terms, max_size))
   var plan = Plan(land, terms)
-  for exchange in date_circles(land, terms, search.find_circles(land, terms, max_size)) {
+  for exchange in exchanges {
     plan.add(exchange) catch breach { panic("a proposed exchange broke a rule: {breach}") }
   }
 
