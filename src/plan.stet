@@ -1,13 +1,14 @@
 // A plan is a series of exchanges in date order, each of which has passed the rules. This module
 // trusts nothing of the search that proposes them.
 import time
-import ./blocks { block_count, has_access, marks_blocks }
+import ./blocks { block_count, has_access }
 import ./distances { Distances, measures }
 import ./exchange { Exchange, Terms, Transfer, is_tolerable }
-import ./land { Land, ParcelId, Points, TenantId }
+import ./holdings { Holdings, describes, spread }
+import ./land { Land, ParcelId, TenantId }
 import ./rules {
-  area_held, at_start, can_hand_over, is_fair, is_fair_outcome, is_in_period, keeps_near, moved,
-  own_area, own_travel, own_value, respects_leases, takes_part, travel, value_held,
+  at_start, can_hand_over, is_fair, is_fair_outcome, is_in_period, keeps_near, moved,
+  respects_leases, takes_part,
 }
 
 pub type Breach =
@@ -19,15 +20,6 @@ pub type Breach =
   | value_outside_tolerance
   | saves_no_block
   | further_from_farmyard
-
-// Who farms what, at one time.
-pub data Holdings {
-  holders: List<TenantId>,  // by parcel
-  heads: List<ParcelId>,    // by parcel
-  has_access: List<Bool>,   // by parcel
-  block_counts: List<Int>,  // by tenant
-  values: List<Points>,     // by tenant
-}
 
 // An exchange, and the number of blocks that each participant has before and after it.
 pub data Step { exchange: Exchange, changes: List<Change> }
@@ -109,55 +101,6 @@ pub spec fn lists_participants(listed: [Change], exchange: Exchange) -> Bool {
       (any change in listed { change.tenant == transfer.from })
         and any change in listed { change.tenant == transfer.to }
     }
-}
-
-// Each parcel has exactly one of the tenants, and everything else follows from that.
-pub spec fn describes(land: Land, holdings: Holdings) -> Bool {
-  marks_blocks(land, holdings.holders, holdings.heads)
-    and (every holder in holdings.holders { holder < land.tenants.size })
-    and holdings.has_access.size == land.parcels.size
-    and (every id, flag in holdings.has_access { flag == has_access(land, holdings.holders, id) })
-    and holdings.block_counts.size == land.tenants.size
-    and holdings.values.size == land.tenants.size
-    and every tenant in 0..land.tenants.size {
-      holdings.block_counts[tenant] == block_count(land, holdings.holders, tenant)
-        and holdings.values[tenant].units == value_held(land, holdings.holders, tenant)
-        and holdings.values[tenant] >= 0
-    }
-}
-
-fn Holdings.of(land: Land, take holders: List<TenantId>) -> Holdings {
-  require holders.size == land.parcels.size, holders.all(holder => holder < land.tenants.size)
-  claim result.holders == old holders and describes(land, result)
-
-  heads = blocks.find_heads(land, holders)
-  Holdings {
-    has_access: blocks.find_access(land, holders, heads),
-    block_counts: blocks.count_blocks(land, holders, heads),
-    values: add_up_values(land, holders),
-    holders,
-    heads,
-  }
-}
-
-fn add_up_values(land: Land, holders: [TenantId]) -> List<Points> {
-  require holders.size == land.parcels.size
-  claim result.size == land.tenants.size
-  claim every tenant, value in result {
-    value >= 0 and value.units == value_held(land, holders, tenant)
-  }
-
-  var values = List.filled(land.tenants.size, Points(0))
-  for id, parcel in land.parcels {
-    invariant every tenant, value in values {
-      value >= 0
-        and value.units == range_list(0, id).sum(each => own_value(land, holders, tenant, each))
-    }
-
-    values[holders[id]] += parcel.value()
-  }
-
-  values
 }
 
 pub fn Plan.new(take land: Land, terms: Terms) -> Plan {
@@ -268,26 +211,6 @@ fn Plan.check_distances(self, exchange: Exchange, after: Holdings) {
     (area_after, travel_after) = spread(@land, own, after.holders, tenant)
     if travel_after * area_before > travel_before * area_after { fail Breach.further_from_farmyard }
   }
-}
-
-// The tenant's area and travel.
-fn spread(land: Land, own: Distances, holders: [TenantId], tenant: TenantId) -> (i128, i128) {
-  require holders.size == land.parcels.size, own.steps.size == holders.size
-  claim result.0 == area_held(land, holders, tenant)
-    and result.1 == travel(land, own, holders, tenant)
-
-  var area: i128 = 0, weighted: i128 = 0
-  for id, holder in holders {
-    invariant area == range_list(0, id).sum(each => own_area(land, holders, tenant, each))
-    invariant weighted
-      == range_list(0, id).sum(each => own_travel(land, own, holders, tenant, each))
-
-    if holder != tenant { continue }
-    area += land.parcels[id].area.units
-    weighted += i128(land.parcels[id].area.units) * own.to(id)
-  }
-
-  (area, weighted)
 }
 
 fn Plan.is_free(self, id: ParcelId, date: time.Date) -> Bool {

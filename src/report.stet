@@ -1,8 +1,9 @@
 // Writes a plan out for the agent and the tenants to read.
 import unicode
 import ./exchange { Percent, Transfer }
+import ./holdings { Holdings }
 import ./land { Hectares, Land, ParcelId, Points }
-import ./plan { Holdings, Plan, Step }
+import ./plan { Plan, Step }
 import ./rents
 
 type Hundredths = Decimal(2)
