@@ -79,10 +79,13 @@ fn flood(
   var pending: List<ParcelId> = [head]
   is_seen[head] = true
   while pending.pop() is some(from) {
+    decreases is_seen.count(flag => not flag) + pending.size
     invariant is_underway(land, holders, heads, is_seen, pending) and is_seen[head]
     invariant every id in 0..head { is_seen[id] }
 
+    spec work_left = is_seen.count(flag => not flag) + pending.size
     for at, next in land.neighbors[from] {
+      invariant is_seen.count(flag => not flag) + pending.size == work_left
       invariant is_underway(land, holders, heads, is_seen, pending + [from]) and is_seen[head]
       invariant every id in 0..head { is_seen[id] }
       invariant every id in pending + [from] {

@@ -1,7 +1,7 @@
 // Works out each tenant's blocks, access, land value and distance from who holds which parcel.
 import ./blocks { block_count, has_access, marks_blocks }
 import ./distances { Distances }
-import ./land { Land, ParcelId, Points, TenantId }
+import ./land { Land, ParcelId, Points, TenantId, max_area, max_soil }
 import ./rules { area_held, own_area, own_travel, own_value, travel, value_held }
 
 // Who farms what, at one time.
@@ -56,6 +56,10 @@ fn add_up_values(land: Land, holders: [TenantId]) -> List<Points> {
         and value.units == range_list(0, id).sum(each => own_value(land, holders, tenant, each))
     }
 
+    invariant every value in values { value.units <= land.area_before(id) * max_soil.units }
+
+    proof land.area_grows(id)
+    prove parcel.area.units * parcel.soil.units <= parcel.area.units * max_soil.units
     values[holders[id]] += parcel.value()
   }
 
@@ -68,13 +72,16 @@ pub fn spread(land: Land, own: Distances, holders: [TenantId], tenant: TenantId)
   require holders.size == land.parcels.size, own.steps.size == holders.size
   claim result.0 == area_held(land, holders, tenant)
     and result.1 == travel(land, own, holders, tenant)
+  claim 0 <= result.0 <= max_area.units and 0 <= result.1 <= max_area.units << 32
 
   var area: i128 = 0, weighted: i128 = 0
   for id, holder in holders {
     invariant area == range_list(0, id).sum(each => own_area(land, holders, tenant, each))
     invariant weighted
       == range_list(0, id).sum(each => own_travel(land, own, holders, tenant, each))
+    invariant 0 <= area <= land.area_before(id) and 0 <= weighted <= area << 32
 
+    proof land.area_grows(id)
     if holder != tenant { continue }
     area += land.parcels[id].area.units
     weighted += i128(land.parcels[id].area.units) * own.to(id)

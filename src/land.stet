@@ -49,6 +49,7 @@ pub type Land {
 }
   claim every parcel in @parcels { parcel.tenant < @tenants.size }
   claim @neighbors.size == @parcels.size and are_mutual(@neighbors)
+  claim @parcels.sum(parcel => parcel.area.units) <= max_area.units
 
 pub spec fn are_mutual(neighbors: [List<ParcelId>]) -> Bool {
   every a in 0..neighbors.size {
@@ -64,6 +65,7 @@ pub fn Land.new(
 ) -> Land {
   require parcels.all(parcel => parcel.tenant < tenants.size)
   require borders.all(((a, b)) => a < parcels.size and b < parcels.size)
+  require parcels.sum(parcel => parcel.area.units) <= max_area.units
   claim result.tenants == old tenants and result.parcels == old parcels
   claim every a: ParcelId, b: ParcelId {
     if a < result.parcels.size {
@@ -82,3 +84,16 @@ pub fn Land.new(
 
 // The tenant of each parcel before any exchange.
 pub fn Land.first_holders(self) -> List<TenantId> { @parcels.map(parcel => parcel.tenant) }
+
+// The area of the parcels before this one, in square metres.
+pub spec fn Land.area_before(self, id: Int) -> Int {
+  require 0 <= id <= @parcels.size
+
+  @parcels[..id].sum(parcel => parcel.area.units)
+}
+
+// A running total over the parcels stays inside the limit on their area.
+pub proof fn Land.area_grows(self, id: Int) {
+  require 0 <= id < @parcels.size
+  claim @area_before(id + 1) == @area_before(id) + @parcels[id].area.units <= max_area.units
+}

@@ -114,6 +114,9 @@ pub fn Plan.new(take land: Land, terms: Terms) -> Plan {
 
 // Carries out the exchange after those that are in the plan, or fails with a rule that it breaks.
 pub fn Plan.add(edit self, exchange: Exchange) {
+  claim never panics
+  claim terminates
+
   // It accepts every fair exchange that comes in date order, and no other.
   claim succeeds
     == (is_fair(@land, @terms, @distances, old @after.holders, exchange)
