@@ -31,6 +31,13 @@ fn settle(
   }
 }
 
+// The parcels of each of the tenant's blocks.
+pub fn blocks(land: Land, holders: [TenantId], tenant: Int) -> List<List<Int>> {
+  ids = List.filled_by(holders.size, id => id)
+  labels = settle(land, ids, 0, (a, b) => holders[a] == holders[b])
+  ids.filter(id => holders[id] == tenant).group_by(id => labels[id]).values()
+}
+
 const unlinked = 9999
 
 // The borders to cross from each parcel to the tenant's nearest farmyard, or `unlinked`.

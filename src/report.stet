@@ -165,12 +165,19 @@ fn warnings(land: Land, after: [Holding]) -> Text {
 }
 
 fn percent_change(was: Points, now: Points) -> Percent {
+  // It's the nearest hundredth of a percent.
+  claim if was > 0 {
+    2 * (result.units * was.units - (now.units - was.units) * 10_000).abs() <= was.units
+  }
+
   if now == was { return 0 }
   hundredths = (now - was).units.mul_div(10_000, was.units, :half_up)
   Percent.units(hundredths else panic("a value changes by no more than the tolerance"))
 }
 
 fn rounded(value: Points) -> Hundredths {
+  claim if value >= 0 { -5000 < result.units * 10_000 - value.units <= 5000 }
+
   Hundredths.from_decimal(value, :half_up) else panic("dropping places can't overflow")
 }
 
