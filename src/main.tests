@@ -1,5 +1,7 @@
 // These tests run the real main on a simulated machine.
 import server/scenarios { CommandResult, run_command }
+import ./helpers { random_job }
+import ./land { Land }
 
 const village: [u8] = embed "../examples/village.csv"
 const village_plan: [u8] = embed "../examples/village.txt"
@@ -60,6 +62,36 @@ test "each option narrows the plan" with scenarios {
     expect village_with("--tolerance 5 --rate 7 --from 2040-01-01")
       .contains("1: a swap on 2040-01-01")
   })
+}
+
+// Lists each border on its later row.
+fn file_of(land: Land) -> Text {
+  var text: Text = headings
+  for id, parcel in land.parcels {
+    borders = land.neighbors[id].filter(other => other < id).map(other => land.parcels[other].name)
+    road = if parcel.has_road { "yes" } else { "no" }
+    tenure = match parcel.tenure {
+      :leased(last_day) => "{last_day},no,"
+      :fixed => "2020-01-01,yes,no"
+      :farmyard => ",,yes"
+    }
+
+    text.add("{parcel.name},{land.tenants[parcel.tenant]},{parcel.area},{parcel.soil},")
+    text.add("{borders.join(";")},{road},{tenure}\n")
+  }
+
+  text
+}
+
+// The tests against the model start from a job, so this carries them over to the command.
+test "a random job's file and options give that job's report" (seed: u64) with scenarios {
+  job = random_job(seed)
+  terms = job.terms
+  until = if terms.last_day is some(last_day) { " --until {last_day}" } else { "" }
+  period = "--from {terms.first_day}{until}"
+  options = "--tolerance {terms.tolerance} --rate {terms.rate} --circle {job.max_size} {period}"
+  expected = CommandResult { stdout: report.write(schedule.propose(job.land, terms, job.max_size)) }
+  with_tool(() => expect run_command("- {options}", input: file_of(job.land)) == expected)
 }
 
 test "the first day is today unless it's given" with scenarios {

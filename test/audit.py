@@ -113,18 +113,39 @@ def can_go_before(exchange, passed):
     return is_fair(exchange, holdings) and all(is_fair(other, carried_out(exchange, other.held)) for other in passed)
 
 
+def hectares(parcels):
+    return f"{sum(area[name] for name in parcels) / 100:.4f}"
+
+
+def points(parcels):
+    return f"{sum(value[name] for name in parcels) / 100:.2f}"
+
+
 def check_holdings(title):
     printed = defaultdict(set)
     for line in report.split(title + "\n")[1].split("\n\n")[0].splitlines():
         if line.startswith(" "):
-            printed[tenant].add(frozenset(re.findall(r"\d+/\d+", line)))
+            block = frozenset(re.findall(r"\d+/\d+", line))
+            printed[tenant].add(block)
+            assert line.split()[0] == hectares(block), line
+            assert line.endswith(" - no access") == (not block & roads), line
         else:
             tenant = line.split(":")[0]
+            assert int(line.split()[1]) == len(blocks_of(tenant)), line
+            assert line.endswith(f", {hectares(held[tenant])} ha, {points(held[tenant])} points"), line
     assert printed == {tenant: blocks_of(tenant) for tenant in held}, title
+
+
+def check_summary(tenant, parcels, blocks, largest, distance):
+    farm = standing(tenant, frozenset(parcels))
+    assert int(blocks) == farm.blocks, tenant
+    assert largest == max(map(hectares, blocks_in(parcels)), key=Fraction), tenant
+    assert abs(Fraction(distance) - farm.distance) <= Fraction(1, 20), tenant
 
 
 check_holdings("HOLDINGS BEFORE")
 first_value = {tenant: value_of(tenant) for tenant in held}
+first_held = {tenant: frozenset(held[tenant]) for tenant in held}
 first_blocks = sum(len(blocks_of(tenant)) for tenant in held)
 today, total_rent, exchanges = "2027-01-07", Counter(), []
 for section in report.split("HOLDINGS AFTER")[0].split("EXCHANGE ")[1:]:
@@ -146,6 +167,8 @@ for section in report.split("HOLDINGS AFTER")[0].split("EXCHANGE ")[1:]:
 
     for name, giver, taker in moves:
         assert name not in immovable and lease_end[name] < date, section
+        row = [name, giver, taker, hectares([name]), points([name]), lease_end[name]]
+        assert row in map(str.split, section.splitlines()), section
         held[giver].remove(name)
         held[taker].add(name)
         immovable.add(name)
@@ -167,6 +190,12 @@ for section in report.split("HOLDINGS AFTER")[0].split("EXCHANGE ")[1:]:
 check_holdings("HOLDINGS AFTER")
 summary = re.findall(r"^  (farm\S+) .*% +(\S+)$", report.split("SUMMARY")[1], re.M)
 assert {tenant: cents(amount) for tenant, amount in summary} == {tenant: total_rent[tenant] for tenant in held}
+for row in re.findall(r"^  farm.*", report.split("SUMMARY")[1], re.M):
+    tenant, *pairs, percent, _ = row.replace("->", "").split()
+    check_summary(tenant, first_held[tenant], *pairs[0::2])
+    check_summary(tenant, held[tenant], *pairs[1::2])
+    change = Fraction(value_of(tenant) - first_value[tenant], first_value[tenant]) * 100
+    assert abs(Fraction(percent.rstrip("%")) - change) <= Fraction(1, 200), row
 
 # A search that proposed little would keep every rule too.
 last_blocks = sum(len(blocks_of(tenant)) for tenant in held)

@@ -1,5 +1,5 @@
 #!/bin/sh
-# Runs the built program on a file, on a pipe, and on a file that isn't there.
+# Runs the built program on a file, on a pipe, on a file that isn't there, and onto a full disk.
 set -e
 
 cat > parcels.csv <<END
@@ -21,3 +21,10 @@ code=0
 "$PROGRAM" missing.csv $terms 2> err || code=$?
 [ "$code" = 2 ]
 grep -q 'no such file or folder' err
+
+if [ -w /dev/full ]; then
+  code=0
+  "$PROGRAM" parcels.csv $terms > /dev/full 2> err || code=$?
+  [ "$code" = 3 ]
+  grep -q 'the output is incomplete' err
+fi
