@@ -52,7 +52,6 @@ pub fn find_heads(land: Land, holders: [TenantId]) -> List<ParcelId> {
   for head in 0..holders.size {
     // Between floods, each block is either wholly marked or not yet seen.
     invariant is_underway(land, holders, heads, is_seen, [])
-    invariant every id in 0..head { is_seen[id] }
 
     if not is_seen[head] { flood(land, holders, head, edit heads, edit is_seen) }
   }

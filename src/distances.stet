@@ -42,11 +42,6 @@ pub fn Distances.new(land: Land, tenant: TenantId) -> Distances {
 
   var found = List<u32?>.filled(land.parcels.size, none), ring = List<ParcelId>()
   for id, parcel in land.parcels {
-    invariant found.size == land.parcels.size and lists_ring(found, 0, ring)
-    invariant every each, count in found {
-      if each < id and is_yard(land, tenant, each) { count == 0 } else { count is none }
-    }
-
     if parcel.tenant == tenant and parcel.tenure is :farmyard {
       found[id] = 0
       ring.push(id)
@@ -55,6 +50,7 @@ pub fn Distances.new(land: Land, tenant: TenantId) -> Distances {
 
   var beyond: u32 = 0
   while not ring.is_empty() {
+    // All that's within `beyond` borders is marked, and the ring is the outermost part of that.
     invariant has_rings(land, tenant, found, beyond) and lists_ring(found, beyond, ring)
     invariant beyond == 0 or any count in found { count == beyond - 1 }
 
@@ -90,9 +86,6 @@ fn next_ring(
   spec first = found
   var outer = List<ParcelId>()
   for done, id in ring {
-    invariant is_growing(land, tenant, first, found, count) and lists_ring(found, count + 1, outer)
-    invariant every each in ring[..done] { is_surrounded(land, found, each) }
-
     for at, next in land.neighbors[id] {
       invariant is_growing(land, tenant, first, found, count)
         and lists_ring(found, count + 1, outer)

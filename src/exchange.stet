@@ -36,19 +36,15 @@ pub fn Exchange.participants(self) -> List<TenantId> {
   claim every transfer in @transfers { result.has(transfer.from) and result.has(transfer.to) }
 
   var tenants = List<TenantId>()
-  for at, transfer in @transfers {
+  for transfer in @transfers {
     invariant tenants.all_distinct(tenant => tenant)
       and every tenant in tenants { @involves(tenant) }
-    invariant every done in @transfers[..at] { tenants.has(done.from) }
 
     tenants.push_unique(transfer.from)
   }
 
-  for at, transfer in @transfers {
-    invariant tenants.all_distinct(tenant => tenant)
-      and every tenant in tenants { @involves(tenant) }
+  for transfer in @transfers {
     invariant every done in @transfers { tenants.has(done.from) }
-    invariant every done in @transfers[..at] { tenants.has(done.to) }
 
     tenants.push_unique(transfer.to)
   }

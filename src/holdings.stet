@@ -58,8 +58,6 @@ fn add_up_values(land: Land, holders: [TenantId]) -> List<Points> {
 
     invariant every value in values { value.units <= land.area_before(id) * max_soil.units }
 
-    proof land.area_grows(id)
-    prove parcel.area.units * parcel.soil.units <= parcel.area.units * max_soil.units
     values[holders[id]] += parcel.value()
   }
 
@@ -76,12 +74,10 @@ pub fn spread(land: Land, own: Distances, holders: [TenantId], tenant: TenantId)
 
   var area: i128 = 0, weighted: i128 = 0
   for id, holder in holders {
-    invariant area == range_list(0, id).sum(each => own_area(land, holders, tenant, each))
     invariant weighted
       == range_list(0, id).sum(each => own_travel(land, own, holders, tenant, each))
     invariant 0 <= area <= land.area_before(id) and 0 <= weighted <= area << 32
 
-    proof land.area_grows(id)
     if holder != tenant { continue }
     area += land.parcels[id].area.units
     weighted += i128(land.parcels[id].area.units) * own.to(id)

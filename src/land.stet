@@ -91,9 +91,3 @@ pub spec fn Land.area_before(self, id: Int) -> Int {
 
   @parcels[..id].sum(parcel => parcel.area.units)
 }
-
-// A running total over the parcels stays inside the limit on their area.
-pub proof fn Land.area_grows(self, id: Int) {
-  require 0 <= id < @parcels.size
-  claim @area_before(id + 1) == @area_before(id) + @parcels[id].area.units <= max_area.units
-}

@@ -183,6 +183,7 @@ fn Plan.check_outcome(self, exchange: Exchange, after: Holdings) {
   claim succeeds == is_fair_outcome(@land, @terms, exchange, @after.holders, after.holders)
 
   for tenant in 0..@land.tenants.size {
+    // The prover doesn't always find this by itself.
     invariant every done in 0..tenant {
       after.block_counts[done] <= @after.block_counts[done]
         and is_tolerable(@terms.tolerance, @before.values[done].units, after.values[done].units)

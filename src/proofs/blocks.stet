@@ -81,7 +81,6 @@ proof fn joined_both_ways(land: Land, holders: [TenantId], from: Int, to: Int) {
   require is_joined(land, holders, from, to)
   claim is_joined(land, holders, to, from)
 
-  joined_by(land, holders, from, from, Steps { count: 0 })
   joined_through(land, holders, from, to, from)
 }
 
@@ -113,6 +112,7 @@ proof fn same_head_is_joined(land: Land, holders: [TenantId], heads: [ParcelId],
   claim (heads[a] == heads[b]) == is_joined(land, holders, a, b)
 
   if heads[a] == heads[b] {
+    // The walk leads from one parcel to their head, and back out to the other.
     joined_both_ways(land, holders, a, heads[a])
     joined_both_ways(land, holders, b, heads[a])
     joined_through(land, holders, heads[a], a, b)
