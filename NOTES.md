@@ -28,8 +28,8 @@ None.
   since the end of its new lease isn't known.
 - Each exchange saves at least one participant a block. It doesn't matter which of a tenant's exchanges
   saves them the block.
-- A participant who saves no block isn't moved further from the farmyard, on average by area. One who
-  saves a block may be.
+- A participant who saves no block isn't moved further from the farmyard, on average by area, by
+  however little. One who saves a block may be.
 - In choosing among exchanges, saving a block counts as much as bringing a field four borders nearer.
   The gain is divided by the number of participants. Lease dates play no part in the choice.
 - Single parcels and whole blocks are exchanged first. Then bundles are tried: two adjoining parcels,
@@ -47,4 +47,6 @@ None.
 - Tenants' names match whatever their case, and parcels' names match exactly. Spaces around a cell are
   dropped, and a name can't hold a semicolon or a control character.
 - `road`, `fixed` and `farmyard` take `yes`, `no` or nothing, which means no.
-- Numbers with too many decimals are refused, and never rounded. The rate is at most 100,000.
+- The report rounds points and percentages to hundredths, with a half going away from zero, and
+  distances to tenths. The rules are applied to the exact figures.
+- Numbers that are given with too many decimals are refused, and never rounded. The rate is at most 100,000.

@@ -55,23 +55,37 @@ needed, in any order, and other columns are ignored.
 | `farmyard` | `yes` if the tenant's farmyard is on it. It never moves either. |
 
 ## What's proved and what's tested
-**Proved:**
-- Blocks, access and land values are worked out correctly, for any list of parcels and borders.
+**Proved,** for any list of parcels and borders:
+- Blocks, access, land values and each parcel's distance from the farmyard are worked out correctly.
 - Each parcel's rent is right to the nearest cent. A tenant's adjustment is the rent of what's taken
   over less that of what's handed over, and the adjustments sum to zero cents.
+- A plan's last holdings are just what its exchanges make of the first. Each exchange lists just its
+  participants, with their block counts before and after it.
+- Points and changes in value are rounded to the nearest hundredth.
 
-**Checked on every exchange, by a check that's proved to let no breach through.** If the search ever
-proposed one, the program would stop and print no plan.
-- Each parcel has exactly one tenant, and only the parcels that an exchange lists change hands.
+**Checked on every exchange, in date order.** The check is proved to accept each exchange that keeps
+these rules and to refuse all others, and always to give an answer, unless memory runs out.
+[src/rules.stet](src/rules.stet) has their exact terms.
+- Each parcel has exactly one tenant. Only the parcels that an exchange lists change hands, and none
+  does so twice.
 - Somebody saves a block, nobody gets more, and no participant is left with a field without access.
+- A participant who saves no block isn't moved further from the farmyard.
 - Each tenant's land stays within the tolerance of its value at the start.
 - Fixed parcels and farmyards never move, and no parcel moves before its lease has ended.
+- The date is inside the agreed period.
 
-**Only tested:** reading the file, printing the report, keeping to `--from`, `--until` and `--circle`,
-distances, and the search and its dates. On small random maps, a separate model confirms that each
-exchange is fair on its date, that none could come sooner by itself, and that no fair swap of two
-parcels is left. test/audit.py checks the rules and the waits from the printed report for 10,000
-parcels.
+**Only tested:**
+- That the search and its dates pass that check. If they ever didn't, the program would stop and
+  print no plan.
+- That each participant both gives and takes, that `--circle` is kept to, that no exchange could come
+  sooner by itself, and on small maps that no fair swap of two parcels is left.
+- Reading the file and the options, which is where the proofs start.
+- Printing the report, which is where they stop. That includes putting each figure in its place, and
+  working out the hectares, the largest block and the average distance.
+
+A separate model checks those on small random maps, some in several pieces, with varied periods and
+circles of up to 6. test/audit.py checks the rules, the waits and the figures from the printed report
+for 10,000 parcels.
 
 The search is greedy, so a better plan may exist, and so may earlier dates if several exchanges moved
 together. It takes about a second for 2,000 parcels among 50 tenants, and a minute for 40,000 among
