@@ -49,4 +49,4 @@ None.
 - `road`, `fixed` and `farmyard` take `yes`, `no` or nothing, which means no.
 - The report rounds points and percentages to hundredths, with a half going away from zero, and
   distances to tenths. The rules are applied to the exact figures.
-- Numbers that are given with too many decimals are refused, and never rounded. The rate is at most 100,000.
+- Input with too many decimals is refused, and never rounded. The rate is at most 100,000.
