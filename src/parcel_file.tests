@@ -41,6 +41,18 @@ test "accepts what a spreadsheet exports" {
   expect found.tenants == ["Roe, Émile"] and found.neighbors == [[1], [0]]
 }
 
+test "other columns are ignored, even if they share a heading" {
+  others = each("note,note", "Note,note", " , ")
+  found = parse("{others},{headings}wet,stony,a,Ann,1,1,,yes,,yes,\n")
+  expect found.parcels.map(parcel => parcel.name) == ["a"]
+}
+
+test "the headings are found after empty rows, and among no-break spaces" {
+  start = each(",,,,,,,,\n", " \n", "\u{a0}")
+  expect parse("{start}{headings}a,Ann,1,1,,yes,,yes,\n").tenants == ["Ann"]
+  expect parse("\n\n" + headings.replace("fixed", "fxed")) fails BadFile { line: 3, .. }
+}
+
 test "a parcel has exactly one tenant" {
   expect problem("a,Ann,1,1,,,,yes,\na,Bo,1,1,,,,yes,") == `3: parcel "a" is already on line 2`
   expect problem("a,{each("", " ", "Ann;Bo", "A\u{1b}")},1,1,,,,yes,")
