@@ -163,3 +163,24 @@ pub fn random_job(seed: u64) -> Job {
   land = if rng.chance(0.15) { ring_land(seed) } else { rough_land(seed) }
   Job { land, terms: agreed, max_size: rng.between(2, 6) }
 }
+
+pub const headings = "parcel,tenant,hectares,soil,borders,road,lease_end,fixed,farmyard\n"
+
+// Lists each border on its later row.
+pub fn file_of(land: Land) -> Text {
+  var text: Text = headings
+  for id, parcel in land.parcels {
+    borders = land.neighbors[id].filter(other => other < id).map(other => land.parcels[other].name)
+    road = if parcel.has_road { "yes" } else { "no" }
+    tenure = match parcel.tenure {
+      :leased(last_day) => "{last_day},no,"
+      :fixed => "2020-01-01,yes,no"
+      :farmyard => ",,yes"
+    }
+
+    text.add("{parcel.name},{land.tenants[parcel.tenant]},{parcel.area},{parcel.soil},")
+    text.add("{borders.join(";")},{road},{tenure}\n")
+  }
+
+  text
+}

@@ -1,12 +1,10 @@
 // These tests run the real main on a simulated machine.
 import server/scenarios { CommandResult, run_command }
-import ./helpers { random_job }
-import ./land { Land }
+import ./helpers { file_of, headings, random_job }
 
 const village: [u8] = embed "../examples/village.csv"
 const village_plan: [u8] = embed "../examples/village.txt"
 const cases = embed "../test/cases/"
-const headings = "parcel,tenant,hectares,soil,borders,road,lease_end,fixed,farmyard\n"
 const agreed = "--tolerance 5 --rate 7.25 --from 2027-01-07"
 
 fn with_tool(scene: fn()) {
@@ -62,25 +60,6 @@ test "each option narrows the plan" with scenarios {
     expect village_with("--tolerance 5 --rate 7 --from 2040-01-01")
       .contains("1: a swap on 2040-01-01")
   })
-}
-
-// Lists each border on its later row.
-fn file_of(land: Land) -> Text {
-  var text: Text = headings
-  for id, parcel in land.parcels {
-    borders = land.neighbors[id].filter(other => other < id).map(other => land.parcels[other].name)
-    road = if parcel.has_road { "yes" } else { "no" }
-    tenure = match parcel.tenure {
-      :leased(last_day) => "{last_day},no,"
-      :fixed => "2020-01-01,yes,no"
-      :farmyard => ",,yes"
-    }
-
-    text.add("{parcel.name},{land.tenants[parcel.tenant]},{parcel.area},{parcel.soil},")
-    text.add("{borders.join(";")},{road},{tenure}\n")
-  }
-
-  text
 }
 
 // The tests against the model start from a job, so this carries them over to the command.

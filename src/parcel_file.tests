@@ -1,6 +1,5 @@
-import ./helpers { day }
-
-const headings = "parcel,tenant,hectares,soil,borders,road,lease_end,fixed,farmyard\n"
+import random
+import ./helpers { day, file_of, headings, random_job }
 
 fn problem(rows: Str) -> Text {
   _ = parse(headings + rows) catch e { return "{e.line}: {e.message}" }
@@ -53,6 +52,30 @@ test "the headings are found after empty rows, and among no-break spaces" {
   expect parse("\n\n" + headings.replace("fixed", "fxed")) fails BadFile { line: 3, .. }
 }
 
+fn one_of(choices: [Str], edit rng: random.Rng) -> Text { choices[rng.below(choices.size)] }
+
+test "other columns, their order, spaces and empty rows make no difference" (seed: u64) {
+  tidy = file_of(random_job(seed).land)
+  var rng = random.new(seed), order = List.filled_by(9 + rng.below(4), at => at), untidy = ""
+  rng.shuffle(edit order)
+  for line in tidy.lines() {
+    if rng.chance(0.2) {
+      untidy.add(one_of(["", " ", ","], edit rng).repeat(rng.below(12)) + "\n")
+    }
+
+    cells = line.split(',').list()
+    padded = order.map(at => {
+      space = one_of(["", "", " ", "\t", "\u{a0}"], edit rng)
+      other = one_of(["note", "Note", ""], edit rng)
+      "{space}{cells.get(at) else other}{space}"
+    })
+
+    untidy.add(padded.join(",") + "\n")
+  }
+
+  expect parse(untidy) == parse(tidy)
+}
+
 test "a parcel has exactly one tenant" {
   expect problem("a,Ann,1,1,,,,yes,\na,Bo,1,1,,,,yes,") == `3: parcel "a" is already on line 2`
   expect problem("a,{each("", " ", "Ann;Bo", "A\u{1b}")},1,1,,,,yes,")
@@ -84,6 +107,8 @@ test "refuses unclear flags, borders and headings" {
     message: "the headings lack fixed",
   }
 
+  expect parse("Fixed," + headings) fails BadFile { line: 1, .. }
+  expect problem("a,Ann,1,1,,,,yes,,").starts_with("2: ")
   expect parse("") fails BadFile { line: 1, .. }
 }
 
