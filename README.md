@@ -40,7 +40,7 @@ a file that can't be read, and 3 if output was lost.
 
 ## The file of parcels
 It's CSV in UTF-8, with commas, and `-` reads it from standard input. All these headings are
-needed, in any order, and other columns are ignored.
+needed, once each and in any order. Other columns and empty rows are ignored.
 
 | Column | What it holds |
 |-|-|

@@ -25,6 +25,48 @@ fn Tenants.id_of(edit self, name: Str) -> TenantId {
   @names.size - 1
 }
 
+// The file, at one of its rows. csv's named reader won't do, since it refuses a repeated heading
+// even among the columns that are ignored.
+type Sheet { reader: csv.Reader, headings: List<Text> }
+
+fn Sheet.new(text: Str) -> Sheet {
+  var reader = csv.reader(text, ',')
+  var headings = List<Text>()
+  if next_filled_row(edit reader) {
+    headings = reader.row.map(name => unicode.trim(name).lower_ascii())
+  }
+
+  missing = columns.filter(column => not headings.has(column))
+  if not missing.is_empty() {
+    fail BadFile { line: reader.line, message: "the headings lack {missing.join(", ")}" }
+  }
+
+  if columns.any(column => headings.count(name => name == column) > 1) {
+    fail csv.ParseError { line: reader.line, kind: :duplicate_column }
+  }
+
+  Sheet { reader, headings }
+}
+
+// Returns false if no row is left.
+fn Sheet.next(edit self) -> Bool {
+  if not next_filled_row(edit @reader) { return false }
+  if @reader.row.size != @headings.size {
+    fail csv.ParseError { line: @reader.line, kind: :wrong_cell_count }
+  }
+
+  true
+}
+
+// Spreadsheets often export rows of empty cells.
+fn next_filled_row(edit reader: csv.Reader) -> Bool {
+  while reader.next() {
+    if reader.row.any(each => not unicode.trim(each).is_empty()) { return true }
+  }
+
+  false
+}
+
 pub fn parse(text: Str) -> Land {
   var tenants = Tenants {}
   rows = read_rows(text, edit tenants) catch csv.ParseError(e) {
@@ -36,24 +78,16 @@ pub fn parse(text: Str) -> Land {
 }
 
 fn read_rows(text: Str, edit tenants: Tenants) -> List<Row> {
-  var reader = csv.named_reader(text, ','), rows = List<Row>()
-  reader.rename_columns(name => name.trim().lower_ascii())
-  missing = columns.filter(column => not reader.names.has(column))
-  if not missing.is_empty() {
-    fail BadFile { line: 1, message: "the headings lack {missing.join(", ")}" }
-  }
-
-  while reader.next() {
-    // Spreadsheets often export rows of empty cells.
-    if reader.row.all(each => each.is_blank()) { continue }
-    parcel = read_parcel(reader, edit tenants)
-    rows.push(Row { line: reader.line, parcel, borders: cell(reader, "borders") })
+  var sheet = Sheet(text), rows = List<Row>()
+  while sheet.next() {
+    parcel = read_parcel(sheet, edit tenants)
+    rows.push(Row { line: sheet.reader.line, parcel, borders: cell(sheet, "borders") })
   }
 
   rows
 }
 
-fn read_parcel(row: csv.Reader, edit tenants: Tenants) -> Parcel {
+fn read_parcel(row: Sheet, edit tenants: Tenants) -> Parcel {
   area = read_area(cell(row, "hectares")) else fail bad_cell(
     row,
     "hectares",
@@ -75,7 +109,7 @@ fn read_area(text: Str) -> Area? { Area.of(try Hectares.read(text)) }
 fn read_soil(text: Str) -> Soil? { Soil.of(try land.Rating.read(text)) }
 
 // A semicolon separates the parcels in `borders`, and among tenants it would suggest two of them.
-fn read_name(row: csv.Reader, column: Str) -> Text {
+fn read_name(row: Sheet, column: Str) -> Text {
   name = cell(row, column)
   if name.is_empty() or name.chars.any(c => c == ';' or c.is_unsafe_to_print()) {
     fail bad_cell(row, column, "one name, with no semicolon or control character")
@@ -84,7 +118,7 @@ fn read_name(row: csv.Reader, column: Str) -> Text {
   name
 }
 
-fn read_flag(row: csv.Reader, column: Str) -> Bool {
+fn read_flag(row: Sheet, column: Str) -> Bool {
   match cell(row, column).lower_ascii() {
     "yes" => true
     "no" | "" => false
@@ -92,7 +126,7 @@ fn read_flag(row: csv.Reader, column: Str) -> Bool {
   }
 }
 
-fn read_tenure(row: csv.Reader) -> Tenure {
+fn read_tenure(row: Sheet) -> Tenure {
   is_fixed = read_flag(row, "fixed")
   is_farmyard = read_flag(row, "farmyard")
   lease_end = cell(row, "lease_end")
@@ -105,12 +139,14 @@ fn read_tenure(row: csv.Reader) -> Tenure {
   :leased(last_day else fail bad_cell(row, "lease_end", "a date such as 2027-09-30"))
 }
 
-fn cell(row: csv.Reader, column: Str) -> Text {
-  unicode.trim(row.get(column) else panic("the headings were checked"))
+fn cell(row: Sheet, column: Str) -> Text {
+  at = row.headings.find(column) else panic("the headings were checked")
+  unicode.trim(row.reader.row[at])
 }
 
-fn bad_cell(row: csv.Reader, column: Str, expected: Str) -> BadFile {
-  BadFile { line: row.line, message: "{column} must be {expected}, but is \"{cell(row, column)}\"" }
+fn bad_cell(row: Sheet, column: Str, expected: Str) -> BadFile {
+  message = "{column} must be {expected}, but is \"{cell(row, column)}\""
+  BadFile { line: row.reader.line, message }
 }
 
 fn check_total_area(rows: [Row]) {
