@@ -2,6 +2,7 @@
 // nobody else's land, so the search and the schedule try trades on one farm at a time.
 import ./distances { Distances }
 import ./exchange { Terms }
+import ./fields { Fields }
 import ./land { Land, ParcelId, Points, TenantId }
 
 // Parcels of one tenant that change hands together.
@@ -32,9 +33,6 @@ pub const borders_per_block = 4
 
 pub fn Gain.merit(self) -> F64 { F64(@blocks * borders_per_block) + @nearness }
 
-// The blocks in some part of a farm, and how many of them have no road.
-data Survey { blocks: Int = 0, landlocked: Int = 0 }
-
 // A farm's area in square metres, and the sum of each square metre's distance from the farmyard.
 data Spread { area: Int = 0, travel: Int = 0 }
 
@@ -47,13 +45,11 @@ fn Spread.is_further_than(self, other: Spread) -> Bool {
 
 pub type Farm {
   pub readonly distances: Distances,
-  holds: List<Bool>,  // by parcel
+  fields: Fields,
   first_count: Size,
   first_value: Points,
   value: Points,
   spread: Spread = Spread {},
-  landlocked: Int = 0,
-  visited: List<ParcelId> = [],  // Scratch space for a survey.
 }
 
 pub fn Farm.new(land: Land, tenant: TenantId) -> Farm {
@@ -65,14 +61,14 @@ pub fn Farm.new(land: Land, tenant: TenantId) -> Farm {
   value = own.sum(id => land.parcels[id].value())
   var farm = Farm {
     distances: Distances(land, tenant),
-    holds: land.parcels.map(parcel => parcel.tenant == tenant),
+    fields: Fields(land),
     first_count: own.size,
     first_value: value,
     value,
   }
 
   farm.spread = farm.spread_after(land, [], own)
-  farm.landlocked = farm.survey(land, own, []).landlocked
+  farm.fields.trade(land, [], own)
   farm
 }
 
@@ -84,24 +80,20 @@ pub fn Farm.can_afford(self, terms: Terms, gives: Lot, takes: Lot) -> Bool {
 // farmyard. It leaves the farm as it was.
 pub fn Farm.gain(edit self, land: Land, terms: Terms, gives: Lot, takes: Lot) -> Gain? {
   if not @can_afford(terms, gives, takes) { return none }
-  (before, after) = @compare(land, gives, takes)
-  if after.blocks > before.blocks or @landlocked - before.landlocked + after.landlocked > 0 {
-    return none
-  }
-
+  after = @fields.try_trade(land, gives.parcels, takes.parcels)
+  saved = @fields.tally.blocks - after.blocks
+  if saved < 0 or after.landlocked > 0 { return none }
   spread = @spread_after(land, gives.parcels, takes.parcels)
-  if after.blocks == before.blocks and spread.is_further_than(@spread) { return none }
+  if saved == 0 and spread.is_further_than(@spread) { return none }
   nearer = @spread.distance() - spread.distance()
-  Gain { blocks: before.blocks - after.blocks, nearness: nearer * F64(@first_count) }
+  Gain { blocks: saved, nearness: nearer * F64(@first_count) }
 }
 
 // Makes the trade, whether or not it's a good one. Trading the lots the other way undoes it.
 pub fn Farm.trade(edit self, land: Land, gives: Lot, takes: Lot) {
-  (before, after) = @compare(land, gives, takes)
-  @landlocked += after.landlocked - before.landlocked
+  @fields.trade(land, gives.parcels, takes.parcels)
   @value += takes.value - gives.value
   @spread = @spread_after(land, gives.parcels, takes.parcels)
-  @swap_holdings(gives, takes)
 }
 
 fn Farm.spread_after(self, land: Land, gives: [ParcelId], takes: [ParcelId]) -> Spread {
@@ -115,52 +107,4 @@ fn Farm.spread_after(self, land: Land, gives: [ParcelId], takes: [ParcelId]) -> 
   }
 
   spread
-}
-
-fn Farm.swap_holdings(edit self, gives: Lot, takes: Lot) {
-  for id in gives.parcels { @holds[id] = false }
-  for id in takes.parcels { @holds[id] = true }
-}
-
-// Surveys the blocks that a trade touches, before it and after it. No other block can change.
-fn Farm.compare(edit self, land: Land, gives: Lot, takes: Lot) -> (Survey, Survey) {
-  before = @survey(land, gives.parcels, takes.parcels)
-  @swap_holdings(gives, takes)
-  after = @survey(land, takes.parcels, gives.parcels)
-  @swap_holdings(takes, gives)
-  (before, after)
-}
-
-// Surveys each block that has a parcel of `held`, or that borders one of `others`.
-fn Farm.survey(edit self, land: Land, held: [ParcelId], others: [ParcelId]) -> Survey {
-  var survey = Survey {}
-  for id in held { @visit_block(land, id, edit survey) }
-  for id in others {
-    for next in land.neighbors[id] { @visit_block(land, next, edit survey) }
-  }
-
-  for id in @visited { @holds[id] = true }
-  @visited.clear()
-  survey
-}
-
-// A visited parcel is taken out of `holds`, until the survey puts it back.
-fn Farm.visit_block(edit self, land: Land, start: ParcelId, edit survey: Survey) {
-  if not @holds[start] { return }
-  var at = @visited.size, has_road = false
-  @holds[start] = false
-  @visited.push(start)
-  while at < @visited.size {
-    id = @visited[at]
-    at += 1
-    has_road = has_road or land.parcels[id].has_road
-    for next in land.neighbors[id] {
-      if not @holds[next] { continue }
-      @holds[next] = false
-      @visited.push(next)
-    }
-  }
-
-  survey.blocks += 1
-  if not has_road { survey.landlocked += 1 }
 }

@@ -45,7 +45,7 @@ test "a farm's local survey agrees with counting the whole map, trade after trad
     }
 
     farm.trade(land, gives, takes)
-    expect farm.holds == holders.map(holder => holder == 0) and farm.value == value
-    expect (farm.landlocked > 0) == is_landlocked
+    expect ids.all(id => farm.fields.has(id) == (holders[id] == 0)) and farm.value == value
+    expect (farm.fields.tally.landlocked > 0) == is_landlocked
   }
 }
