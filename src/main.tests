@@ -91,6 +91,23 @@ test "a tenant who is kept out by a field without access is told so" with scenar
   })
 }
 
+test "a swap that ends a lack of access is found, however many other fields are near"
+    with scenarios {
+  // Cy can't take part, but has 70 fields that border both Ann's home and Bo's.
+  crowd = List.filled_by(70, at => "c{at},Cy,1,50,ann;bo,yes,2027-09-30,,\n").join("")
+  rows = """
+    island,Cy,1,50,,no,,yes,
+    ann,Ann,1,50,b,yes,,yes,
+    bo,Bo,1,50,a,yes,,yes,
+    a,Ann,1,50,,no,2027-09-30,,
+    b,Bo,1,50,,no,2027-09-30,,
+    """
+  with_tool(() => {
+    output = run_command("- {agreed}", input: headings + crowd + rows).stdout
+    expect output.starts_with("1 exchange") and not output.contains("Ann takes no part")
+  })
+}
+
 test "a file with no parcels has an empty plan" with scenarios {
   with_tool(
     () => expect run_command("- {agreed}", input: headings).stdout.starts_with("0 exchanges")
