@@ -15,7 +15,7 @@ pub type CircleSize = Int where it >= 2
 const beam_width = 4
 
 // How many lots a tenant weighs up in return for one lot, among those of about the right value.
-const max_choices = 64
+const usual_choices = 64
 
 // Each lot's tenant gives it up and takes the next lot, and the last tenant takes the first.
 pub data Circle { lots: List<Lot> }
@@ -34,6 +34,7 @@ type Search {
   land: read Land,
   terms: Terms,
   max_size: CircleSize,
+  max_choices: Int,
   holders: List<TenantId>,
   farms: List<Farm>,
   circles: List<Circle> = [],
@@ -44,9 +45,14 @@ type Search {
 data Round { lots: List<Lot>, wanted: List<List<Size>> }
 
 // The circles keep the rules if they're carried out in this order.
-pub fn find_circles(land: Land, terms: Terms, max_size: CircleSize) -> List<Circle> {
+pub fn find_circles(
+  land: Land,
+  terms: Terms,
+  max_size: CircleSize,
+  max_choices: Int = usual_choices,
+) -> List<Circle> {
   farms = List.filled_by(land.tenants.size, tenant => Farm(land, tenant))
-  var search = Search { land, terms, max_size, holders: land.first_holders(), farms }
+  var search = Search { land, terms, max_size, max_choices, holders: land.first_holders(), farms }
 
   // Each round but the last moves some parcels, and none moves twice, so these loops end.
   while search.run_round(:plain) {}
@@ -160,7 +166,7 @@ fn Search.extend(edit self, round: Round, chain: Chain, edit longer: List<Chain>
     }
 
     choices += 1
-    if choices == max_choices { return }
+    if choices == @max_choices { return }
   }
 }
 

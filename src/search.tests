@@ -86,9 +86,16 @@ test "by the model, that holds on rough maps, in any period and with any circles
   expect_fair_and_finished(random_job(seed))
 }
 
-fn expect_fair_and_finished(job: Job) {
+type FewChoices = Int where 1 <= it <= 2
+
+// A small limit does to a small map what the usual one does to a large map.
+test "by the model, it holds however few lots a tenant weighs up" (seed: u64, limit: FewChoices) {
+  expect_fair_and_finished(random_job(seed), limit)
+}
+
+fn expect_fair_and_finished(job: Job, max_choices: Int = usual_choices) {
   (land, agreed) = (job.land, job.terms)
-  circles = find_circles(land, agreed, job.max_size)
+  circles = find_circles(land, agreed, job.max_size, max_choices)
   for at in 0..circles.size {
     (was, now) = (holders_after(land, circles[..at]), holders_after(land, circles[..at + 1]))
     expect model.blocks_saved(land, agreed, was, now) is some(saved) and saved > 0
