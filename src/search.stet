@@ -33,16 +33,17 @@ fn Chain.is_better(self, other: Chain) -> Bool {
 type Search {
   land: read Land,
   terms: Terms,
-  max_size: CircleSize,
-  max_choices: Int,
   holders: List<TenantId>,
   farms: List<Farm>,
   circles: List<Circle> = [],
 }
 
+// Which exchanges a round looks for. With no `max_choices`, a tenant weighs up every lot.
+data Scope { kinds: lots.Kinds, max_size: CircleSize, max_choices: Int? }
+
 // What's on offer at the start of a round. `wanted` has, for each tenant, the lots that border the
 // farm, with the most promising first.
-data Round { lots: List<Lot>, wanted: List<List<Size>> }
+data Round { scope: Scope, lots: List<Lot>, wanted: List<List<Size>> }
 
 // The circles keep the rules if they're carried out in this order.
 pub fn find_circles(
@@ -52,17 +53,23 @@ pub fn find_circles(
   max_choices: Int = usual_choices,
 ) -> List<Circle> {
   farms = List.filled_by(land.tenants.size, tenant => Farm(land, tenant))
-  var search = Search { land, terms, max_size, max_choices, holders: land.first_holders(), farms }
+  var search = Search { land, terms, holders: land.first_holders(), farms }
+  plain = Scope { kinds: :plain, max_size, max_choices }
+  with_bundles = Scope { ..plain, kinds: :with_bundles }
 
-  // Each round but the last moves some parcels, and none moves twice, so these loops end.
-  while search.run_round(:plain) {}
-  while search.run_round(:with_bundles) {}
+  // The lots that look best may all be ones that their tenants won't give, so in the end no swap is
+  // left untried. One may let in a tenant who lacked access, and open the way for more circles.
+  every_swap = Scope { kinds: :plain, max_size: 2, max_choices: none }
+
+  // A round that finds a circle moves some parcels, and none moves twice, so these loops end.
+  while search.run_round(plain) {}
+  while search.run_round(with_bundles) or search.run_round(every_swap) {}
   search.circles
 }
 
 // Returns whether it found any circle.
-fn Search.run_round(edit self, kinds: lots.Kinds) -> Bool {
-  round = @new_round(kinds)
+fn Search.run_round(edit self, scope: Scope) -> Bool {
+  round = @new_round(scope)
   found_before = @circles.size
   var queue = Heap<Chain>()
   for first in 0..round.lots.size {
@@ -81,8 +88,8 @@ fn Search.run_round(edit self, kinds: lots.Kinds) -> Bool {
   @circles.size > found_before
 }
 
-fn Search.new_round(self, kinds: lots.Kinds) -> Round {
-  offers = lots.find(@land, @terms, @holders, kinds)
+fn Search.new_round(self, scope: Scope) -> Round {
+  offers = lots.find(@land, @terms, @holders, scope.kinds)
   heads = blocks.find_heads(@land, @holders)
   var ranked = List.filled(@farms.size, List<(Int, Size)>())
   for id, lot in offers {
@@ -106,7 +113,7 @@ fn Search.new_round(self, kinds: lots.Kinds) -> Round {
     }
   }
 
-  Round { lots: offers, wanted: ranked.map(own => own.sorted().map(entry => entry.1)) }
+  Round { scope, lots: offers, wanted: ranked.map(own => own.sorted().map(entry => entry.1)) }
 }
 
 fn Search.is_on_offer(self, lot: Lot) -> Bool { lot.parcels.all(id => @holders[id] == lot.tenant) }
@@ -130,7 +137,7 @@ fn Search.gain_now(edit self, round: Round, chain: Chain) -> Gain? {
 fn Search.best_circle(edit self, round: Round, first: Size) -> Chain? {
   if not @is_on_offer(round.lots[first]) { return none }
   var best: Chain? = none, beam: List<Chain> = [Chain { lots: [first], gain: Gain {} }]
-  while not beam.is_empty() and beam[0].lots.size < @max_size {
+  while not beam.is_empty() and beam[0].lots.size < round.scope.max_size {
     var longer = List<Chain>()
     for chain in beam { @extend(round, chain, edit longer) }
     for chain in longer {
@@ -166,7 +173,7 @@ fn Search.extend(edit self, round: Round, chain: Chain, edit longer: List<Chain>
     }
 
     choices += 1
-    if choices == @max_choices { return }
+    if choices == round.scope.max_choices { return }
   }
 }
 
