@@ -79,7 +79,10 @@ pub fn Farm.can_afford(self, terms: Terms, gives: Lot, takes: Lot) -> Bool {
 // Returns none if the trade breaks a rule, or if it only takes the tenant further from the
 // farmyard. It leaves the farm as it was.
 pub fn Farm.gain(edit self, land: Land, terms: Terms, gives: Lot, takes: Lot) -> Gain? {
-  if not @can_afford(terms, gives, takes) { return none }
+  if not @can_afford(terms, gives, takes) or not @might_gain_access(land, gives, takes) {
+    return none
+  }
+
   after = @fields.try_trade(land, gives.parcels, takes.parcels)
   saved = @fields.tally.blocks - after.blocks
   if saved < 0 or after.landlocked > 0 { return none }
@@ -87,6 +90,13 @@ pub fn Farm.gain(edit self, land: Land, terms: Terms, gives: Lot, takes: Lot) ->
   if saved == 0 and spread.is_further_than(@spread) { return none }
   nearer = @spread.distance() - spread.distance()
   Gain { blocks: saved, nearness: nearer * F64(@first_count) }
+}
+
+// A quick test for a farm with many blocks that lack access. A trade can mend only those that have
+// a parcel of `gives`, or that border one of `takes`.
+fn Farm.might_gain_access(self, land: Land, gives: Lot, takes: Lot) -> Bool {
+  left = @fields.tally.landlocked - gives.parcels.size
+  left <= 0 or left <= takes.parcels.sum(id => land.neighbors[id].size)
 }
 
 // Makes the trade, whether or not it's a good one. Trading the lots the other way undoes it.

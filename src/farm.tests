@@ -17,6 +17,11 @@ test "with as many blocks as before, a tenant moves only toward the farmyard" {
   expect first_gain(land, [3], [4]) is none
 }
 
+test "one trade can give access to a block on every side of a field, and be rid of one more" {
+  land = sketch("CaCCa/aBaCC/CaCCC")
+  expect first_gain(land, [4], [6]) == Gain { blocks: 4 }
+}
+
 test "a farm's local survey agrees with counting the whole map, trade after trade" (seed: u64) {
   land = random_land(seed)
   var rng = random.new(seed), holders = land.first_holders(), farm = Farm(land, 0)

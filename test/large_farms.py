@@ -1,5 +1,5 @@
 #!/usr/bin/env python3
-"""Checks that a district takes no great time because some of its blocks are large."""
+"""Checks that a district takes no great time because some of its farms are large."""
 import os
 import random
 import resource
@@ -50,6 +50,10 @@ def with_strays(x, y):
     return "west" if (x < SIDE // 2) != (rng.random() < 0.002) else "east"
 
 
+def scattered(x, y):
+    return f"farm-{rng.randrange(4)}"
+
+
 def everywhere(x, y):
     return True
 
@@ -62,6 +66,7 @@ for name, tenant_at, road_at, has_exchanges in [
     ("two blocks with strays", with_strays, everywhere, True),
     ("an estate among small farms", estate, everywhere, True),
     ("an estate with one road among small farms", estate, lambda x, y: x >= SIDE * 3 // 4, True),
+    ("four farms that lack of access keeps out", scattered, lambda x, y: rng.random() < 0.7, False),
 ]:
     report, seconds = run(tenant_at, road_at)
     print(f"{name}: {seconds:.1f} s, against {usual:.1f} s")
