@@ -68,6 +68,7 @@ these rules and to refuse all others, and always to give an answer, unless memor
 [src/rules.stet](src/rules.stet) has their exact terms.
 - Each parcel has exactly one tenant. Only the parcels that an exchange lists change hands, and none
   does so twice.
+- Each participant both gives and takes, so nobody is left without land.
 - Somebody saves a block, nobody gets more, and no participant is left with a field without access.
 - A participant who saves no block isn't moved further from the farmyard.
 - Each tenant's land stays within the tolerance of its value at the start.
@@ -77,8 +78,8 @@ these rules and to refuse all others, and always to give an answer, unless memor
 **Only tested:**
 - That the search and its dates pass that check. If they ever didn't, the program would stop and
   print no plan.
-- That each participant both gives and takes, that `--circle` is kept to, that no exchange could come
-  sooner by itself, and on small maps that no fair swap of two parcels is left.
+- That `--circle` is kept to, that no exchange could come sooner by itself, and that no fair swap of
+  two parcels is left among those that haven't moved.
 - Reading the file and the options, which is where the proofs start.
 - Printing the report, which is where they stop. That includes putting each figure in its place, and
   working out the hectares, the largest block and the average distance.

@@ -7,13 +7,14 @@ import ./exchange { Exchange, Terms, Transfer, is_tolerable }
 import ./holdings { Holdings, describes, spread }
 import ./land { Land, ParcelId, TenantId }
 import ./rules {
-  at_start, can_hand_over, is_fair, is_fair_outcome, is_in_period, keeps_near, moved,
-  respects_leases, takes_part,
+  at_start, can_hand_over, gives_and_takes, is_fair, is_fair_outcome, is_in_period, keeps_near,
+  moved, respects_leases, takes_part,
 }
 
 pub type Breach =
   | out_of_order
   | wrong_tenant
+  | one_sided
   | parcel_not_free
   | more_blocks
   | no_access
@@ -141,6 +142,11 @@ pub fn Plan.add(edit self, exchange: Exchange) {
     }
   }
 
+  // Nobody who gives up a parcel is left without land.
+  claim if succeeds {
+    every transfer in exchange.transfers { @after.holders.has(transfer.from) }
+  }
+
   // It saves somebody a block.
   claim if succeeds {
     any tenant in 0..@land.tenants.size {
@@ -173,6 +179,7 @@ fn Plan.try_out(self, exchange: Exchange) -> Holdings {
   }
 
   after = Holdings.of(@land, hand_over(@land, @after.holders, exchange.transfers))
+  if not is_two_sided(exchange) { fail Breach.one_sided }
   @check_outcome(exchange, after)
   @check_distances(exchange, after)
   after
@@ -215,6 +222,15 @@ fn Plan.check_distances(self, exchange: Exchange, after: Holdings) {
     (area_after, travel_after) = spread(@land, own, after.holders, tenant)
     if travel_after * area_before > travel_before * area_after { fail Breach.further_from_farmyard }
   }
+}
+
+fn is_two_sided(exchange: Exchange) -> Bool {
+  claim result == gives_and_takes(exchange)
+
+  exchange.participants().all(
+    tenant => exchange.transfers.any(transfer => transfer.from == tenant)
+      and exchange.transfers.any(transfer => transfer.to == tenant)
+  )
 }
 
 fn Plan.is_free(self, id: ParcelId, date: time.Date) -> Bool {

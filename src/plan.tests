@@ -77,6 +77,13 @@ test "a parcel moves only once" {
   expect plan.add(swap_of(plan.land, 0, 2)) fails :wrong_tenant
 }
 
+test "nobody only gives or only takes, however wide the tolerance" {
+  var plan = Plan(sketch("AABAACC"), terms(100))
+  gift = Transfer { parcel: 2, from: 1, to: 0 }
+  transfers: List<Transfer> = each([gift], [gift, Transfer { parcel: 5, from: 2, to: 1 }])
+  expect plan.add(Exchange { date: day("2028-01-01"), transfers }) fails :one_sided
+}
+
 test "an unknown parcel or tenant is refused" {
   var plan = Plan(sketch("ABAB"), terms(5))
   (transfer, breach) = each(

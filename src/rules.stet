@@ -18,6 +18,7 @@ pub spec fn is_fair(
   is_in_period(terms, exchange.date)
     and respects_leases(land, exchange)
     and can_hand_over(land, was, exchange.transfers)
+    and gives_and_takes(exchange)
     and is_fair_outcome(land, terms, exchange, was, moved(was, exchange.transfers))
     and keeps_near(land, distances, exchange, was, moved(was, exchange.transfers))
 }
@@ -42,6 +43,14 @@ pub spec fn can_hand_over(land: Land, was: [TenantId], transfers: [Transfer]) ->
       and was.get(transfer.parcel) == transfer.from
       and transfer.to != transfer.from
       and transfer.to < land.tenants.size
+  }
+}
+
+// Whoever gives a parcel also takes one, and the other way round.
+pub spec fn gives_and_takes(exchange: Exchange) -> Bool {
+  every transfer in exchange.transfers {
+    (any other in exchange.transfers { other.to == transfer.from })
+      and any other in exchange.transfers { other.from == transfer.to }
   }
 }
 
