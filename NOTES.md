@@ -1,7 +1,14 @@
 # Notes
 
 ## Open questions about the spec
-None.
+1. **Should a distance that's exactly halfway between two tenths always be rounded up?** Today it may
+   go either way. The owner's own report for test/cases/waits-for-a-nearer-day.csv prints 0.85 as 0.8,
+   but 0.55 as 0.6 and 1.25 as 1.3, so neither rounding up nor rounding to even would match it.
+   Rounding up would make that 0.8 a 0.9. No exchange depends on the printed figure.
+2. **Are Weiß and Weiss one tenant?** Today they are, since both are WEISS in capitals, so two
+   families with those names would be planned as one farm, under the first name. On the other hand
+   IŞIK and Işık are two tenants, and so are names that differ by a no-break or invisible space inside
+   them. The alternative is to refuse a file that spells a name in two such ways.
 
 ## Rules that must always hold
 1. Every parcel has exactly one tenant, before and after each exchange.
@@ -33,7 +40,9 @@ None.
 - In choosing among exchanges, saving a block counts as much as bringing a field four borders nearer.
   The gain is divided by the number of participants. Lease dates play no part in the choice.
 - Single parcels and whole blocks are exchanged first. Then bundles are tried: two adjoining parcels,
-  two separate blocks, or all of a tenant's fields without access.
+  two separate blocks, or all of a tenant's fields without access. For circles and bundles a tenant
+  weighs up only the most promising offers, but in the end every swap of single parcels or whole
+  blocks is tried.
 - An exchange is dated the day after its last lease ends, or the first day if that's later. It
   waits longer only if, moved alone to the end of any earlier day that those allow, it or a later
   exchange would break a rule. That counts the rules on saving a block and on distance from the

@@ -36,7 +36,8 @@ itself without breaking a rule for someone, and the report then says that it wai
 | `--circle N` | The most tenants in one exchange. It's otherwise 4, and 2 allows only swaps. |
 
 It exits with 0 for a plan, even an empty one, 1 for a mistake in the file, 2 for a wrong option or
-a file that can't be read, and 3 if output was lost.
+a file that can't be read, and 3 if output was lost. If a pipe's reader stops early, as `head` does,
+it ends quietly with 141.
 
 ## The file of parcels
 It's CSV in UTF-8, with commas, and `-` reads it from standard input. All these headings are
@@ -89,7 +90,9 @@ circles of up to 6. test/audit.py checks the rules, the waits and the figures fr
 for 10,000 parcels.
 
 The search is greedy, so a better plan may exist, and so may earlier dates if several exchanges moved
-together. It takes about a second for 2,000 parcels among 50 tenants, and a minute for 40,000 among
-1,000. Tenants who each have thousands of scattered parcels take several minutes or more.
+together. It takes a second or two for 2,000 parcels among 50 tenants, and a minute or two for 40,000
+among 1,000. Large blocks add little to that, which test/large_farms.py checks. But tenants who each
+have thousands of scattered parcels take minutes, and `--circle 50` takes some 20 times as long as 4.
+Memory is about 5 bytes times the parcels times the tenants, so 200 MB for that larger district.
 
 [NOTES.md](NOTES.md) has the rules, including those on which the spec is silent.
