@@ -76,10 +76,90 @@ test "other columns, their order, spaces and empty rows make no difference" (see
   expect parse(untidy) == parse(tidy)
 }
 
+// Sorted by hand. Each innermost list has the spellings of one tenant, and the tenants of one group
+// are too alike.
+const name_groups: List<List<List<Text>>> = [
+  [["Weiß", "WEIẞ", " weiß\u{a0}"], ["Weiss", "WEISS"], ["Weiſs"], ["Wei\u{ad}ß"]],
+  [["Işık", "işık", "Is\u{327}ık"], ["IŞIK", "işik"], ["ışık"]],
+  [["De Vries", "DE VRIES"], ["DeVries"], ["De  Vries"], ["De\u{a0}Vries"], ["De\u{3000}Vries"]],
+  [["De-Vries"], ["De - Vries"]],
+  [["Arnim"], ["Ar\u{200b}nim", "AR\u{200b}NIM"], ["\u{feff}Arnim"], ["Arnim\u{fe0f}"]],
+  [["Müller", "MÜLLER", "mu\u{308}ller"], ["Mu\u{200d}\u{308}ller"], ["Mül\u{2060}ler"]],
+  [["Mueller", "MUELLER"]],
+  [["Muller"]],
+  [["İPEK", "I\u{307}pek"]],
+  [["ipek", "IPEK"], ["ıpek"]],
+  [["Fink"], ["\u{fb01}nk"]],
+  [["Παππάς", "ΠΑΠΠΆΣ"], ["παππάσ"]],
+  [["Lệ", "LE\u{323}\u{302}", "le\u{302}\u{323}"], ["Lê\u{34f}\u{323}"]],
+  [["Hof 2"], ["Hof2"]],
+  [["Hof ²"]],
+]
+
+data Spelling { text: Text, group: Int, tenant: Int }
+
+// A few rows' names, from so few groups that they often meet.
+fn random_spellings(seed: u64) -> List<Spelling> {
+  var rng = random.new(seed)
+  groups = List.filled_by(rng.between(1, 4), _ => rng.below(name_groups.size))
+  List.filled_by(rng.between(2, 6), _ => {
+    group = groups[rng.below(groups.size)]
+    tenant = rng.below(name_groups[group].size)
+    texts = name_groups[group][tenant]
+    Spelling { text: texts[rng.below(texts.size)], group, tenant }
+  })
+}
+
+// The file is refused at its first clash, or else each parcel is its own tenant's.
+fn expect_tenants(names: [Spelling]) {
+  rows = List.filled_by(names.size, at => "p{at},{names[at].text},1,1,,,,yes,\n").join("")
+  for at, name in names {
+    clash =
+      names[..at].find_where(other => other.group == name.group and other.tenant != name.tenant)
+    if clash is some(first) {
+      (later, earlier) = (unicode.trim(name.text), unicode.trim(names[first].text))
+      expect problem(rows)
+        .starts_with("{at + 2}: tenant \"{later}\" is too like \"{earlier}\" on line {first + 2}: ")
+      return
+    }
+  }
+
+  found = parse(headings + rows)
+  firsts = names.group_by(name => (name.group, name.tenant)).values().map(own => own[0])
+  expect found.tenants == firsts.map(first => Text(unicode.trim(first.text)))
+  for at, name in names {
+    holder = firsts[found.parcels[at].tenant]
+    expect holder.group == name.group and holder.tenant == name.tenant
+  }
+}
+
+test "any two names are one tenant, too alike or two tenants, whichever comes first" {
+  var all = List<Spelling>()
+  for group, tenants in name_groups {
+    for tenant, texts in tenants {
+      all.append(texts.map(text => Spelling { text, group, tenant }))
+    }
+  }
+
+  for first in all {
+    for second in all { expect_tenants([first, second]) }
+  }
+}
+
+test "among several names, the first clash is refused, and no parcel goes astray" (seed: u64) {
+  expect_tenants(random_spellings(seed))
+}
+
 test "a parcel has exactly one tenant" {
   expect problem("a,Ann,1,1,,,,yes,\na,Bo,1,1,,,,yes,") == `3: parcel "a" is already on line 2`
   expect problem("a,{each("", " ", "Ann;Bo", "A\u{1b}")},1,1,,,,yes,")
     .starts_with("2: tenant must be one name")
+}
+
+test "parcels' names match exactly" {
+  expect problem(
+    "ß,Ann,1,1,ss,,,yes,\nss,Ann,1,1,,,,yes,\nSS,Ann,1,1,s s,,,yes,\ns s,Bo,1,1,,,,yes,"
+  ) == "none"
 }
 
 test "refuses numbers that are out of range, or would have to be rounded" {
