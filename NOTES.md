@@ -5,10 +5,6 @@
    go either way. The owner's own report for test/cases/waits-for-a-nearer-day.csv prints 0.85 as 0.8,
    but 0.55 as 0.6 and 1.25 as 1.3, so neither rounding up nor rounding to even would match it.
    Rounding up would make that 0.8 a 0.9. No exchange depends on the printed figure.
-2. **Are Weiß and Weiss one tenant?** Today they are, since both are WEISS in capitals, so two
-   families with those names would be planned as one farm, under the first name. On the other hand
-   IŞIK and Işık are two tenants, and so are names that differ by a no-break or invisible space inside
-   them. The alternative is to refuse a file that spells a name in two such ways.
 
 ## Rules that must always hold
 1. Every parcel has exactly one tenant, before and after each exchange.
@@ -21,6 +17,8 @@
 8. If I'm told that my exchange has to wait, it can't be brought forward by itself without breaking a
    rule for someone.
 9. On its printed date, and in the printed order, every exchange keeps every rule.
+10. My parcels are never planned as those of a tenant whose name differs from mine in small letters.
+11. If two tenants' names are too alike, no plan is printed, whatever the order of the rows.
 
 ## Other rules
 - A tenant who has a field without access joins only an exchange that leaves them none, by giving away
@@ -53,8 +51,12 @@
 - A tenant may have several farmyards, and the nearest counts. With none, distance is ignored.
 - A parcel that no chain of borders links to the farmyard counts as one border beyond the furthest
   that is linked. The report shows its tenant's distance as `?`, as it does with no farmyard.
-- Tenants' names match whatever their case, and parcels' names match exactly. Spaces around a cell are
-  dropped, and a name can't hold a semicolon or a control character.
+- Parcels' names match exactly. Spaces around a cell are dropped, and a name can't hold a semicolon or
+  a control character.
+- In comparing tenants' names, small letters and capitals are Unicode's, with no language's own rules.
+  Spaces are its White_Space characters, and invisible ones are its Default_Ignorable_Code_Points.
+- For names that are too alike, the message gives the first row whose tenant is too like an earlier
+  one, and that earlier tenant's first row, with each name as it's spelled there.
 - `road`, `fixed` and `farmyard` take `yes`, `no` or nothing, which means no.
 - The report rounds points and percentages to hundredths, with a half going away from zero, and
   distances to tenths. The rules are applied to the exact figures.

@@ -55,6 +55,15 @@ needed, once each and in any order. Other columns and empty rows are ignored.
 | `fixed` | `yes` if it must never move |
 | `farmyard` | `yes` if the tenant's farmyard is on it. It never moves either. |
 
+Two names in `tenant` are **one tenant** if they're the same in small letters, as Müller and MÜLLER
+are, however the accent is typed. The report uses the first spelling. Otherwise they're **too alike**
+if they become the same when they're then put in capitals, without spaces or invisible characters, as
+Weiß and Weiss do, or De Vries and DeVries. That's a mistake in the file: spell them alike if they're
+one tenant, and otherwise tell them apart.
+
+Any other names are **two tenants**, with no warning. So Müller, Mueller and Muller are planned as
+three farms, and İPEK and ipek as two.
+
 ## What's proved and what's tested
 **Proved,** for any list of parcels and borders:
 - Blocks, access, land values and each parcel's distance from the farmyard are worked out correctly.

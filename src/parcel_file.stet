@@ -15,14 +15,39 @@ const columns: List<Text> = [
 data Row { line: Int, parcel: Parcel, borders: Text }
 
 // Tenants in the order of their first rows, and under the spelling that's used there.
-type Tenants { names: List<Text> = [], ids: Map<Text, TenantId> = Map() }
+type Tenants {
+  names: List<Text> = [],
+  first_lines: List<Int> = [],
+  ids: Map<Text, TenantId> = Map(),  // by likeness
+}
 
-fn Tenants.id_of(edit self, name: Str) -> TenantId {
-  key = unicode.name_key(name)
-  if @ids.get(key) is some(id) { return id }
-  @ids[key] = @names.size
-  @names.push(name)
-  @names.size - 1
+// Fails if the name is too like an earlier tenant's.
+fn Tenants.id_of(edit self, name: Str, line: Int) -> TenantId {
+  id = @ids.get_or_insert(likeness(name), @names.size)
+  if id == @names.size {
+    @names.push(name)
+    @first_lines.push(line)
+  } else if in_small_letters(name) != in_small_letters(@names[id]) {
+    clash = "tenant \"{name}\" is too like \"{@names[id]}\" on line {@first_lines[id]}"
+    advice = "spell them alike if they are one tenant, and otherwise tell them apart"
+    fail BadFile { line, message: "{clash}: {advice}" }
+  }
+
+  id
+}
+
+// Two names are one tenant if this is the same. `unicode.name_key` won't do, since it makes ß ss.
+fn in_small_letters(name: Str) -> Text { unicode.nfd(unicode.lower(name)) }
+
+// Two tenants are too alike if this is the same.
+fn likeness(name: Str) -> Text {
+  var visible = ""
+  for c in unicode.upper(in_small_letters(name)).chars {
+    if not c.is_space() and not unicode.is_default_ignorable(c) { visible.push_char(c) }
+  }
+
+  // What was taken out may have stood between two accents, and kept them out of order.
+  unicode.nfd(visible)
 }
 
 // The file, at one of its rows. csv's named reader won't do, since it refuses a repeated heading
@@ -97,7 +122,7 @@ fn read_parcel(row: Sheet, edit tenants: Tenants) -> Parcel {
     else fail bad_cell(row, "soil", "a number from 0 to 1000, with at most 2 decimals")
   Parcel {
     name: read_name(row, "parcel"),
-    tenant: tenants.id_of(read_name(row, "tenant")),
+    tenant: tenants.id_of(read_name(row, "tenant"), row.reader.line),
     area,
     soil,
     has_road: read_flag(row, "road"),
