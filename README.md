@@ -73,6 +73,11 @@ three farms, and İPEK and ipek as two.
   participants, with their block counts before and after it.
 - Points and changes in value are rounded to the nearest hundredth.
 
+**Proved,** for any file: no two of its tenants are too alike, or else it's refused. Looking up a name
+fails just when it's too like an earlier tenant's, and otherwise gives a tenant whose name is the same
+in small letters. The two forms in which names are compared are only tested, on spellings that were
+sorted by hand, and so is that each row's parcel goes to the tenant who was looked up.
+
 **Checked on every exchange, in date order.** The check is proved to accept each exchange that keeps
 these rules and to refuse all others, and always to give an answer, unless memory runs out.
 [src/rules.stet](src/rules.stet) has their exact terms.
@@ -90,7 +95,7 @@ these rules and to refuse all others, and always to give an answer, unless memor
   print no plan.
 - That `--circle` is kept to, that no exchange could come sooner by itself, and that no fair swap of
   two parcels is left among those that haven't moved.
-- Reading the file and the options, which is where the proofs start.
+- The rest of reading the file, and the options, which is where the proofs start.
 - Printing the report, which is where they stop. That includes putting each figure in its place, and
   working out the hectares, the largest block and the average distance.
 

@@ -20,9 +20,19 @@ type Tenants {
   first_lines: List<Int> = [],
   ids: Map<Text, TenantId> = Map(),  // by likeness
 }
+  claim @first_lines.size == @names.size
+  claim every id, name in @names { @ids.get(likeness(name)) == id }
+  claim every key, id in @ids { id < @names.size and likeness(@names[id]) == key }
 
 // Fails if the name is too like an earlier tenant's.
 fn Tenants.id_of(edit self, name: Str, line: Int) -> TenantId {
+  claim fails == any known in old @names { are_too_alike(known, name) }
+  claim if succeeds {
+    result < @names.size and in_small_letters(@names[result]) == in_small_letters(name)
+  }
+
+  claim @names == old @names or @names == old @names + [name]
+
   id = @ids.get_or_insert(likeness(name), @names.size)
   if id == @names.size {
     @names.push(name)
@@ -34,6 +44,10 @@ fn Tenants.id_of(edit self, name: Str, line: Int) -> TenantId {
   }
 
   id
+}
+
+spec fn are_too_alike(a: Str, b: Str) -> Bool {
+  in_small_letters(a) != in_small_letters(b) and likeness(a) == likeness(b)
 }
 
 // Two names are one tenant if this is the same. `unicode.name_key` won't do, since it makes ß ss.
@@ -93,6 +107,9 @@ fn next_filled_row(edit reader: csv.Reader) -> Bool {
 }
 
 pub fn parse(text: Str) -> Land {
+  // No tenant is listed twice, and no two are too alike.
+  claim if succeeds { result.tenants.all_distinct(name => likeness(name)) }
+
   var tenants = Tenants {}
   rows = read_rows(text, edit tenants) catch csv.ParseError(e) {
     fail BadFile { line: e.line, message: "{e.kind.message()}" }
