@@ -82,6 +82,12 @@ test "names that are the same or far enough apart get their plan" with scenarios
   with_tool(() => expect run_command("- {agreed}", input: case_file("{name}.csv")) == expected)
 }
 
+test "a distance that's halfway between two tenths is rounded up" with scenarios {
+  input = case_file("halfway-distances.csv")
+  expected = CommandResult { stdout: case_file("halfway-distances.txt") }
+  with_tool(() => expect run_command("- {agreed}", input: input) == expected)
+}
+
 test "each option narrows the plan" with scenarios {
   with_tool(() => {
     expect village_with("{agreed} --circle 2").contains("a swap")

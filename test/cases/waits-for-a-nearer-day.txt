@@ -53,7 +53,7 @@ Albers: 1 block, 4.0000 ha, 200.00 points
 
 SUMMARY
   Tenant  Blocks  Largest block, ha    Distance   Value  Rent a year
-  Brandt  3 -> 1  6.0000 -> 12.0000  1.9 -> 0.8  -1.64%       -72.50
+  Brandt  3 -> 1  6.0000 -> 12.0000  1.9 -> 0.9  -1.64%       -72.50
   Conrad  3 -> 1   4.0000 -> 8.0000  1.5 -> 1.3  +2.56%       +72.50
   Albers  2 -> 1   2.2000 -> 4.0000  1.1 -> 0.6   0.00%         0.00
   Total   8 -> 3                                                0.00
