@@ -1,6 +1,7 @@
+import random
 import time
-import ./helpers { Job, random_job, sketch_with, terms }
-import ./land { TenantId }
+import ./helpers { Job, grid, plain_parcel, random_job, sketch_with, terms }
+import ./land { Parcel, TenantId }
 import ./model
 import ./schedule
 
@@ -104,7 +105,7 @@ fn exchange_lines(job: Job, number: Int, step: Step, edit holders: List<TenantId
 }
 
 fn distance_of(farm: model.Standing) -> Text {
-  if farm.has_unlinked { "?" } else { (F64(farm.travel) / F64(farm.area)).to_fixed(1) }
+  if farm.has_unlinked { "?" } else { figure(nearest(10 * farm.travel, farm.area), 1) }
 }
 
 fn summary_lines(job: Job, first: [TenantId], last: [TenantId]) -> List<Text> {
@@ -170,6 +171,36 @@ test "every figure in the report is the model's" (seed: u64) {
   expect lines[0].ends_with(", from {job.terms.first_day}{until}")
   expect lines[1].contains(" within {figure(job.terms.tolerance.units, 2)}% ")
   expect lines[2].contains(" for {figure(job.terms.rate.units, 2)} a year")
+}
+
+// A's farm is a tiny farmyard and two fields, `borders` away and one further, along a strip of B's.
+// Its average is halfway from `tenth` to the next, until a square metre moves in or out.
+fn expect_rounding(borders: Int, tenth: Int, twentieth_of_area: Int) {
+  for (moved_out, rounded_up) in [(-1, 0), (0, 1), (1, 1)] {
+    var parcels = List.filled_by(borders + 2, id => Parcel { ..plain_parcel(id, 1), area: 0.0001 })
+    far = twentieth_of_area * (2 * tenth + 1) + borders + moved_out
+    near = 20 * twentieth_of_area - far - 1
+    parcels[0] = Parcel { ..parcels[0], tenant: 0, tenure: :farmyard }
+    for (id, area) in [(borders, near), (borders + 1, far)] {
+      parcels[id] = Parcel { ..plain_parcel(id, 0), area: Hectares.units(area) }
+    }
+
+    distance = figure(10 * borders + tenth + rounded_up, 1)
+    lines = write(Plan(grid(parcels, parcels.size), terms(5))).lines()
+    row = lines.first_where(line => line.starts_with("  A ")) else panic("the summary lists A")
+    expect row.contains(" {distance} -> {distance} ")
+  }
+}
+
+test "a half goes up and anything less goes down, on a farm of any size" (seed: u64) {
+  var rng = random.new(seed)
+  size = rng.between(100, 499) * Int(10).pow(rng.below(8))
+  expect_rounding(rng.between(1, 90), rng.below(10), size)
+}
+
+// Here one square metre makes less difference than a float can hold.
+test "the largest farm's distance is exact, however far out it lies" {
+  expect_rounding(20_000, each(0..10), 4_999_999_000)
 }
 
 test percent_change {

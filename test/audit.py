@@ -140,7 +140,7 @@ def check_summary(tenant, parcels, blocks, largest, distance):
     farm = standing(tenant, frozenset(parcels))
     assert int(blocks) == farm.blocks, tenant
     assert largest == max(map(hectares, blocks_in(parcels)), key=Fraction), tenant
-    assert abs(Fraction(distance) - farm.distance) <= Fraction(1, 20), tenant
+    assert -Fraction(1, 20) < Fraction(distance) - farm.distance <= Fraction(1, 20), tenant
 
 
 check_holdings("HOLDINGS BEFORE")
