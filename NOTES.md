@@ -1,10 +1,7 @@
 # Notes
 
 ## Open questions about the spec
-1. **Should a distance that's exactly halfway between two tenths always be rounded up?** Today it may
-   go either way. The owner's own report for test/cases/waits-for-a-nearer-day.csv prints 0.85 as 0.8,
-   but 0.55 as 0.6 and 1.25 as 1.3, so neither rounding up nor rounding to even would match it.
-   Rounding up would make that 0.8 a 0.9. No exchange depends on the printed figure.
+None.
 
 ## Rules that must always hold
 1. Every parcel has exactly one tenant, before and after each exchange.
@@ -19,6 +16,7 @@
 9. On its printed date, and in the printed order, every exchange keeps every rule.
 10. My parcels are never planned as those of a tenant whose name differs from mine in small letters.
 11. If two tenants' names are too alike, no plan is printed, whatever the order of the rows.
+12. Every printed distance is the exact average, rounded to the nearest tenth with a half going up.
 
 ## Other rules
 - A tenant who has a field without access joins only an exchange that leaves them none, by giving away
@@ -58,6 +56,6 @@
 - For names that are too alike, the message gives the first row whose tenant is too like an earlier
   one, and that earlier tenant's first row, with each name as it's spelled there.
 - `road`, `fixed` and `farmyard` take `yes`, `no` or nothing, which means no.
-- The report rounds points and percentages to hundredths, with a half going away from zero, and
-  distances to tenths. The rules are applied to the exact figures.
+- The report rounds points and percentages to hundredths, with a half going away from zero. The
+  rules are applied to the exact figures, and to the exact distances.
 - Input with too many decimals is refused, and never rounded. The rate is at most 100,000.

@@ -72,6 +72,8 @@ three farms, and İPEK and ipek as two.
 - A plan's last holdings are just what its exchanges make of the first. Each exchange lists just its
   participants, with their block counts before and after it.
 - Points and changes in value are rounded to the nearest hundredth.
+- The average distance of a list of parcels is the exact one, rounded to the nearest tenth with a half
+  going up.
 
 **Proved,** for any file: no two of its tenants are too alike, or else it's refused. Looking up a name
 fails just when it's too like an earlier tenant's, and otherwise gives a tenant whose name is the same
@@ -96,8 +98,8 @@ these rules and to refuse all others, and always to give an answer, unless memor
 - That `--circle` is kept to, that no exchange could come sooner by itself, and that no fair swap of
   two parcels is left among those that haven't moved.
 - The rest of reading the file, and the options, which is where the proofs start.
-- Printing the report, which is where they stop. That includes putting each figure in its place, and
-  working out the hectares, the largest block and the average distance.
+- Printing the report, which is where they stop. That includes putting each figure in its place,
+  working out the hectares and the largest block, and listing the parcels for a tenant's average.
 
 A separate model checks those on small random maps, some in several pieces, with varied periods and
 circles of up to 6. test/audit.py checks the rules, the waits and the figures from the printed report

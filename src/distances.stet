@@ -4,6 +4,8 @@ part proofs/distances
 import ./blocks { Steps }
 import ./land { Land, ParcelId, TenantId }
 
+pub type Tenths = Decimal(1)
+
 // A parcel that no chain of borders leads to is `beyond` away, which is further than any other.
 pub type Distances { pub readonly steps: List<u32>, pub readonly beyond: u32 }
 
@@ -104,8 +106,18 @@ fn next_ring(
 pub fn Distances.to(self, id: ParcelId) -> Int { @steps[id] }
 
 // The distance of the average hectare, or none if some of the parcels have no way to a farmyard.
-pub fn Distances.average(self, land: Land, ids: [ParcelId]) -> F64? {
+pub fn Distances.average(self, land: Land, ids: [ParcelId]) -> Tenths? {
+  claim (result is none) == (ids.is_empty() or any id in ids { @steps.get(id) == @beyond })
+
+  // It's the nearest tenth to the exact average, and a half is rounded up.
+  claim if result is some(rounded) {
+    area = ids.sum(id => land.parcels[id].area.units)
+    travel = ids.sum(id => land.parcels[id].area.units * @steps[id])
+    -area < 2 * (rounded.units * area - 10 * travel) <= area
+  }
+
   if ids.is_empty() or ids.any(id => @steps[id] == @beyond) { return none }
   weighted = ids.sum(id => land.parcels[id].area.units * @to(id))
-  F64(weighted) / F64(ids.sum(id => land.parcels[id].area.units))
+  tenths = weighted.mul_div(10, ids.sum(id => land.parcels[id].area.units), :half_up)
+  Tenths.units(tenths else panic("an average is no further than the furthest parcel"))
 }

@@ -1,5 +1,6 @@
 // Writes a plan out for the agent and the tenants to read.
 import unicode
+import ./distances { Tenths }
 import ./exchange { Percent, Transfer }
 import ./holdings { Holdings }
 import ./land { Hectares, Land, ParcelId, Points }
@@ -9,7 +10,7 @@ import ./rents
 type Hundredths = Decimal(2)
 
 // One tenant's land at one time, with the largest block first.
-data Holding { blocks: List<Block>, value: Points, distance: F64? }
+data Holding { blocks: List<Block>, value: Points, distance: Tenths? }
 data Block { parcels: List<ParcelId>, area: Hectares, has_access: Bool }
 
 pub fn write(plan: Plan) -> Text {
@@ -148,7 +149,7 @@ fn summary(plan: Plan, before: [Holding], after: [Holding]) -> Text {
 }
 
 fn Holding.largest(self) -> Hectares { @blocks.first()?.area else 0 }
-fn Holding.distance_text(self) -> Text { @distance.map(steps => steps.to_fixed(1)) else "?" }
+fn Holding.distance_text(self) -> Text { @distance.map(steps => steps.text()) else "?" }
 
 fn warnings(land: Land, after: [Holding]) -> Text {
   var text = ""
