@@ -17,6 +17,9 @@ None.
 10. My parcels are never planned as those of a tenant whose name differs from mine in small letters.
 11. If two tenants' names are too alike, no plan is printed, whatever the order of the rows.
 12. Every printed distance is the exact average, rounded to the nearest tenth with a half going up.
+13. An exchange that I agreed to is in the plan just as agreed, and keeps every rule whatever is
+    planned around it, or else no plan is printed.
+14. A parcel never goes to a tenant for whom it's refused.
 
 ## Other rules
 - A tenant who has a field without access joins only an exchange that leaves them none, by giving away
@@ -39,7 +42,9 @@ None.
   two separate blocks, or all of a tenant's fields without access. For circles and bundles a tenant
   weighs up only the most promising offers, but in the end every swap of single parcels or whole
   blocks is tried.
-- An exchange is dated the day after its last lease ends, or the first day if that's later. It
+- New exchanges are first sought behind all the others that fall in the period. Then come those that
+  work only ahead of an agreed exchange of one of their tenants, which are tried on the day before it.
+- A new exchange is dated the day after its last lease ends, or the first day if that's later. It
   waits longer only if, moved alone to the end of any earlier day that those allow, it or a later
   exchange would break a rule. That counts the rules on saving a block and on distance from the
   farmyard. The report says when an exchange waits.
@@ -59,3 +64,10 @@ None.
 - The report rounds points and percentages to hundredths, with a half going away from zero. The
   rules are applied to the exact figures, and to the exact distances.
 - Input with too many decimals is refused, and never rounded. The rate is at most 100,000.
+- In the answers, `agreed` and `refused` may be in capitals. Exchanges' names match exactly, and may
+  hold any character. A tenant's name that's only too like one in the file of parcels is unknown.
+- A refused row counts as not agreed, so it's a mistake for it to have an agreed exchange's name.
+- The first mistake in the answers is the one that's reported. For an exchange that's only partly
+  agreed, it names the first row that isn't. Bytes that aren't UTF-8 are bad CSV, on their own line.
+- An agreed exchange needn't be a single circle, so long as each participant both gives and takes.
+- A refusal is printed with the parcel's tenant in `from`, whatever that cell held.
