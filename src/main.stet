@@ -8,6 +8,7 @@ import ./parcel_file
 import ./report
 import ./schedule
 import ./search { CircleSize }
+import ./sheet
 
 // Proposes exchanges of rented fields that give each tenant larger blocks of about the same worth.
 //
@@ -20,6 +21,7 @@ data Options {
   from: time.Date?,        // the first day for an exchange, which is otherwise today
   until: time.Date?,       // the last day for an exchange
   circle: CircleSize = 4,  // the most tenants in one exchange
+  sheet: Bool,             // print the plan as CSV, to fill in the tenants' answers
 }
 
 Options is cli.Cli {
@@ -49,7 +51,8 @@ fn main() -> u8 {
   bytes = read_input(options.file) catch e { return report_error(2, "{e}") }
   text = bytes.utf8() else return report_error(1, "the file isn't UTF-8 text")
   land = parcel_file.parse(text) catch e { return report_error(1, "line {e.line}: {e.message}") }
-  output = report.write(schedule.propose(land, terms, options.circle))
+  plan = schedule.propose(land, terms, options.circle)
+  output = if options.sheet { sheet.write(plan) } else { report.write(plan) }
   io.with_stdout(add => add(output)) catch e {
     return report_error(3, "the output is incomplete: {e}")
   }

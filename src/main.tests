@@ -210,3 +210,22 @@ test "a mistake in the file exits with 1, and one in the command with 2" with sc
     }
   })
 }
+
+const sheet_headings = "exchange,date,parcel,from,to,answer\n"
+
+test "the sheet has a row for each parcel that moves, quoted only where needed" with scenarios {
+  input = village.utf8_lossy().replace("Brandt", `"Brandt, H."`)
+  rows = """
+    1,2028-10-01,c2,Albers,Conrad,
+    1,2028-10-01,a2,"Brandt, H.",Albers,
+    1,2028-10-01,a3,Conrad,"Brandt, H.",
+    2,2029-10-01,b3,Albers,Conrad,
+    2,2029-10-01,b2,Conrad,Albers,
+
+    """
+  with_tool(() => {
+    expect run_command("- {agreed} --sheet", input: input)
+      == CommandResult { stdout: sheet_headings + rows }
+    expect village_with("{agreed} --until 2027-09-30 --sheet") == sheet_headings
+  })
+}
