@@ -1,10 +1,8 @@
 // Reads the agent's CSV file of parcels.
-import csv
 import time
 import unicode
+import ./csv_file { BadFile, CsvFile }
 import ./land { Area, Hectares, Land, Parcel, ParcelId, Soil, TenantId, Tenure, max_area }
-
-pub data BadFile { line: Int, message: Text }
 
 // Every column is required, so that a misspelled heading can't set a fixed parcel free.
 const columns: List<Text> = [
@@ -64,82 +62,36 @@ fn likeness(name: Str) -> Text {
   unicode.nfd(visible)
 }
 
-// The file, at one of its rows. csv's named reader won't do, since it refuses a repeated heading
-// even among the columns that are ignored.
-type Sheet { reader: csv.Reader, headings: List<Text> }
-
-fn Sheet.new(text: Str) -> Sheet {
-  var reader = csv.reader(text, ',')
-  var headings = List<Text>()
-  if next_filled_row(edit reader) {
-    headings = reader.row.map(name => unicode.trim(name).lower_ascii())
-  }
-
-  missing = columns.filter(column => not headings.has(column))
-  if not missing.is_empty() {
-    fail BadFile { line: reader.line, message: "the headings lack {missing.join(", ")}" }
-  }
-
-  if columns.any(column => headings.count(name => name == column) > 1) {
-    fail csv.ParseError { line: reader.line, kind: :duplicate_column }
-  }
-
-  Sheet { reader, headings }
-}
-
-// Returns false if no row is left.
-fn Sheet.next(edit self) -> Bool {
-  if not next_filled_row(edit @reader) { return false }
-  if @reader.row.size != @headings.size {
-    fail csv.ParseError { line: @reader.line, kind: :wrong_cell_count }
-  }
-
-  true
-}
-
-// Spreadsheets often export rows of empty cells.
-fn next_filled_row(edit reader: csv.Reader) -> Bool {
-  while reader.next() {
-    if reader.row.any(each => not unicode.trim(each).is_empty()) { return true }
-  }
-
-  false
-}
-
 pub fn parse(text: Str) -> Land {
   // No tenant is listed twice, and no two are too alike.
   claim if succeeds { result.tenants.all_distinct(name => likeness(name)) }
 
   var tenants = Tenants {}
-  rows = read_rows(text, edit tenants) catch csv.ParseError(e) {
-    fail BadFile { line: e.line, message: "{e.kind.message()}" }
-  }
-
+  rows = read_rows(text, edit tenants)
   check_total_area(rows)
   Land(tenants.names, rows.map(row => row.parcel), find_borders(rows))
 }
 
 fn read_rows(text: Str, edit tenants: Tenants) -> List<Row> {
-  var sheet = Sheet(text), rows = List<Row>()
-  while sheet.next() {
-    parcel = read_parcel(sheet, edit tenants)
-    rows.push(Row { line: sheet.reader.line, parcel, borders: cell(sheet, "borders") })
+  var file = CsvFile(text, columns), rows = List<Row>()
+  while file.next() {
+    parcel = read_parcel(file, edit tenants)
+    rows.push(Row { line: file.line(), parcel, borders: file.cell("borders") })
   }
 
   rows
 }
 
-fn read_parcel(row: Sheet, edit tenants: Tenants) -> Parcel {
-  area = read_area(cell(row, "hectares")) else fail bad_cell(
-    row,
+fn read_parcel(row: CsvFile, edit tenants: Tenants) -> Parcel {
+  area = read_area(row.cell("hectares")) else fail row.bad_cell(
     "hectares",
     "a number above 0 and up to 10000000, with at most 4 decimals",
   )
-  soil = read_soil(cell(row, "soil"))
-    else fail bad_cell(row, "soil", "a number from 0 to 1000, with at most 2 decimals")
+  soil = read_soil(row.cell("soil"))
+    else fail row.bad_cell("soil", "a number from 0 to 1000, with at most 2 decimals")
   Parcel {
     name: read_name(row, "parcel"),
-    tenant: tenants.id_of(read_name(row, "tenant"), row.reader.line),
+    tenant: tenants.id_of(read_name(row, "tenant"), row.line()),
     area,
     soil,
     has_road: read_flag(row, "road"),
@@ -151,44 +103,34 @@ fn read_area(text: Str) -> Area? { Area.of(try Hectares.read(text)) }
 fn read_soil(text: Str) -> Soil? { Soil.of(try land.Rating.read(text)) }
 
 // A semicolon separates the parcels in `borders`, and among tenants it would suggest two of them.
-fn read_name(row: Sheet, column: Str) -> Text {
-  name = cell(row, column)
+fn read_name(row: CsvFile, column: Str) -> Text {
+  name = row.cell(column)
   if name.is_empty() or name.chars.any(c => c == ';' or c.is_unsafe_to_print()) {
-    fail bad_cell(row, column, "one name, with no semicolon or control character")
+    fail row.bad_cell(column, "one name, with no semicolon or control character")
   }
 
   name
 }
 
-fn read_flag(row: Sheet, column: Str) -> Bool {
-  match cell(row, column).lower_ascii() {
+fn read_flag(row: CsvFile, column: Str) -> Bool {
+  match row.cell(column).lower_ascii() {
     "yes" => true
     "no" | "" => false
-    else => fail bad_cell(row, column, "yes, no or empty")
+    else => fail row.bad_cell(column, "yes, no or empty")
   }
 }
 
-fn read_tenure(row: Sheet) -> Tenure {
+fn read_tenure(row: CsvFile) -> Tenure {
   is_fixed = read_flag(row, "fixed")
   is_farmyard = read_flag(row, "farmyard")
-  lease_end = cell(row, "lease_end")
+  lease_end = row.cell("lease_end")
   last_day = time.Date.parse(lease_end)
   if last_day is not none or lease_end.is_empty() {
     if is_farmyard { return :farmyard }
     if is_fixed { return :fixed }
   }
 
-  :leased(last_day else fail bad_cell(row, "lease_end", "a date such as 2027-09-30"))
-}
-
-fn cell(row: Sheet, column: Str) -> Text {
-  at = row.headings.find(column) else panic("the headings were checked")
-  unicode.trim(row.reader.row[at])
-}
-
-fn bad_cell(row: Sheet, column: Str, expected: Str) -> BadFile {
-  message = "{column} must be {expected}, but is \"{cell(row, column)}\""
-  BadFile { line: row.reader.line, message }
+  :leased(last_day else fail row.bad_cell("lease_end", "a date such as 2027-09-30"))
 }
 
 fn check_total_area(rows: [Row]) {
