@@ -2,6 +2,7 @@
 // trusts nothing of the search that proposes them.
 import time
 import ./blocks { block_count, has_access }
+import ./breach { Breach }
 import ./distances { Distances, measures }
 import ./exchange { Exchange, Terms, Transfer, is_tolerable }
 import ./holdings { Holdings, describes, spread }
@@ -10,17 +11,6 @@ import ./rules {
   at_start, can_hand_over, gives_and_takes, is_fair, is_fair_outcome, is_in_period, keeps_near,
   moved, respects_leases, takes_part,
 }
-
-pub type Breach =
-  | out_of_order
-  | wrong_tenant
-  | one_sided
-  | parcel_not_free
-  | more_blocks
-  | no_access
-  | value_outside_tolerance
-  | saves_no_block
-  | further_from_farmyard
 
 // An exchange, and the number of blocks that each participant has before and after it.
 pub data Step { exchange: Exchange, changes: List<Change> }
@@ -174,12 +164,12 @@ fn Plan.try_out(self, exchange: Exchange) -> Holdings {
   }
 
   if not @terms.allows_date(exchange.date) { fail Breach.out_of_order }
-  if not exchange.transfers.all(transfer => @is_free(transfer.parcel, exchange.date)) {
-    fail Breach.parcel_not_free
+  for transfer in exchange.transfers {
+    if not @is_free(transfer.parcel, exchange.date) { fail Breach.parcel_not_free(transfer.parcel) }
   }
 
   after = Holdings.of(@land, hand_over(@land, @after.holders, exchange.transfers))
-  if not is_two_sided(exchange) { fail Breach.one_sided }
+  check_sides(exchange)
   @check_outcome(exchange, after)
   @check_distances(exchange, after)
   after
@@ -196,14 +186,14 @@ fn Plan.check_outcome(self, exchange: Exchange, after: Holdings) {
         and is_tolerable(@terms.tolerance, @before.values[done].units, after.values[done].units)
     }
 
-    if after.block_counts[tenant] > @after.block_counts[tenant] { fail Breach.more_blocks }
+    if after.block_counts[tenant] > @after.block_counts[tenant] { fail Breach.more_blocks(tenant) }
     if not @terms.tolerates(@before.values[tenant], after.values[tenant]) {
-      fail Breach.value_outside_tolerance
+      fail Breach.value_outside_tolerance(tenant)
     }
   }
 
   for id, holder in after.holders {
-    if not after.has_access[id] and exchange.involves(holder) { fail Breach.no_access }
+    if not after.has_access[id] and exchange.involves(holder) { fail Breach.no_access(holder, id) }
   }
 
   if after.block_counts == @after.block_counts { fail Breach.saves_no_block }
@@ -220,17 +210,20 @@ fn Plan.check_distances(self, exchange: Exchange, after: Holdings) {
 
     (area_before, travel_before) = spread(@land, own, @after.holders, tenant)
     (area_after, travel_after) = spread(@land, own, after.holders, tenant)
-    if travel_after * area_before > travel_before * area_after { fail Breach.further_from_farmyard }
+    if travel_after * area_before > travel_before * area_after {
+      fail Breach.further_from_farmyard(tenant)
+    }
   }
 }
 
-fn is_two_sided(exchange: Exchange) -> Bool {
-  claim result == gives_and_takes(exchange)
+fn check_sides(exchange: Exchange) {
+  claim succeeds == gives_and_takes(exchange)
 
-  exchange.participants().all(
-    tenant => exchange.transfers.any(transfer => transfer.from == tenant)
-      and exchange.transfers.any(transfer => transfer.to == tenant)
-  )
+  for tenant in exchange.participants() {
+    gives = exchange.transfers.any(transfer => transfer.from == tenant)
+    takes = exchange.transfers.any(transfer => transfer.to == tenant)
+    if not gives or not takes { fail Breach.one_sided(tenant) }
+  }
 }
 
 fn Plan.is_free(self, id: ParcelId, date: time.Date) -> Bool {
@@ -264,11 +257,10 @@ fn hand_over(land: Land, holders: [TenantId], transfers: [Transfer]) -> List<Ten
     invariant can_hand_over(land, holders, transfers[..at])
 
     first_tenant = land.parcels[transfer.parcel].tenant
-    if transfer.from != first_tenant
-        or next[transfer.parcel] != first_tenant
-        or transfer.to == first_tenant
-        or transfer.to >= land.tenants.size {
-      fail Breach.wrong_tenant
+    if next[transfer.parcel] != first_tenant { fail Breach.moves_twice(transfer.parcel) }
+    if transfer.from != first_tenant { fail Breach.wrong_giver(transfer) }
+    if transfer.to == first_tenant or transfer.to >= land.tenants.size {
+      fail Breach.wrong_taker(transfer)
     }
 
     next[transfer.parcel] = transfer.to

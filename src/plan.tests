@@ -20,7 +20,7 @@ test "a fair swap is carried out" {
 }
 
 test "one tenant's gain doesn't make up for splitting another's block" {
-  expect try_swap(sketch("AAACA/CBCCB"), 1, 9) == :more_blocks
+  expect try_swap(sketch("AAACA/CBCCB"), 1, 9) == :more_blocks(0)
 }
 
 test "an exchange has to save somebody a block, but not everybody" {
@@ -30,7 +30,7 @@ test "an exchange has to save somebody a block, but not everybody" {
 
 test "only a participant who saves a block may be moved further from the farmyard" {
   (picture, gives, takes, breach) = each(
-    ("ACBAB", 3, 4, some(Breach.further_from_farmyard)),
+    ("ACBAB", 3, 4, some(Breach.further_from_farmyard(0))),
     ("ACBAB", 3, 2, none),
     ("ACACBA", 2, 4, none),
   )
@@ -40,12 +40,12 @@ test "only a participant who saves a block may be moved further from the farmyar
 }
 
 test "a field can't be cut off from the road, or be received without access" {
-  expect try_swap(sketch("aABCA"), 1, 3) == :no_access
-  expect try_swap(sketch("AbCB"), 0, 1) == :no_access
+  expect try_swap(sketch("aABCA"), 1, 3) == :no_access(0, 0)
+  expect try_swap(sketch("AbCB"), 0, 1) == :no_access(0, 1)
 }
 
 test "a field that already lacks access keeps its tenant out, unless the swap mends that" {
-  expect try_swap(sketch("ABABCa"), 1, 2) == :no_access
+  expect try_swap(sketch("ABABCa"), 1, 2) == :no_access(0, 5)
   expect try_swap(sketch("ABaB"), 1, 2) is none
   expect try_swap(sketch("ABABc"), 1, 2) is none
 }
@@ -56,39 +56,46 @@ test "losses that are each inside the tolerance can't add up past it" {
   var plan = Plan(land, terms(5))
   expect try_swap(land, 8, 9) is none
   plan.add(swap_of(land, 1, 2))
-  expect plan.add(swap_of(land, 8, 9)) fails :value_outside_tolerance
+  expect plan.add(swap_of(land, 8, 9)) fails :value_outside_tolerance(0)
 }
 
 test "a fixed parcel or a farmyard never moves" {
   tenure = each(Tenure.fixed, Tenure.farmyard)
   land = sketch_with("ABAB", (id, edit parcel) => if id == 2 { parcel.tenure = tenure })
-  expect try_swap(land, 1, 2, "9999-12-31") == :parcel_not_free
+  expect try_swap(land, 1, 2, "9999-12-31") == :parcel_not_free(2)
 }
 
 test "the last day of a lease still belongs to its tenant" {
-  expect try_swap(sketch("ABAB"), 1, 2, "2027-09-30") == :parcel_not_free
+  expect try_swap(sketch("ABAB"), 1, 2, "2027-09-30") == :parcel_not_free(1)
 }
 
 test "a parcel moves only once" {
   var plan = Plan(sketch("ABC/BAC"), terms(5))
   twice = swap_of(plan.land, 0, 1).transfers + swap_of(plan.land, 0, 2).transfers
-  expect plan.add(Exchange { date: day("2028-01-01"), transfers: twice }) fails :wrong_tenant
+  expect plan.add(Exchange { date: day("2028-01-01"), transfers: twice }) fails :moves_twice(0)
   plan.add(swap_of(plan.land, 0, 1))
-  expect plan.add(swap_of(plan.land, 0, 2)) fails :wrong_tenant
+  expect plan.add(swap_of(plan.land, 0, 2)) fails :moves_twice(0)
 }
 
 test "nobody only gives or only takes, however wide the tolerance" {
   var plan = Plan(sketch("AABAACC"), terms(100))
   gift = Transfer { parcel: 2, from: 1, to: 0 }
-  transfers: List<Transfer> = each([gift], [gift, Transfer { parcel: 5, from: 2, to: 1 }])
-  expect plan.add(Exchange { date: day("2028-01-01"), transfers }) fails :one_sided
+  alone = Exchange { date: day("2028-01-01"), transfers: [gift] }
+  chain = Exchange { ..alone, transfers: [gift, Transfer { parcel: 5, from: 2, to: 1 }] }
+  expect plan.add(alone) fails :one_sided(1)
+  expect plan.add(chain) fails :one_sided(2)
 }
 
-test "an unknown parcel or tenant is refused" {
+test "an unknown parcel, or a wrong or unknown tenant, is refused" {
   var plan = Plan(sketch("ABAB"), terms(5))
+  unknown_taker = Transfer { parcel: 2, from: 0, to: 5 }
+  same_taker = Transfer { parcel: 2, from: 0, to: 0 }
+  other_giver = Transfer { parcel: 2, from: 2, to: 1 }
   (transfer, breach) = each(
-    (Transfer { parcel: 4, from: 0, to: 1 }, Breach.parcel_not_free),
-    (Transfer { parcel: 2, from: 0, to: 5 }, Breach.wrong_tenant),
+    (Transfer { parcel: 4, from: 0, to: 1 }, Breach.parcel_not_free(4)),
+    (unknown_taker, Breach.wrong_taker(unknown_taker)),
+    (same_taker, Breach.wrong_taker(same_taker)),
+    (other_giver, Breach.wrong_giver(other_giver)),
   )
 
   plan.add(Exchange { date: day("2028-01-01"), transfers: [transfer] }) catch found {

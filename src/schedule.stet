@@ -27,7 +27,9 @@ pub fn propose(land: Land, terms: Terms, max_size: CircleSize) -> Plan {
   exchanges = date_circles(land, terms, search.find_circles(land, terms, max_size))
   var plan = Plan(land, terms)
   for exchange in exchanges {
-    plan.add(exchange) catch breach { panic("a proposed exchange broke a rule: {breach}") }
+    plan.add(exchange) catch breach {
+      panic("a proposed exchange broke a rule: {breach.reason(land)}")
+    }
   }
 
   plan
