@@ -5,6 +5,7 @@ import ./land { Land, Parcel, ParcelId, TenantId }
 pub type Breach =
   | out_of_order
   | parcel_not_free(ParcelId)
+  | refused(Transfer)
   | moves_twice(ParcelId)
   | wrong_giver(Transfer)
   | wrong_taker(Transfer)
@@ -21,6 +22,8 @@ pub fn Breach.reason(self, land: Land) -> Text {
   match self {
     :out_of_order => "its date is out of order"
     :parcel_not_free(id) => why_not_free(parcels[id])
+    :refused(transfer) =>
+      "parcel {parcels[transfer.parcel].name} is refused for {tenants[transfer.to]}"
     :moves_twice(id) => "parcel {parcels[id].name} would move twice"
     :wrong_giver(transfer) => {
       parcel = parcels[transfer.parcel]

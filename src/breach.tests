@@ -12,6 +12,7 @@ test "a reason names the tenant or the parcel that's concerned" {
     (:parcel_not_free(1), "parcel p1 is leased to the end of 2027-09-30"),
     (:parcel_not_free(2), "parcel p2 is fixed"),
     (:parcel_not_free(3), "parcel p3 is a farmyard"),
+    (:refused(transfer), "parcel p1 is refused for A"),
     (:moves_twice(1), "parcel p1 would move twice"),
     (:wrong_giver(transfer), "parcel p1 is farmed by B, not by C"),
     (:wrong_taker(Transfer { ..transfer, from: 1, to: 1 }), "parcel p1 wouldn't get a new tenant"),

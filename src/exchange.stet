@@ -9,15 +9,23 @@ pub type Percent = Decimal(2)
 pub type Rate = Money where 0 <= it <= 100_000
 pub type Tolerance = Percent where 0 <= it <= 100
 
+// The parcel must never go to this tenant.
+pub data Refusal { parcel: ParcelId, to: TenantId }
+
 pub data Terms {
   tolerance: Tolerance,
   rate: Rate,
   first_day: time.Date,
   last_day: time.Date? = none,
+  refusals: Set<Refusal> = Set(),
 }
 
 pub fn Terms.allows_date(self, date: time.Date) -> Bool {
   date >= @first_day and not (@last_day is some(last_day) and date > last_day)
+}
+
+pub fn Terms.refuses(self, parcel: ParcelId, to: TenantId) -> Bool {
+  @refusals.has(Refusal { parcel, to })
 }
 
 pub data Transfer { parcel: ParcelId, from: TenantId, to: TenantId }

@@ -18,6 +18,10 @@ pub fn Lot.of(land: Land, take parcels: List<ParcelId>) -> Lot {
   }
 }
 
+pub fn Lot.is_refused(self, terms: Terms, to: TenantId) -> Bool {
+  @parcels.any(id => terms.refuses(id, to))
+}
+
 // How many blocks fewer a trade leaves, and how many borders nearer to the farmyard it brings the
 // land. The borders are added up over fields of the farm's usual size, so that farms can be
 // compared.
@@ -83,6 +87,7 @@ pub fn Farm.gain(edit self, land: Land, terms: Terms, gives: Lot, takes: Lot) ->
     return none
   }
 
+  if takes.is_refused(terms, gives.tenant) { return none }
   after = @fields.try_trade(land, gives.parcels, takes.parcels)
   saved = @fields.tally.blocks - after.blocks
   if saved < 0 or after.landlocked > 0 { return none }

@@ -1,7 +1,7 @@
 // Small maps for tests.
 import random
 import time
-import ./exchange { Exchange, Money, Percent, Terms, Tolerance, Transfer }
+import ./exchange { Exchange, Money, Percent, Refusal, Terms, Tolerance, Transfer }
 import ./land { Hectares, Land, Parcel, ParcelId, Rating, TenantId }
 
 pub fn day(text: Str) -> time.Date { time.Date.parse(text) else panic("a test's date is valid") }
@@ -162,6 +162,17 @@ pub fn random_job(seed: u64) -> Job {
   agreed.rate = Money.units(rng.below(2000))
   land = if rng.chance(0.15) { ring_land(seed) } else { rough_land(seed) }
   Job { land, terms: agreed, max_size: rng.between(2, 6) }
+}
+
+// The same, with up to a third of all the possible moves refused.
+pub fn job_with_refusals(seed: u64) -> Job {
+  var rng = random.new(seed +% 2), job = random_job(seed)
+  (parcels, tenants) = (job.land.parcels.size, job.land.tenants.size)
+  for _ in 0..rng.below(1 + parcels * tenants / 3) {
+    job.terms.refusals.add(Refusal { parcel: rng.below(parcels), to: rng.below(tenants) })
+  }
+
+  job
 }
 
 pub const headings = "parcel,tenant,hectares,soil,borders,road,lease_end,fixed,farmyard\n"

@@ -71,6 +71,10 @@ pub fn standing(land: Land, holders: [TenantId], tenant: Int) -> Standing {
 
 // How many blocks the change saves, or none if a participant has grounds to refuse it.
 pub fn blocks_saved(land: Land, terms: Terms, was: [TenantId], now: [TenantId]) -> Int? {
+  if terms.refusals.any(each => was[each.parcel] != each.to and now[each.parcel] == each.to) {
+    return none
+  }
+
   var saved = 0
   for tenant in 0..land.tenants.size {
     if was.map(holder => holder == tenant) == now.map(holder => holder == tenant) { continue }

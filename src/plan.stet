@@ -4,12 +4,12 @@ import time
 import ./blocks { block_count, has_access }
 import ./breach { Breach }
 import ./distances { Distances, measures }
-import ./exchange { Exchange, Terms, Transfer, is_tolerable }
+import ./exchange { Exchange, Refusal, Terms, Transfer, is_tolerable }
 import ./holdings { Holdings, describes, spread }
 import ./land { Land, ParcelId, TenantId }
 import ./rules {
   at_start, can_hand_over, gives_and_takes, is_fair, is_fair_outcome, is_in_period, keeps_near,
-  moved, respects_leases, takes_part,
+  moved, respects_leases, respects_refusals, takes_part,
 }
 
 // An exchange, and the number of blocks that each participant has before and after it.
@@ -46,6 +46,12 @@ pub type Plan {
   claim every at in 1..@steps.size { @steps[at - 1].exchange.date <= @steps[at].exchange.date }
   claim every step in @steps { respects_leases(@land, step.exchange) }
   claim every step in @steps { is_in_period(@terms, step.exchange.date) }
+
+  // No exchange gives a parcel to a tenant for whom it's refused, so nobody ends up with one.
+  claim every step in @steps { respects_refusals(@terms, step.exchange) }
+  claim every id, holder in @after.holders {
+    holder == @before.holders[id] or not @terms.refusals.has(Refusal { parcel: id, to: holder })
+  }
 
   // The last holdings are what the steps make of the first, and no parcel moves twice.
   claim @after.holders == holders_after(@land, @steps)
@@ -166,6 +172,7 @@ fn Plan.try_out(self, exchange: Exchange) -> Holdings {
   if not @terms.allows_date(exchange.date) { fail Breach.out_of_order }
   for transfer in exchange.transfers {
     if not @is_free(transfer.parcel, exchange.date) { fail Breach.parcel_not_free(transfer.parcel) }
+    if @terms.refuses(transfer.parcel, transfer.to) { fail Breach.refused(transfer) }
   }
 
   after = Holdings.of(@land, hand_over(@land, @after.holders, exchange.transfers))

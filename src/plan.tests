@@ -1,5 +1,5 @@
 import random
-import ./helpers { day, random_job, sketch, sketch_with, swap_of, terms }
+import ./helpers { day, job_with_refusals, random_job, sketch, sketch_with, swap_of, terms }
 import ./land { Tenure }
 import ./model
 
@@ -69,6 +69,14 @@ test "the last day of a lease still belongs to its tenant" {
   expect try_swap(sketch("ABAB"), 1, 2, "2027-09-30") == :parcel_not_free(1)
 }
 
+test "a refused parcel may still go to anyone else" {
+  refusals = Set.of([Refusal { parcel: 0, to: 1 }])
+  var plan = Plan(sketch("ABC/CBA"), Terms { ..terms(5), refusals })
+  expect plan.add(swap_of(plan.land, 1, 0)) fails :refused(Transfer { parcel: 0, from: 0, to: 1 })
+  plan.add(swap_of(plan.land, 0, 2))
+  expect plan.after.holders[0] == 2
+}
+
 test "a parcel moves only once" {
   var plan = Plan(sketch("ABC/BAC"), terms(5))
   twice = swap_of(plan.land, 0, 1).transfers + swap_of(plan.land, 0, 2).transfers
@@ -115,7 +123,7 @@ test "exchanges are in date order, and inside the agreed period" {
 
 // The claims say that a plan follows rules.stet. This says that the model reads the rules alike.
 test "a plan accepts just the swaps that the model does, one after another" (seed: u64) {
-  job = random_job(seed)
+  job = each(random_job(seed), job_with_refusals(seed))
   var rng = random.new(seed), plan = Plan(job.land, job.terms), today = job.terms.first_day
   for _ in 0..60 {
     was = copy plan.after.holders

@@ -4,7 +4,7 @@
 import time
 import ./blocks { block_count, has_access }
 import ./distances { Distances }
-import ./exchange { Exchange, Terms, Transfer, is_tolerable }
+import ./exchange { Exchange, Refusal, Terms, Transfer, is_tolerable }
 import ./land { Land, TenantId }
 
 pub spec fn is_fair(
@@ -17,6 +17,7 @@ pub spec fn is_fair(
   opaque
   is_in_period(terms, exchange.date)
     and respects_leases(land, exchange)
+    and respects_refusals(terms, exchange)
     and can_hand_over(land, was, exchange.transfers)
     and gives_and_takes(exchange)
     and is_fair_outcome(land, terms, exchange, was, moved(was, exchange.transfers))
@@ -32,6 +33,12 @@ pub spec fn respects_leases(land: Land, exchange: Exchange) -> Bool {
     land.parcels.get(transfer.parcel) is some(parcel)
       and parcel.tenure is :leased(last_day)
       and last_day < exchange.date
+  }
+}
+
+pub spec fn respects_refusals(terms: Terms, exchange: Exchange) -> Bool {
+  every transfer in exchange.transfers {
+    not terms.refusals.has(Refusal { parcel: transfer.parcel, to: transfer.to })
   }
 }
 

@@ -1,5 +1,7 @@
 import ./farm { Lot }
-import ./helpers { Job, day, random_job, random_land, sketch, sketch_with, terms }
+import ./helpers {
+  Job, day, job_with_refusals, random_job, random_land, sketch, sketch_with, terms,
+}
 import ./land { ParcelId }
 import ./model
 
@@ -44,6 +46,11 @@ test "by the model, no exchange could come sooner by itself" (seed: u64, percent
 test "by the model, both hold on rough maps, in any period and with any circles" (seed: u64) {
   expect_fair(random_job(seed))
   expect_no_needless_wait(random_job(seed))
+}
+
+test "by the model, both hold when some moves are refused" (seed: u64) {
+  expect_fair(job_with_refusals(seed))
+  expect_no_needless_wait(job_with_refusals(seed))
 }
 
 test "the random jobs lead to each kind of exchange that they're meant to try" {

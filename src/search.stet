@@ -106,6 +106,8 @@ fn Search.new_round(self, scope: Scope) -> Round {
 
     // A rough guess at what the move does for both tenants.
     for tenant, joined in touched.keys().group_by(head => @holders[head]) {
+      // A refused lot mustn't use up one of the tenant's choices.
+      if lot.is_refused(@terms, tenant) { continue }
       nearer = @farms[lot.tenant].distances.to(lot.parcels[0])
         - @farms[tenant].distances.to(lot.parcels[0])
       promise = (joined.size + Int(is_whole)) * farm.borders_per_block + nearer

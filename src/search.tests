@@ -1,4 +1,6 @@
-import ./helpers { Job, day, random_job, random_land, sketch, sketch_with, terms }
+import ./helpers {
+  Job, day, job_with_refusals, random_job, random_land, sketch, sketch_with, terms,
+}
 import ./land { ParcelId }
 import ./model
 
@@ -84,6 +86,10 @@ test "by the model, each circle is fair, and no fair swap is left" (seed: u64, p
 
 test "by the model, that holds on rough maps, in any period and with any circles" (seed: u64) {
   expect_fair_and_finished(random_job(seed))
+}
+
+test "by the model, it holds when some moves are refused" (seed: u64) {
+  expect_fair_and_finished(job_with_refusals(seed))
 }
 
 type FewChoices = Int where 1 <= it <= 2
