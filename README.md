@@ -35,6 +35,7 @@ itself without breaking a rule for someone, and the report then says that it wai
 | `--until DATE` | The last day for an exchange. Parcels whose leases aren't over by then stay put. |
 | `--circle N` | The most tenants in one exchange. It's otherwise 4, and 2 allows only swaps. |
 | `--sheet` | Prints the plan as CSV in place of the report. |
+| `--answers FILE` | Plans again around the answers in such a sheet. |
 
 It exits with 0 for a plan, even an empty one, 1 for a mistake in the file, 2 for a wrong option or
 a file that can't be read, and 3 if output was lost. If a pipe's reader stops early, as `head` does,

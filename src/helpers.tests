@@ -176,6 +176,7 @@ pub fn job_with_refusals(seed: u64) -> Job {
 }
 
 pub const headings = "parcel,tenant,hectares,soil,borders,road,lease_end,fixed,farmyard\n"
+pub const sheet_headings = "exchange,date,parcel,from,to,answer\n"
 
 // Lists each border on its later row.
 pub fn file_of(land: Land) -> Text {

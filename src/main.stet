@@ -1,9 +1,12 @@
-// Reads the command line and the file of parcels, and prints a plan.
+// Reads the command line, the file of parcels and any answers, and prints a plan.
 import cli
 import io
 import system
 import time
+import ./answers { Answers }
+import ./csv_file { BadFile }
 import ./exchange { Rate, Terms, Tolerance }
+import ./land { Land }
 import ./parcel_file
 import ./report
 import ./schedule
@@ -16,12 +19,13 @@ import ./sheet
 // fixed and farmyard, or - for standard input.
 data Options {
   file: cli.FileOrDash,
-  tolerance: Tolerance,    // how far the value of each tenant's land may rise or fall
-  rate: Rate,              // the yearly rent for a hectare, for each point of its soil rating
-  from: time.Date?,        // the first day for an exchange, which is otherwise today
-  until: time.Date?,       // the last day for an exchange
-  circle: CircleSize = 4,  // the most tenants in one exchange
-  sheet: Bool,             // print the plan as CSV, to fill in the tenants' answers
+  tolerance: Tolerance,      // how far the value of each tenant's land may rise or fall
+  rate: Rate,                // the yearly rent for a hectare, for each point of its soil rating
+  from: time.Date?,          // the first day for an exchange, which is otherwise today
+  until: time.Date?,         // the last day for an exchange
+  circle: CircleSize = 4,    // the most tenants in one exchange
+  sheet: Bool,               // print the plan as CSV, to fill in the tenants' answers
+  answers: cli.FileOrDash?,  // such a sheet, filled in, or - for standard input
 }
 
 Options is cli.Cli {
@@ -30,6 +34,7 @@ Options is cli.Cli {
   rate as "--rate AMOUNT"
   from as "--from DATE"
   until as "--until DATE"
+  answers as "--answers FILE"
 }
 
 const program = "lease-swaps"
@@ -37,7 +42,7 @@ const program = "lease-swaps"
 fn main() -> u8 {
   options = cli.read<Options>(program) catch e { return cli.report(e) }
   first_day = options.from else time.date(Clock.now())
-  terms = Terms {
+  var terms = Terms {
     tolerance: options.tolerance,
     rate: options.rate,
     first_day,
@@ -48,9 +53,21 @@ fn main() -> u8 {
     return cli.report(cli.invalid(program, "--until is before the first day, {first_day}"))
   }
 
+  if options.file.path() is none and options.answers is some(file) and file.path() is none {
+    return cli.report(cli.invalid(program, "FILE and --answers can't both be standard input"))
+  }
+
   bytes = read_input(options.file) catch e { return report_error(2, "{e}") }
   text = bytes.utf8() else return report_error(1, "the file isn't UTF-8 text")
   land = parcel_file.parse(text) catch e { return report_error(1, "line {e.line}: {e.message}") }
+  answered = read_answers(options.answers, land) catch e {
+    return match e {
+      io.Error(reason) => report_error(2, "{reason}")
+      BadFile(mistake) => report_error(1, "answers line {mistake.line}: {mistake.message}")
+    }
+  }
+
+  terms.refusals = answered.refusals
   plan = schedule.propose(land, terms, options.circle)
   output = if options.sheet { sheet.write(plan) } else { report.write(plan) }
   io.with_stdout(add => add(output)) catch e {
@@ -61,6 +78,10 @@ fn main() -> u8 {
 }
 
 fn read_input(file: cli.FileOrDash) -> List<u8> { io.reader_or_stdin(file.path()).read_all() }
+
+fn read_answers(file: cli.FileOrDash?, land: Land) -> Answers {
+  answers.parse(read_input(file else return Answers {}), land)
+}
 
 fn report_error(exit_code: u8, message: Str) -> u8 {
   io.report(exit_code, "lease-swaps: {system.unquoted_line(message)}")

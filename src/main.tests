@@ -1,6 +1,6 @@
 // These tests run the real main on a simulated machine.
 import server/scenarios { CommandResult, run_command }
-import ./helpers { file_of, headings, random_job }
+import ./helpers { file_of, headings, random_job, sheet_headings }
 
 const village: [u8] = embed "../examples/village.csv"
 const village_plan: [u8] = embed "../examples/village.txt"
@@ -211,8 +211,6 @@ test "a mistake in the file exits with 1, and one in the command with 2" with sc
   })
 }
 
-const sheet_headings = "exchange,date,parcel,from,to,answer\n"
-
 test "the sheet has a row for each parcel that moves, quoted only where needed" with scenarios {
   input = village.utf8_lossy().replace("Brandt", `"Brandt, H."`)
   rows = """
@@ -227,5 +225,52 @@ test "the sheet has a row for each parcel that moves, quoted only where needed" 
     expect run_command("- {agreed} --sheet", input: input)
       == CommandResult { stdout: sheet_headings + rows }
     expect village_with("{agreed} --until 2027-09-30 --sheet") == sheet_headings
+  })
+}
+
+// Plans the parcels around these rows of a sheet.
+fn run_with_answers(parcels: Str, rows: Str, options: Str) -> CommandResult {
+  scenarios.write_file("answers.csv", sheet_headings + rows)
+  run_command("- --answers answers.csv {options}", input: parcels)
+}
+
+test "a refused parcel goes to another tenant, and the refusal stays on the sheet" with scenarios {
+  parcels = """
+    ya,Albers,10,50,b1;c1,yes,,,yes
+    yb,Brandt,10,50,a1,yes,,,yes
+    yc,Conrad,10,50,a1,yes,,,yes
+    a1,Albers,3,50,b1;c1,yes,2027-09-30,,
+    b1,Brandt,3,50,,yes,2028-09-30,,
+    c1,Conrad,3.2,50,,yes,2029-09-30,,
+    """
+  rows = "1,2029-10-01,c1,Conrad,Albers,\n1,2029-10-01,a1,Albers,Conrad,refused\n"
+  expected = sheet_headings
+    + "1,2028-10-01,b1,Brandt,Albers,\n1,2028-10-01,a1,Albers,Brandt,\n"
+    + ",,a1,Albers,Conrad,refused\n"
+  with_tool(() => {
+    result = run_with_answers(headings + parcels, rows, "{agreed} --circle 2 --sheet")
+    expect result == CommandResult { stdout: expected }
+  })
+}
+
+test "a sheet with no answers changes nothing" with scenarios {
+  with_tool(() => {
+    result =
+      run_command("village.csv {agreed} --answers -", input: village_with("{agreed} --sheet"))
+    expect result == CommandResult { stdout: village_plan.utf8_lossy() }
+  })
+}
+
+test "a mistake in the answers exits with 1, and answers that can't be read with 2" with scenarios {
+  with_tool(() => {
+    expect run_with_answers(village.utf8_lossy(), ",,x,,Albers,refused", agreed) == CommandResult {
+      exit_code: 1,
+      stderr: "lease-swaps: answers line 2: parcel must be in the file of parcels, but is \"x\"\n",
+    }
+
+    expect run_command("village.csv {agreed} --answers x")
+      == CommandResult { exit_code: 2, stderr: "lease-swaps: \"x\": no such file or folder\n" }
+    expect run_command("- {agreed} --answers -", input: village.utf8_lossy())
+      is CommandResult { exit_code: 2, stdout: "", .. }
   })
 }

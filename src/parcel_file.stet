@@ -49,7 +49,7 @@ spec fn are_too_alike(a: Str, b: Str) -> Bool {
 }
 
 // Two names are one tenant if this is the same. `unicode.name_key` won't do, since it makes ß ss.
-fn in_small_letters(name: Str) -> Text { unicode.nfd(unicode.lower(name)) }
+pub fn in_small_letters(name: Str) -> Text { unicode.nfd(unicode.lower(name)) }
 
 // Two tenants are too alike if this is the same.
 fn likeness(name: Str) -> Text {

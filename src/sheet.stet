@@ -2,7 +2,7 @@
 import csv
 import ./plan { Plan }
 
-const columns: List<Text> = ["exchange", "date", "parcel", "from", "to", "answer"]
+pub const columns: List<Text> = ["exchange", "date", "parcel", "from", "to", "answer"]
 
 pub fn write(plan: Plan) -> Text {
   land = plan.land
@@ -19,6 +19,18 @@ pub fn write(plan: Plan) -> Text {
         "",
       ])
     }
+  }
+
+  for refusal in plan.terms.refusals {
+    parcel = land.parcels[refusal.parcel]
+    out.write_row([
+      "",
+      "",
+      parcel.name,
+      land.tenants[parcel.tenant],
+      land.tenants[refusal.to],
+      "refused",
+    ])
   }
 
   out.take_text()

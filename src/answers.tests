@@ -1,0 +1,48 @@
+import ./helpers { headings, sheet_headings }
+
+// Parcels a to d, of the tenants Müller, Weiß, Müller and Weiß.
+fn district() -> Land {
+  rows = ["a,Müller", "b,Weiß", "c,Müller", "d,Weiß"].map(start => "{start},1,1,,,2027-09-30,,\n")
+  parcel_file.parse(headings + rows.join(""))
+}
+
+fn read(rows: Str) -> Answers { parse((sheet_headings + rows).bytes, district()) }
+
+fn problem_in(file: [u8]) -> Text {
+  _ = parse(file, district()) catch e { return "{e.line}: {e.message}" }
+  "none"
+}
+
+fn problem(rows: Str) -> Text { problem_in((sheet_headings + rows).bytes) }
+
+test "each refusal is kept once, in the order given, whatever its other cells hold" {
+  answers = read("1,soon,d,nobody,Müller,refused\n,,a,,Weiß,refused\n,,d,Weiß,MÜLLER,refused\n")
+  expect answers.refusals.keys() == [Refusal { parcel: 3, to: 0 }, Refusal { parcel: 0, to: 1 }]
+}
+
+test "unanswered rows may hold anything" {
+  expect read(each("", "1,soon,x,nobody,nobody,\n1,,,,, \n")) == Answers {}
+}
+
+test "headings, cells and names are read as in the file of parcels" {
+  file = "\u{feff},,\r\nAnswer, TO ,note,from,parcel,date,exchange\r\n,,,,,,\r\n"
+    + " Refused ,\"\u{a0}mu\u{308}ller\",wet,, b ,,\r\n"
+  expect parse(file.bytes, district()).refusals.keys() == [Refusal { parcel: 1, to: 0 }]
+}
+
+test "a refusal has to name a known parcel and tenant" {
+  (parcel, tenant) = (each("A", "x", ""), each("Weiss", "Mül ler", "Muller", ""))
+  expect problem("\n,,{parcel},,Weiß,refused")
+    == "3: parcel must be in the file of parcels, but is \"{parcel}\""
+  expect problem(",,a,,{tenant},refused")
+    == "2: to must be a tenant in the file of parcels, but is \"{tenant}\""
+}
+
+test "bad CSV, a missing heading and any other answer are mistakes" {
+  expect problem(each(",,a,,Weiß", ",,a,,Weiß,,", ",,a,,\"Weiß,")).starts_with("2: ")
+  expect problem(",,a,,Weiß,{each("no", "refuse")}").starts_with("2: answer must be")
+  expect problem_in("exchange,parcel,from,to,answer\n") == "1: the headings lack date"
+  expect problem_in("").starts_with("1: the headings lack exchange")
+  expect problem_in(concat([sheet_headings, "\n,,a,,M", [u8(0xfc)], "ller,\n"]))
+    == "3: the line isn't UTF-8 text"
+}
