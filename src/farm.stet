@@ -51,7 +51,7 @@ pub type Farm {
   pub readonly distances: Distances,
   fields: Fields,
   first_count: Size,
-  first_value: Points,
+  pub readonly first_value: Points,
   value: Points,
   spread: Spread = Spread {},
 }
@@ -76,7 +76,7 @@ pub fn Farm.new(land: Land, tenant: TenantId) -> Farm {
   farm
 }
 
-pub fn Farm.can_afford(self, terms: Terms, gives: Lot, takes: Lot) -> Bool {
+fn Farm.can_afford(self, terms: Terms, gives: Lot, takes: Lot) -> Bool {
   terms.tolerates(@first_value, @value - gives.value + takes.value)
 }
 

@@ -1,8 +1,8 @@
 // One tenant's trades in date order, and what they would save in another order.
 import time
 import ./exchange { Terms }
-import ./farm { Farm, Lot }
-import ./land { Land, TenantId }
+import ./farm { Farm, Gain, Lot }
+import ./land { Land, Points, TenantId }
 
 // A place in the order of the exchanges. No two exchanges have the same turn.
 pub data Slot { date: time.Date, turn: Int }
@@ -10,13 +10,32 @@ pub data Slot { date: time.Date, turn: Int }
 pub Slot is Ordered
 
 // The tenant's part in one circle, and the blocks that it saves them in its present slot.
-pub data Trade { circle: Size, slot: Slot, gives: read Lot, takes: read Lot, blocks_saved: Int = 0 }
+pub data Trade { circle: Size, slot: Slot, gives: Lot, takes: Lot, blocks_saved: Int = 0 }
 
 // The farm has the first `done` trades carried out. It stays where it was last needed, since the
 // next question is usually about a slot nearby, and a trade is slow on a large farm.
-pub type History { farm: Farm, done: Size = 0, pub readonly trades: List<Trade> = [] }
+pub type History {
+  pub readonly farm: Farm,
+  done: Size = 0,
+  pub readonly trades: List<Trade> = [],
+  last_value: Points,  // after all the trades
+}
 
-pub fn History.new(land: Land, tenant: TenantId) -> History { History { farm: Farm(land, tenant) } }
+pub fn History.new(land: Land, tenant: TenantId) -> History {
+  farm = Farm(land, tenant)
+  History { last_value: farm.first_value, farm }
+}
+
+// Whether one more trade would leave the tenant inside the tolerance in the end.
+pub fn History.can_afford(self, terms: Terms, gives: Lot, takes: Lot) -> Bool {
+  terms.tolerates(@farm.first_value, @last_value - gives.value + takes.value)
+}
+
+// What one more trade would gain after all the others, or none if it would break a rule.
+pub fn History.gain(edit self, land: Land, terms: Terms, gives: Lot, takes: Lot) -> Gain? {
+  @go_to(land, @trades.size)
+  @farm.gain(land, terms, gives, takes)
+}
 
 pub fn History.count_before(self, slot: Slot) -> Size {
   @trades.partition_point(trade => trade.slot < slot)
@@ -51,9 +70,8 @@ pub fn History.saved_if_passed(
 }
 
 // The trade has to come after all the others, and keep the rules there.
-pub fn History.push(edit self, land: Land, terms: Terms, trade: Trade) {
-  from trade
-
+pub fn History.push(edit self, land: Land, terms: Terms, take trade: Trade) {
+  @last_value += trade.takes.value - trade.gives.value
   @trades.push(trade)
   @recount(land, terms, @trades.size - 1, @trades.size)
 }

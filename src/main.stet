@@ -8,8 +8,8 @@ import ./csv_file { BadFile }
 import ./exchange { Rate, Terms, Tolerance }
 import ./land { Land }
 import ./parcel_file
+import ./proposal
 import ./report
-import ./schedule
 import ./search { CircleSize }
 import ./sheet
 
@@ -68,7 +68,7 @@ fn main() -> u8 {
   }
 
   terms.refusals = answered.refusals
-  plan = schedule.propose(land, terms, options.circle)
+  plan = proposal.propose(land, terms, options.circle)
   output = if options.sheet { sheet.write(plan) } else { report.write(plan) }
   io.with_stdout(add => add(output)) catch e {
     return report_error(3, "the output is incomplete: {e}")

@@ -110,7 +110,7 @@ test "a random job's file and options give that job's report" (seed: u64) with s
   until = if terms.last_day is some(last_day) { " --until {last_day}" } else { "" }
   period = "--from {terms.first_day}{until}"
   options = "--tolerance {terms.tolerance} --rate {terms.rate} --circle {job.max_size} {period}"
-  expected = CommandResult { stdout: report.write(schedule.propose(job.land, terms, job.max_size)) }
+  expected = CommandResult { stdout: report.write(proposal.propose(job.land, terms, job.max_size)) }
   with_tool(() => expect run_command("- {options}", input: file_of(job.land)) == expected)
 }
 

@@ -3,7 +3,7 @@ import time
 import ./helpers { Job, grid, plain_parcel, random_job, sketch_with, terms }
 import ./land { Parcel, TenantId }
 import ./model
-import ./schedule
+import ./proposal
 
 // Writes units of the last decimal place, so that 1234 with two places is 12.34.
 fn figure(units: Int, places: Int) -> Text {
@@ -147,7 +147,7 @@ fn summary_lines(job: Job, first: [TenantId], last: [TenantId]) -> List<Text> {
 // Takes nothing from the plan but its dates and transfers, and ignores how columns are padded.
 test "every figure in the report is the model's" (seed: u64) {
   job = random_job(seed)
-  plan = schedule.propose(job.land, job.terms, job.max_size)
+  plan = proposal.propose(job.land, job.terms, job.max_size)
   first = job.land.parcels.map(parcel => parcel.tenant)
   var holders = copy first
   var expected = ["HOLDINGS BEFORE"] + holding_lines(job.land, first) + [""]

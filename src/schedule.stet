@@ -3,50 +3,52 @@
 // behind those, and is brought forward as far as the rules allow.
 import time
 import ./exchange { Exchange, Terms, Transfer }
+import ./farm { Gain, Lot }
 import ./history { History, Slot, Trade }
 import ./land { Land, TenantId }
-import ./plan { Plan }
-import ./search { Circle, CircleSize }
+
+// Each lot's tenant gives it up and takes the next lot, and the last tenant takes the first.
+pub data Circle { lots: List<Lot> }
+
+pub fn Circle.taken_for(self, at: Size) -> read Lot { @lots[(at + 1) % @lots.size] }
 
 // A circle's place in the schedule. `soonest` is the first day that its leases and the terms allow.
 data Booking { tenants: List<TenantId>, transfers: List<Transfer>, soonest: time.Date, slot: Slot }
 
 // Every circle keeps the rules in its slot, at each stage of the work.
-type Schedule {
+pub type Schedule {
   land: read Land,
   terms: Terms,
-  histories: List<History>,      // by tenant
-  bookings: List<Booking> = [],  // by circle
+  pub readonly histories: List<History>,  // by tenant
+  bookings: List<Booking> = [],           // by circle
   next_turn: Int = 0,
 }
 
-pub fn propose(land: Land, terms: Terms, max_size: CircleSize) -> Plan {
-  claim result.land == land and result.terms == terms
-
-  // The plan comes last, so that its distances don't take up memory beside those of the farms.
-  exchanges = date_circles(land, terms, search.find_circles(land, terms, max_size))
-  var plan = Plan(land, terms)
-  for exchange in exchanges {
-    plan.add(exchange) catch breach {
-      panic("a proposed exchange broke a rule: {breach.reason(land)}")
-    }
-  }
-
-  plan
+pub fn Schedule.new(land: Land, terms: Terms) -> Schedule {
+  histories = List.filled_by(land.tenants.size, tenant => History(land, tenant))
+  Schedule { land, terms, histories }
 }
 
-// The circles have to keep the rules in the order given. The result is in date order.
-fn date_circles(land: Land, terms: Terms, circles: [Circle]) -> List<Exchange> {
-  histories = List.filled_by(land.tenants.size, tenant => History(land, tenant))
-  var schedule = Schedule { land, terms, histories }
-  for id, circle in circles {
-    schedule.add_last(circle)
-    _ = schedule.bring_forward(id)
-  }
+// What the tenant of `gives` would gain by a trade that came after all their others.
+pub fn Schedule.gain(edit self, gives: Lot, takes: Lot) -> Gain? {
+  @histories[gives.tenant].gain(@land, @terms, gives, takes)
+}
 
+// The circle has to keep the rules behind all the others.
+pub fn Schedule.add(edit self, circle: Circle) {
+  @add_last(circle)
+  _ = @bring_forward(@bookings.size - 1)
+}
+
+// Leaves no circle that could come sooner by itself.
+pub fn Schedule.settle(edit self) {
   // One move can clear the way for another. Dates only get earlier, so this ends.
-  while schedule.bring_each_forward() {}
-  schedule.bookings
+  while @bring_each_forward() {}
+}
+
+// In date order.
+pub fn Schedule.exchanges(self) -> List<Exchange> {
+  @bookings
     .sorted_by(booking => booking.slot)
     .map(booking => Exchange { date: booking.slot.date, transfers: booking.transfers })
 }
@@ -56,8 +58,6 @@ fn Schedule.end_of(self, date: time.Date) -> Slot { Slot { date, turn: @next_tur
 
 // Books a circle behind every other one of its tenants.
 fn Schedule.add_last(edit self, circle: Circle) {
-  from circle
-
   var transfers = List<Transfer>()
   for at, gives in circle.lots {
     takes = circle.taken_for(at)

@@ -1,9 +1,9 @@
-import ./farm { Lot }
 import ./helpers {
   Job, day, job_with_refusals, random_job, random_land, sketch, sketch_with, terms,
 }
 import ./land { ParcelId }
 import ./model
+import ./proposal { propose }
 
 // Dates these swaps, which were found in this order. The lease of parcel `late` runs to 2030.
 fn dates(picture: Str, late: Int, swaps: [(ParcelId, ParcelId)]) -> List<Text> {
@@ -11,8 +11,13 @@ fn dates(picture: Str, late: Int, swaps: [(ParcelId, ParcelId)]) -> List<Text> {
     parcel.tenure = :leased(day("2030-12-31"))
   })
 
-  circles = swaps.map(((a, b)) => Circle { lots: [Lot.of(land, [a]), Lot.of(land, [b])] })
-  date_circles(land, terms(5), circles).map(each => "{each.transfers[0].parcel} on {each.date}")
+  var schedule = Schedule(land, terms(5))
+  for (a, b) in swaps {
+    schedule.add(Circle { lots: [Lot.of(land, [a]), Lot.of(land, [b])] })
+  }
+
+  schedule.settle()
+  schedule.exchanges().map(each => "{each.transfers[0].parcel} on {each.date}")
 }
 
 test "an exchange comes on the day after its last lease ends" {

@@ -3,10 +3,11 @@
 // A circle is grown from a first lot. Its tenant picks a lot that borders the farm, that lot's
 // tenant picks another, and so on, until someone accepts the first lot.
 import ./blocks
-import ./exchange { Terms }
-import ./farm { Farm, Gain, Lot }
+import ./exchange { Exchange, Terms }
+import ./farm { Gain, Lot }
 import ./land { Land, TenantId }
 import ./lots
+import ./schedule { Circle, Schedule }
 
 // The most tenants that one exchange may have.
 pub type CircleSize = Int where it >= 2
@@ -17,11 +18,6 @@ const beam_width = 4
 // How many lots a tenant weighs up in return for one lot, among those of about the right value.
 const usual_choices = 64
 
-// Each lot's tenant gives it up and takes the next lot, and the last tenant takes the first.
-pub data Circle { lots: List<Lot> }
-
-pub fn Circle.taken_for(self, at: Size) -> read Lot { @lots[(at + 1) % @lots.size] }
-
 // A circle, finished or not, as positions in `Round.lots`.
 data Chain { lots: List<Size>, gain: Gain }
 
@@ -30,13 +26,7 @@ fn Chain.is_better(self, other: Chain) -> Bool {
   @gain.merit() / F64(@lots.size) > other.gain.merit() / F64(other.lots.size)
 }
 
-type Search {
-  land: read Land,
-  terms: Terms,
-  holders: List<TenantId>,
-  farms: List<Farm>,
-  circles: List<Circle> = [],
-}
+type Search { land: read Land, terms: Terms, holders: List<TenantId>, schedule: Schedule }
 
 // Which exchanges a round looks for. With no `max_choices`, a tenant weighs up every lot.
 data Scope { kinds: lots.Kinds, max_size: CircleSize, max_choices: Int? }
@@ -45,15 +35,20 @@ data Scope { kinds: lots.Kinds, max_size: CircleSize, max_choices: Int? }
 // farm, with the most promising first.
 data Round { scope: Scope, lots: List<Lot>, wanted: List<List<Size>> }
 
-// The circles keep the rules if they're carried out in this order.
-pub fn find_circles(
+// The exchanges are in date order, and keep the rules in that order.
+pub fn find_exchanges(
   land: Land,
   terms: Terms,
   max_size: CircleSize,
   max_choices: Int = usual_choices,
-) -> List<Circle> {
-  farms = List.filled_by(land.tenants.size, tenant => Farm(land, tenant))
-  var search = Search { land, terms, holders: land.first_holders(), farms }
+) -> List<Exchange> {
+  var search = Search {
+    land,
+    terms,
+    holders: land.first_holders(),
+    schedule: Schedule(land, terms),
+  }
+
   plain = Scope { kinds: :plain, max_size, max_choices }
   with_bundles = Scope { ..plain, kinds: :with_bundles }
 
@@ -64,14 +59,14 @@ pub fn find_circles(
   // A round that finds a circle moves some parcels, and none moves twice, so these loops end.
   while search.run_round(plain) {}
   while search.run_round(with_bundles) or search.run_round(every_swap) {}
-  search.circles
+  search.schedule.settle()
+  search.schedule.exchanges()
 }
 
 // Returns whether it found any circle.
 fn Search.run_round(edit self, scope: Scope) -> Bool {
   round = @new_round(scope)
-  found_before = @circles.size
-  var queue = Heap<Chain>()
+  var queue = Heap<Chain>(), has_found = false
   for first in 0..round.lots.size {
     if @best_circle(round, first) is some(chain) { queue.push(chain, Chain.is_better) }
   }
@@ -80,18 +75,19 @@ fn Search.run_round(edit self, scope: Scope) -> Bool {
     // An exchange that was taken since may have spoiled this one.
     if @gain_now(round, chain) is some(gain) and gain.blocks >= chain.gain.blocks {
       @carry_out(Circle { lots: chain.lots.map(id => round.lots[id]) })
+      has_found = true
     } else if @best_circle(round, chain.lots[0]) is some(other) {
       queue.push(other, Chain.is_better)
     }
   }
 
-  @circles.size > found_before
+  has_found
 }
 
 fn Search.new_round(self, scope: Scope) -> Round {
   offers = lots.find(@land, @terms, @holders, scope.kinds)
   heads = blocks.find_heads(@land, @holders)
-  var ranked = List.filled(@farms.size, List<(Int, Size)>())
+  var ranked = List.filled(@land.tenants.size, List<(Int, Size)>())
   for id, lot in offers {
     var touched = Set<Size>(), is_whole = true
     for parcel in lot.parcels {
@@ -108,8 +104,7 @@ fn Search.new_round(self, scope: Scope) -> Round {
     for tenant, joined in touched.keys().group_by(head => @holders[head]) {
       // A refused lot mustn't use up one of the tenant's choices.
       if lot.is_refused(@terms, tenant) { continue }
-      nearer = @farms[lot.tenant].distances.to(lot.parcels[0])
-        - @farms[tenant].distances.to(lot.parcels[0])
+      nearer = @distance(lot.tenant, lot) - @distance(tenant, lot)
       promise = (joined.size + Int(is_whole)) * farm.borders_per_block + nearer
       ranked[tenant].push((-promise, id))
     }
@@ -120,16 +115,17 @@ fn Search.new_round(self, scope: Scope) -> Round {
 
 fn Search.is_on_offer(self, lot: Lot) -> Bool { lot.parcels.all(id => @holders[id] == lot.tenant) }
 
-fn Search.gain(edit self, gives: Lot, takes: Lot) -> Gain? {
-  @farms[gives.tenant].gain(@land, @terms, gives, takes)
+fn Search.distance(self, tenant: TenantId, lot: Lot) -> Int {
+  @schedule.histories[tenant].farm.distances.to(lot.parcels[0])
 }
 
 fn Search.gain_now(edit self, round: Round, chain: Chain) -> Gain? {
   if not chain.lots.all(id => @is_on_offer(round.lots[id])) { return none }
   var total = Gain {}
   for at, id in chain.lots {
-    total =
-      total.plus(try @gain(round.lots[id], round.lots[chain.lots[(at + 1) % chain.lots.size]]))
+    total = total.plus(
+      try @schedule.gain(round.lots[id], round.lots[chain.lots[(at + 1) % chain.lots.size]])
+    )
   }
 
   total
@@ -144,7 +140,7 @@ fn Search.best_circle(edit self, round: Round, first: Size) -> Chain? {
     for chain in beam { @extend(round, chain, edit longer) }
     for chain in longer {
       last_gain =
-        @gain(round.lots[chain.lots[chain.lots.size - 1]], round.lots[first]) else continue
+        @schedule.gain(round.lots[chain.lots[chain.lots.size - 1]], round.lots[first]) else continue
       closed = Chain { ..chain, gain: chain.gain.plus(last_gain) }
       if closed.gain.blocks > 0 and not (best is some(other) and not closed.is_better(other)) {
         best = closed
@@ -165,12 +161,13 @@ fn Search.extend(edit self, round: Round, chain: Chain, edit longer: List<Chain>
   var choices = 0
   for id in round.wanted[gives.tenant] {
     takes = round.lots[id]
-    if not @farms[gives.tenant].can_afford(@terms, gives, takes) or not @is_on_offer(takes) {
+    if not @schedule.histories[gives.tenant].can_afford(@terms, gives, takes)
+        or not @is_on_offer(takes) {
       continue
     }
 
     if chain.lots.any(other => round.lots[other].tenant == takes.tenant) { continue }
-    if @gain(gives, takes) is some(gain) {
+    if @schedule.gain(gives, takes) is some(gain) {
       longer.push(Chain { lots: chain.lots + [id], gain: chain.gain.plus(gain) })
     }
 
@@ -179,12 +176,10 @@ fn Search.extend(edit self, round: Round, chain: Chain, edit longer: List<Chain>
   }
 }
 
-fn Search.carry_out(edit self, take circle: Circle) {
+fn Search.carry_out(edit self, circle: Circle) {
   for at, gives in circle.lots {
-    takes = circle.taken_for(at)
-    @farms[gives.tenant].trade(@land, gives, takes)
-    for id in takes.parcels { @holders[id] = gives.tenant }
+    for id in circle.taken_for(at).parcels { @holders[id] = gives.tenant }
   }
 
-  @circles.push(circle)
+  @schedule.add(circle)
 }

@@ -4,19 +4,17 @@ import ./helpers {
 import ./land { ParcelId }
 import ./model
 
-fn holders_after(land: Land, circles: [Circle]) -> List<TenantId> {
+fn holders_after(land: Land, exchanges: [Exchange]) -> List<TenantId> {
   var holders = land.first_holders()
-  for circle in circles {
-    for at, lot in circle.lots {
-      for id in circle.taken_for(at).parcels { holders[id] = lot.tenant }
-    }
+  for each in exchanges {
+    for transfer in each.transfers { holders[transfer.parcel] = transfer.to }
   }
 
   holders
 }
 
 fn outcome(land: Land, max_size: CircleSize = 4) -> Text {
-  holders_after(land, find_circles(land, terms(0), max_size))
+  holders_after(land, find_exchanges(land, terms(0), max_size))
     .map(holder => land.tenants[holder])
     .join("")
 }
@@ -31,7 +29,7 @@ test "two neighbors swap their stray fields" {
 }
 
 test "land that's already in blocks is left alone" {
-  expect find_circles(sketch(each("", "A", "AAB", "AABB/CCDD")), terms(100), 4) == []
+  expect find_exchanges(sketch(each("", "A", "AAB", "AABB/CCDD")), terms(100), 4) == []
 }
 
 test "a circle of three does what no swap can" {
@@ -45,7 +43,7 @@ test "a circle of four needs a limit of four" {
   land =
     sketch_with("AbEBcECdEDa", (id, edit parcel) => if id % 3 != 1 { parcel.tenure = :farmyard })
   expect outcome(land, 4) == "AAEBBECCEDD"
-  expect find_circles(land, terms(0), 3) == []
+  expect find_exchanges(land, terms(0), 3) == []
 }
 
 test "two small fields go for one large one" {
@@ -101,13 +99,13 @@ test "by the model, it holds however few lots a tenant weighs up" (seed: u64, li
 
 fn expect_fair_and_finished(job: Job, max_choices: Int = usual_choices) {
   (land, agreed) = (job.land, job.terms)
-  circles = find_circles(land, agreed, job.max_size, max_choices)
-  for at in 0..circles.size {
-    (was, now) = (holders_after(land, circles[..at]), holders_after(land, circles[..at + 1]))
+  found = find_exchanges(land, agreed, job.max_size, max_choices)
+  for at in 0..found.size {
+    (was, now) = (holders_after(land, found[..at]), holders_after(land, found[..at + 1]))
     expect model.blocks_saved(land, agreed, was, now) is some(saved) and saved > 0
   }
 
-  last = holders_after(land, circles)
+  last = holders_after(land, found)
   last_day = agreed.last_day else day("9999-12-31")
   unmoved = List
     .filled_by(last.size, id => ParcelId(id))
