@@ -30,8 +30,9 @@ pub fn Terms.refuses(self, parcel: ParcelId, to: TenantId) -> Bool {
 
 pub data Transfer { parcel: ParcelId, from: TenantId, to: TenantId }
 
-// All of an exchange's transfers happen together, on its date.
-pub data Exchange { date: time.Date, transfers: List<Transfer> }
+// All of an exchange's transfers happen together, on its date. One that the tenants haven't
+// agreed to yet is called new.
+pub data Exchange { date: time.Date, transfers: List<Transfer>, is_agreed: Bool = false }
 
 pub fn Exchange.involves(self, tenant: TenantId) -> Bool {
   @transfers.any(transfer => transfer.from == tenant or transfer.to == tenant)

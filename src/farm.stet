@@ -5,7 +5,8 @@ import ./exchange { Terms }
 import ./fields { Fields }
 import ./land { Land, ParcelId, Points, TenantId }
 
-// Parcels of one tenant that change hands together.
+// Parcels of one tenant that change hands together. What a tenant takes in an agreed exchange may
+// come from several, and then `tenant` is the first of them.
 pub data Lot { tenant: TenantId, parcels: List<ParcelId>, value: Points }
 
 pub fn Lot.of(land: Land, take parcels: List<ParcelId>) -> Lot {

@@ -3,6 +3,7 @@ import random
 import time
 import ./exchange { Exchange, Money, Percent, Refusal, Terms, Tolerance, Transfer }
 import ./land { Hectares, Land, Parcel, ParcelId, Rating, TenantId }
+import ./proposal { Agreement }
 
 pub fn day(text: Str) -> time.Date { time.Date.parse(text) else panic("a test's date is valid") }
 
@@ -173,6 +174,34 @@ pub fn job_with_refusals(seed: u64) -> Job {
   }
 
   job
+}
+
+// What tenants might agree to, in no order: some of a plan that ignores the job's period and
+// refusals, often put off or lumped together, and some swaps and moves of their own devising.
+pub fn random_agreements(job: Job, seed: u64) -> List<Agreement> {
+  var rng = random.new(seed +% 3), drafts = List<Exchange>()
+  (land, count) = (job.land, job.land.parcels.size)
+  for step in proposal.propose(land, terms(job.terms.tolerance), 6).steps {
+    if rng.chance(0.5) { continue }
+    var draft = copy step.exchange
+    if rng.chance(0.2) and drafts.pop() is some(last) { draft.transfers += last.transfers }
+    drafts.push(draft)
+  }
+
+  for _ in 0..rng.below(30) {
+    var draft = swap_of(land, rng.below(count), rng.below(count), "{2027 + rng.below(6)}-10-01")
+    if rng.chance(0.05) { draft.transfers[0].from = rng.below(land.tenants.size) }
+    if rng.chance(0.05) { draft.transfers[0].to = rng.below(land.tenants.size) }
+    drafts.push(draft)
+  }
+
+  rng.shuffle(edit drafts)
+  List.filled_by(drafts.size, at => {
+    delay = rng.choice([0, 0, 1, 365, 1096]) else panic("there are choices")
+    date =
+      drafts[at].date.plus_days(delay) else panic("a test's date is far from the calendar's ends")
+    Agreement { name: "no. {at}", date, transfers: drafts[at].transfers }
+  })
 }
 
 pub const headings = "parcel,tenant,hectares,soil,borders,road,lease_end,fixed,farmyard\n"

@@ -12,6 +12,8 @@ pub Slot is Ordered
 // The tenant's part in one circle, and the blocks that it saves them in its present slot.
 pub data Trade { circle: Size, slot: Slot, gives: Lot, takes: Lot, blocks_saved: Int = 0 }
 
+pub data Loss { circle: Size, blocks: Int }
+
 // The farm has the first `done` trades carried out. It stays where it was last needed, since the
 // next question is usually about a slot nearby, and a trade is slow on a large farm.
 pub type History {
@@ -31,10 +33,36 @@ pub fn History.can_afford(self, terms: Terms, gives: Lot, takes: Lot) -> Bool {
   terms.tolerates(@farm.first_value, @last_value - gives.value + takes.value)
 }
 
-// What one more trade would gain after all the others, or none if it would break a rule.
-pub fn History.gain(edit self, land: Land, terms: Terms, gives: Lot, takes: Lot) -> Gain? {
-  @go_to(land, @trades.size)
+// What one more trade would gain in this slot, or none if it would break a rule there.
+pub fn History.gain(
+  edit self,
+  land: Land,
+  terms: Terms,
+  slot: Slot,
+  gives: Lot,
+  takes: Lot,
+) -> Gain? {
+  @go_to(land, @count_before(slot))
   @farm.gain(land, terms, gives, takes)
+}
+
+// The blocks that such a trade would take off the savings of each later circle, or none if it would
+// make one of them break a rule.
+pub fn History.losses(
+  edit self,
+  land: Land,
+  terms: Terms,
+  slot: Slot,
+  gives: Lot,
+  takes: Lot,
+) -> List<Loss>? {
+  var losses = List<Loss>()
+  for at in @count_before(slot)..@trades.size {
+    saved = try @saved_behind(land, terms, at, gives, takes)
+    losses.push(Loss { circle: @trades[at].circle, blocks: @trades[at].blocks_saved - saved })
+  }
+
+  losses
 }
 
 pub fn History.count_before(self, slot: Slot) -> Size {
@@ -60,20 +88,34 @@ pub fn History.saved_if_passed(
   slot: Slot,
   from: Slot,
 ) -> Int? {
-  @go_to(land, @count_before(slot))
-  passed = @trades[@done]
-  moved = @trades[@count_before(from)]
-  @farm.trade(land, moved.gives, moved.takes)
+  moved = copy @trades[@count_before(from)]
+  @saved_behind(land, terms, @count_before(slot), moved.gives, moved.takes)
+}
+
+// The same for the trade at this position, if the tenant had already made this other one.
+fn History.saved_behind(
+  edit self,
+  land: Land,
+  terms: Terms,
+  at: Size,
+  gives: Lot,
+  takes: Lot,
+) -> Int? {
+  @go_to(land, at)
+  passed = @trades[at]
+  @farm.trade(land, gives, takes)
   gain = @farm.gain(land, terms, passed.gives, passed.takes)
-  @farm.trade(land, moved.takes, moved.gives)
+  @farm.trade(land, takes, gives)
   gain?.blocks
 }
 
-// The trade has to come after all the others, and keep the rules there.
-pub fn History.push(edit self, land: Land, terms: Terms, take trade: Trade) {
+// The trade and those that come after it have to keep the rules.
+pub fn History.add(edit self, land: Land, terms: Terms, take trade: Trade) {
+  at = @count_before(trade.slot)
+  @go_to(land, at)
   @last_value += trade.takes.value - trade.gives.value
-  @trades.push(trade)
-  @recount(land, terms, @trades.size - 1, @trades.size)
+  @trades.insert(at, trade)
+  @recount(land, terms, at, @trades.size)
 }
 
 // Moves a trade to an earlier slot. It and those that it passes have to keep the rules.

@@ -2,6 +2,7 @@
 import time
 import ./exchange { Exchange, Terms }
 import ./land { Land, TenantId }
+import ./proposal { Agreement }
 
 pub data Standing {
   blocks: Int,
@@ -119,4 +120,51 @@ pub fn can_move(land: Land, terms: Terms, exchanges: [Exchange], at: Size, day: 
   order =
     others.filter(other => other.date <= day) + [moved] + others.filter(other => other.date > day)
   is_free and are_fair(land, terms, order)
+}
+
+// Whether a whole plan keeps the rules in this order. The period binds only new exchanges.
+pub fn keeps_every_rule(land: Land, terms: Terms, exchanges: [Exchange]) -> Bool {
+  moves = exchanges.flat_map(each => each.transfers)
+  Set.of(moves.map(move => move.parcel)).size == moves.size
+    and moves.all(move => move.from == land.parcels[move.parcel].tenant and move.to != move.from)
+    and exchanges.map(each => (each.date, not each.is_agreed)).is_sorted()
+    and exchanges.all(each => is_on_time(land, terms, each) and is_two_sided(each))
+    and are_fair(land, terms, exchanges)
+}
+
+fn is_on_time(land: Land, terms: Terms, exchange: Exchange) -> Bool {
+  period = if exchange.is_agreed {
+    Terms { ..terms, first_day: exchange.date, last_day: none }
+  } else {
+    terms
+  }
+
+  exchange.transfers.all(move => may_move(land, period, move.parcel, exchange.date))
+}
+
+fn is_two_sided(exchange: Exchange) -> Bool {
+  Set.of(exchange.transfers.map(move => move.from))
+    == Set.of(exchange.transfers.map(move => move.to))
+}
+
+// The agreements that can be kept and those that can't, each in the order in which they're checked.
+pub fn sort_out(
+  land: Land,
+  terms: Terms,
+  agreements: [Agreement],
+) -> (List<Agreement>, List<Agreement>) {
+  var kept = List<Agreement>(), failed = List<Agreement>()
+  for date in Set.of(agreements.map(each => each.date)).keys().sorted() {
+    for next in agreements.filter(each => each.date == date) {
+      plan = (kept + [next]).map(each => Exchange {
+        date: each.date,
+        transfers: each.transfers,
+        is_agreed: true,
+      })
+
+      if keeps_every_rule(land, terms, plan) { kept.push(next) } else { failed.push(next) }
+    }
+  }
+
+  (kept, failed)
 }

@@ -42,10 +42,13 @@ pub type Plan {
       and is_tolerable(@terms.tolerance, @before.values[tenant].units, @after.values[tenant].units)
   }
 
-  // Exchanges are in date order, and none takes a parcel before its lease has ended.
-  claim every at in 1..@steps.size { @steps[at - 1].exchange.date <= @steps[at].exchange.date }
+  // Exchanges are in order, none takes a parcel before its lease has ended, and the new ones are
+  // inside the period.
+  claim every at in 1..@steps.size { may_follow(@steps[at - 1].exchange, @steps[at].exchange) }
   claim every step in @steps { respects_leases(@land, step.exchange) }
-  claim every step in @steps { is_in_period(@terms, step.exchange.date) }
+  claim every step in @steps {
+    step.exchange.is_agreed or is_in_period(@terms, step.exchange.date)
+  }
 
   // No exchange gives a parcel to a tenant for whom it's refused, so nobody ends up with one.
   claim every step in @steps { respects_refusals(@terms, step.exchange) }
@@ -114,10 +117,10 @@ pub fn Plan.add(edit self, exchange: Exchange) {
   claim never panics
   claim terminates
 
-  // It accepts every fair exchange that comes in date order, and no other.
+  // It accepts every fair exchange that comes in order, and no other.
   claim succeeds
     == (is_fair(@land, @terms, @distances, old @after.holders, exchange)
-      and comes_last(old @steps, exchange.date))
+      and comes_last(old @steps, exchange))
   claim if fails { identical(self, old self) }
   claim identical(self, Plan { ..old self, after: @after, steps: @steps })
   claim if succeeds {
@@ -150,14 +153,27 @@ pub fn Plan.add(edit self, exchange: Exchange) {
     }
   }
 
-  if @steps.last() is some(step) and exchange.date < step.exchange.date { fail Breach.out_of_order }
+  if @steps.last() is some(step) and not may_follow(step.exchange, exchange) {
+    fail Breach.out_of_order
+  }
+
   after = @try_out(exchange)
   @steps.push(Step { exchange, changes: changes(exchange, @after, after) })
   @after = after
 }
 
-pub spec fn comes_last(steps: [Step], date: time.Date) -> Bool {
-  if steps.last() is some(step) { step.exchange.date <= date }
+pub spec fn comes_last(steps: [Step], exchange: Exchange) -> Bool {
+  if steps.last() is some(step) { may_follow(step.exchange, exchange) }
+}
+
+fn may_follow(first: Exchange, second: Exchange) -> Bool {
+  // Exchanges are in date order, and within a day the agreed ones come first.
+  claim result
+    == (first.date <= second.date
+      and not (first.date == second.date and second.is_agreed and not first.is_agreed))
+
+  first.date < second.date
+    or (first.date == second.date and (first.is_agreed or not second.is_agreed))
 }
 
 // The holdings that the exchange would leave.
@@ -169,7 +185,7 @@ fn Plan.try_out(self, exchange: Exchange) -> Holdings {
       and carries_out(exchange.transfers, @after.holders, result.holders)
   }
 
-  if not @terms.allows_date(exchange.date) { fail Breach.out_of_order }
+  if not exchange.is_agreed and not @terms.allows_date(exchange.date) { fail Breach.out_of_order }
   for transfer in exchange.transfers {
     if not @is_free(transfer.parcel, exchange.date) { fail Breach.parcel_not_free(transfer.parcel) }
     if @terms.refuses(transfer.parcel, transfer.to) { fail Breach.refused(transfer) }

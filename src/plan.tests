@@ -121,6 +121,14 @@ test "exchanges are in date order, and inside the agreed period" {
   expect plan.add(swap_of(plan.land, 2, 3, "2028-12-30")) fails :out_of_order
 }
 
+test "an agreed exchange can't follow a new one of its day" {
+  var plan = Plan(sketch("ABABCDCD"), terms(5))
+  plan.add(swap_of(plan.land, 1, 2))
+  second = Exchange { ..swap_of(plan.land, 5, 6), is_agreed: true }
+  expect plan.add(second) fails :out_of_order
+  plan.add(Exchange { ..second, date: day("2027-10-02") })
+}
+
 // The claims say that a plan follows rules.stet. This says that the model reads the rules alike.
 test "a plan accepts just the swaps that the model does, one after another" (seed: u64) {
   job = each(random_job(seed), job_with_refusals(seed))

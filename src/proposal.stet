@@ -1,20 +1,55 @@
-// Makes a plan of the exchanges that the search finds.
-import ./exchange { Terms }
+// Makes a plan of the exchanges that the tenants have agreed to, and those that the search finds.
+import time
+import ./exchange { Exchange, Terms, Transfer }
 import ./land { Land }
 import ./plan { Plan }
 import ./search { CircleSize }
 
-pub fn propose(land: Land, terms: Terms, max_size: CircleSize) -> Plan {
-  claim result.land == land and result.terms == terms
+// An exchange that the tenants have agreed to, under the agent's name for it.
+pub data Agreement { name: Text, date: time.Date, transfers: List<Transfer> }
 
-  // The plan comes last, so that its distances don't take up memory beside those of the farms.
-  exchanges = search.find_exchanges(land, terms, max_size)
+pub fn Agreement.exchange(self) -> Exchange {
+  Exchange { date: @date, transfers: @transfers, is_agreed: true }
+}
+
+// The name of each agreement that can't be kept, and the reason.
+pub data Unkept { reasons: List<(Text, Text)> }
+
+// Agreements of the same day are carried out in the order given.
+pub fn propose(
+  land: Land,
+  terms: Terms,
+  max_size: CircleSize,
+  agreements: [Agreement] = [],
+) -> Plan {
+  claim if succeeds { result.land == land and result.terms == terms }
+
+  in_order = agreements.sorted_by(agreement => agreement.date)
+  check_by_themselves(land, terms, in_order)
+  agreed = in_order.map(agreement => agreement.exchange())
+  found = search.find_exchanges(land, terms, max_size, agreed)
+
+  // The plan comes last, so that its distances don't take up memory beside those of the farms. The
+  // sort is stable, so each day begins with its agreed exchanges.
   var plan = Plan(land, terms)
-  for exchange in exchanges {
+  for exchange in (agreed + found).sorted_by(each => each.date) {
     plan.add(exchange) catch breach {
       panic("a proposed exchange broke a rule: {breach.reason(land)}")
     }
   }
 
   plan
+}
+
+// One that breaks a rule is left out in checking the rest.
+fn check_by_themselves(land: Land, terms: Terms, in_order: [Agreement]) {
+  if in_order.is_empty() { return }  // Even an empty plan takes a while for a large district.
+  var plan = Plan(land, terms), reasons = List<(Text, Text)>()
+  for agreement in in_order {
+    plan.add(agreement.exchange()) catch breach {
+      reasons.push((agreement.name, breach.reason(land)))
+    }
+  }
+
+  if not reasons.is_empty() { fail Unkept { reasons } }
 }

@@ -15,7 +15,7 @@ pub spec fn is_fair(
   exchange: Exchange,
 ) -> Bool {
   opaque
-  is_in_period(terms, exchange.date)
+  (exchange.is_agreed or is_in_period(terms, exchange.date))
     and respects_leases(land, exchange)
     and respects_refusals(terms, exchange)
     and can_hand_over(land, was, exchange.transfers)

@@ -1,6 +1,8 @@
 // Gives each circle a date. The search finds circles in order of merit, and one may rely on another
 // that was found before it, as when it adds to a field that the other brings in. So each starts
 // behind those, and is brought forward as far as the rules allow.
+//
+// Agreed exchanges are booked first, as circles that can't move. So they lead their days.
 import time
 import ./exchange { Exchange, Terms, Transfer }
 import ./farm { Gain, Lot }
@@ -12,31 +14,89 @@ pub data Circle { lots: List<Lot> }
 
 pub fn Circle.taken_for(self, at: Size) -> read Lot { @lots[(at + 1) % @lots.size] }
 
-// A circle's place in the schedule. `soonest` is the first day that its leases and the terms allow.
-data Booking { tenants: List<TenantId>, transfers: List<Transfer>, soonest: time.Date, slot: Slot }
+// A circle's place in the schedule. `soonest` is the first day that its leases and the terms allow,
+// or the day that was agreed.
+data Booking {
+  tenants: List<TenantId>,
+  transfers: List<Transfer>,
+  is_agreed: Bool,
+  soonest: time.Date,
+  slot: Slot,
+}
+
+const end_of_calendar = time.Date { year: 9999, month: 12, day: 31 }
 
 // Every circle keeps the rules in its slot, at each stage of the work.
 pub type Schedule {
   land: read Land,
   terms: Terms,
+  pub readonly last_day: time.Date,       // for a new circle
   pub readonly histories: List<History>,  // by tenant
   bookings: List<Booking> = [],           // by circle
   next_turn: Int = 0,
 }
 
-pub fn Schedule.new(land: Land, terms: Terms) -> Schedule {
+// The agreed exchanges have to be in order, and keep the rules by themselves.
+pub fn Schedule.new(land: Land, terms: Terms, agreed: [Exchange]) -> Schedule {
   histories = List.filled_by(land.tenants.size, tenant => History(land, tenant))
-  Schedule { land, terms, histories }
+  var schedule = Schedule { land, terms, last_day: terms.last_day else end_of_calendar, histories }
+  for each in agreed { schedule.book(each, soonest: each.date) }
+  schedule
 }
 
-// What the tenant of `gives` would gain by a trade that came after all their others.
-pub fn Schedule.gain(edit self, gives: Lot, takes: Lot) -> Gain? {
-  @histories[gives.tenant].gain(@land, @terms, gives, takes)
+// What the tenant of `gives` would gain by a trade at the end of this day, or none if it or a later
+// trade of theirs would break a rule.
+pub fn Schedule.gain(edit self, gives: Lot, takes: Lot, day: time.Date) -> Gain? {
+  slot = @end_of(day)
+  edit history = @histories[gives.tenant]
+  gain = try history.gain(@land, @terms, slot, gives, takes)
+  _ = try history.losses(@land, @terms, slot, gives, takes)
+  gain
 }
 
-// The circle has to keep the rules behind all the others.
-pub fn Schedule.add(edit self, circle: Circle) {
-  @add_last(circle)
+// What a circle would gain at the end of this day, or none if it or a later one would break a rule.
+// That includes the rule that each saves somebody a block.
+pub fn Schedule.total_gain(edit self, circle: Circle, day: time.Date) -> Gain? {
+  slot = @end_of(day)
+  var total = Gain {}, lost = Map<Size, Int>()
+  for at, gives in circle.lots {
+    takes = circle.taken_for(at)
+    edit history = @histories[gives.tenant]
+    total = total.plus(try history.gain(@land, @terms, slot, gives, takes))
+    for loss in try history.losses(@land, @terms, slot, gives, takes) {
+      lost.get_or_insert(loss.circle, 0) += loss.blocks
+    }
+  }
+
+  if total.blocks == 0 or lost.any((id, blocks) => blocks >= @blocks_saved(@bookings[id])) {
+    return none
+  }
+
+  total
+}
+
+fn Schedule.blocks_saved(self, booking: Booking) -> Int {
+  booking.tenants.sum(tenant => @histories[tenant].trade_in(booking.slot).blocks_saved)
+}
+
+// Books a circle that has a gain at the end of this day, and brings it forward.
+pub fn Schedule.add(edit self, circle: Circle, day: time.Date) {
+  var transfers = List<Transfer>()
+  for at, gives in circle.lots {
+    takes = circle.taken_for(at)
+    for parcel in takes.parcels {
+      transfers.push(Transfer { parcel, from: takes.tenant, to: gives.tenant })
+    }
+  }
+
+  // It starts just behind the other exchanges that its tenants have by then.
+  soonest = max(@terms.first_day, exchange.leases_allow(@land, transfers))
+  var date = soonest
+  for lot in circle.lots {
+    if @last_trade_by(lot.tenant, day) is some(last) { date = max(date, last) }
+  }
+
+  @book(Exchange { date, transfers }, soonest)
   _ = @bring_forward(@bookings.size - 1)
 }
 
@@ -47,8 +107,9 @@ pub fn Schedule.settle(edit self) {
 }
 
 // In date order.
-pub fn Schedule.exchanges(self) -> List<Exchange> {
+pub fn Schedule.new_exchanges(self) -> List<Exchange> {
   @bookings
+    .filter(booking => not booking.is_agreed)
     .sorted_by(booking => booking.slot)
     .map(booking => Exchange { date: booking.slot.date, transfers: booking.transfers })
 }
@@ -56,30 +117,22 @@ pub fn Schedule.exchanges(self) -> List<Exchange> {
 // The slot that's after all the exchanges that this day has so far.
 fn Schedule.end_of(self, date: time.Date) -> Slot { Slot { date, turn: @next_turn } }
 
-// Books a circle behind every other one of its tenants.
-fn Schedule.add_last(edit self, circle: Circle) {
-  var transfers = List<Transfer>()
-  for at, gives in circle.lots {
-    takes = circle.taken_for(at)
-    for parcel in takes.parcels {
-      transfers.push(Transfer { parcel, from: takes.tenant, to: gives.tenant })
-    }
-  }
+// The date of the tenant's last trade on or before this day.
+fn Schedule.last_trade_by(self, tenant: TenantId, day: time.Date) -> time.Date? {
+  history = @histories[tenant]
+  history.trades[..history.count_before(@end_of(day))].last()?.slot.date
+}
 
-  tenants = circle.lots.map(lot => lot.tenant)
-  soonest = max(@terms.first_day, exchange.leases_allow(@land, transfers))
-  var date = soonest
+// Puts the exchange at the end of its day.
+fn Schedule.book(edit self, booked: Exchange, soonest: time.Date) {
+  (slot, tenants, transfers) = (@end_of(booked.date), booked.participants(), booked.transfers)
   for tenant in tenants {
-    if @histories[tenant].trades.last() is some(last) { date = max(date, last.slot.date) }
+    gives = Lot.of(@land, transfers.filter(each => each.from == tenant).map(each => each.parcel))
+    takes = Lot.of(@land, transfers.filter(each => each.to == tenant).map(each => each.parcel))
+    @histories[tenant].add(@land, @terms, Trade { circle: @bookings.size, slot, gives, takes })
   }
 
-  slot = @end_of(date)
-  for at, gives in circle.lots {
-    trade = Trade { circle: @bookings.size, slot, gives, takes: circle.taken_for(at) }
-    @histories[gives.tenant].push(@land, @terms, trade)
-  }
-
-  @bookings.push(Booking { tenants, transfers, soonest, slot })
+  @bookings.push(Booking { tenants, transfers, is_agreed: booked.is_agreed, soonest, slot })
   @next_turn += 1
 }
 

@@ -11,13 +11,13 @@ fn dates(picture: Str, late: Int, swaps: [(ParcelId, ParcelId)]) -> List<Text> {
     parcel.tenure = :leased(day("2030-12-31"))
   })
 
-  var schedule = Schedule(land, terms(5))
+  var schedule = Schedule(land, terms(5), [])
   for (a, b) in swaps {
-    schedule.add(Circle { lots: [Lot.of(land, [a]), Lot.of(land, [b])] })
+    schedule.add(Circle { lots: [Lot.of(land, [a]), Lot.of(land, [b])] }, schedule.last_day)
   }
 
   schedule.settle()
-  schedule.exchanges().map(each => "{each.transfers[0].parcel} on {each.date}")
+  schedule.new_exchanges().map(each => "{each.transfers[0].parcel} on {each.date}")
 }
 
 test "an exchange comes on the day after its last lease ends" {

@@ -26,6 +26,9 @@ fn Chain.is_better(self, other: Chain) -> Bool {
   @gain.merit() / F64(@lots.size) > other.gain.merit() / F64(other.lots.size)
 }
 
+fn Chain.beats(self, best: Chain?) -> Bool { not (best is some(other) and not @is_better(other)) }
+
+// `holders` has each parcel's tenant after all the exchanges, so one that's agreed isn't on offer.
 type Search { land: read Land, terms: Terms, holders: List<TenantId>, schedule: Schedule }
 
 // Which exchanges a round looks for. With no `max_choices`, a tenant weighs up every lot.
@@ -35,20 +38,20 @@ data Scope { kinds: lots.Kinds, max_size: CircleSize, max_choices: Int? }
 // farm, with the most promising first.
 data Round { scope: Scope, lots: List<Lot>, wanted: List<List<Size>> }
 
-// The exchanges are in date order, and keep the rules in that order.
+fn Round.circle(self, chain: Chain) -> Circle { Circle { lots: chain.lots.map(id => @lots[id]) } }
+
+// Returns the new exchanges, in date order. The agreed ones have to be in order too, and keep the
+// rules by themselves.
 pub fn find_exchanges(
   land: Land,
   terms: Terms,
   max_size: CircleSize,
+  agreed: [Exchange] = [],
   max_choices: Int = usual_choices,
 ) -> List<Exchange> {
-  var search = Search {
-    land,
-    terms,
-    holders: land.first_holders(),
-    schedule: Schedule(land, terms),
-  }
-
+  var holders = land.first_holders()
+  for transfer in agreed.flat_map(each => each.transfers) { holders[transfer.parcel] = transfer.to }
+  var search = Search { land, terms, holders, schedule: Schedule(land, terms, agreed) }
   plain = Scope { kinds: :plain, max_size, max_choices }
   with_bundles = Scope { ..plain, kinds: :with_bundles }
 
@@ -60,7 +63,7 @@ pub fn find_exchanges(
   while search.run_round(plain) {}
   while search.run_round(with_bundles) or search.run_round(every_swap) {}
   search.schedule.settle()
-  search.schedule.exchanges()
+  search.schedule.new_exchanges()
 }
 
 // Returns whether it found any circle.
@@ -74,7 +77,7 @@ fn Search.run_round(edit self, scope: Scope) -> Bool {
   while queue.pop(Chain.is_better) is some(chain) {
     // An exchange that was taken since may have spoiled this one.
     if @gain_now(round, chain) is some(gain) and gain.blocks >= chain.gain.blocks {
-      @carry_out(Circle { lots: chain.lots.map(id => round.lots[id]) })
+      @carry_out(round.circle(chain))
       has_found = true
     } else if @best_circle(round, chain.lots[0]) is some(other) {
       queue.push(other, Chain.is_better)
@@ -119,16 +122,13 @@ fn Search.distance(self, tenant: TenantId, lot: Lot) -> Int {
   @schedule.histories[tenant].farm.distances.to(lot.parcels[0])
 }
 
+fn Search.gain(edit self, gives: Lot, takes: Lot) -> Gain? {
+  @schedule.gain(gives, takes, @schedule.last_day)
+}
+
 fn Search.gain_now(edit self, round: Round, chain: Chain) -> Gain? {
   if not chain.lots.all(id => @is_on_offer(round.lots[id])) { return none }
-  var total = Gain {}
-  for at, id in chain.lots {
-    total = total.plus(
-      try @schedule.gain(round.lots[id], round.lots[chain.lots[(at + 1) % chain.lots.size]])
-    )
-  }
-
-  total
+  @schedule.total_gain(round.circle(chain), @schedule.last_day)
 }
 
 // Only a circle that saves a block is worth its paperwork.
@@ -140,11 +140,12 @@ fn Search.best_circle(edit self, round: Round, first: Size) -> Chain? {
     for chain in beam { @extend(round, chain, edit longer) }
     for chain in longer {
       last_gain =
-        @schedule.gain(round.lots[chain.lots[chain.lots.size - 1]], round.lots[first]) else continue
+        @gain(round.lots[chain.lots[chain.lots.size - 1]], round.lots[first]) else continue
       closed = Chain { ..chain, gain: chain.gain.plus(last_gain) }
-      if closed.gain.blocks > 0 and not (best is some(other) and not closed.is_better(other)) {
-        best = closed
-      }
+      if closed.gain.blocks == 0 or not closed.beats(best) { continue }
+
+      // Each tenant would join, but together they may leave a later exchange no block to save.
+      if @gain_now(round, closed) is not none { best = closed }
     }
 
     longer.sort_with(Chain.is_better)
@@ -167,7 +168,7 @@ fn Search.extend(edit self, round: Round, chain: Chain, edit longer: List<Chain>
     }
 
     if chain.lots.any(other => round.lots[other].tenant == takes.tenant) { continue }
-    if @schedule.gain(gives, takes) is some(gain) {
+    if @gain(gives, takes) is some(gain) {
       longer.push(Chain { lots: chain.lots + [id], gain: chain.gain.plus(gain) })
     }
 
@@ -181,5 +182,5 @@ fn Search.carry_out(edit self, circle: Circle) {
     for id in circle.taken_for(at).parcels { @holders[id] = gives.tenant }
   }
 
-  @schedule.add(circle)
+  @schedule.add(circle, @schedule.last_day)
 }

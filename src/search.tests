@@ -99,7 +99,7 @@ test "by the model, it holds however few lots a tenant weighs up" (seed: u64, li
 
 fn expect_fair_and_finished(job: Job, max_choices: Int = usual_choices) {
   (land, agreed) = (job.land, job.terms)
-  found = find_exchanges(land, agreed, job.max_size, max_choices)
+  found = find_exchanges(land, agreed, job.max_size, max_choices: max_choices)
   for at in 0..found.size {
     (was, now) = (holders_after(land, found[..at]), holders_after(land, found[..at + 1]))
     expect model.blocks_saved(land, agreed, was, now) is some(saved) and saved > 0
