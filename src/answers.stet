@@ -1,11 +1,19 @@
 // Reads a sheet in which the agent has filled in the tenants' answers.
+import time
 import ./csv_file { BadFile, CsvFile }
-import ./exchange { Refusal }
+import ./exchange { Refusal, Transfer }
 import ./land { Land, ParcelId, TenantId }
 import ./parcel_file { in_small_letters }
+import ./proposal { Agreement }
 import ./sheet
 
-pub data Answers { refusals: Set<Refusal> = Set() }
+// Both are in the order of their first rows.
+pub data Answers { agreements: List<Agreement> = [], refusals: Set<Refusal> = Set() }
+
+type Answer = agreed | refused | unanswered
+
+// The rows so far that have one name in `exchange`. Either all of them are agreed, or none is.
+data Group { first_line: Int, agreement: Agreement? = none }
 
 // Finds parcels and tenants by the names that the file of parcels gives them.
 type Names { parcels: Map<Text, ParcelId> = Map(), tenants: Map<Text, TenantId> = Map() }
@@ -29,17 +37,59 @@ fn Names.tenant(self, row: CsvFile, column: Str) -> TenantId {
 pub fn parse(bytes: [u8], land: Land) -> Answers {
   text = bytes.utf8() else fail not_utf8(bytes)
   names = Names(land)
-  var file = CsvFile(text, sheet.columns), answers = Answers {}
+  var file = CsvFile(text, sheet.columns), groups = Map<Text, Group>(), refusals = Set<Refusal>()
   while file.next() {
-    match file.cell("answer").lower_ascii() {
-      "refused" =>
-        answers.refusals.add(Refusal { parcel: names.parcel(file), to: names.tenant(file, "to") })
-      "" => {}
-      else => fail file.bad_cell("answer", "refused or empty")
+    answer = read_answer(file)
+    if answer is :refused {
+      refusals.add(Refusal { parcel: names.parcel(file), to: names.tenant(file, "to") })
     }
+
+    edit group = groups.get_or_insert(file.cell("exchange"), Group { first_line: file.line() })
+    if answer is :agreed { group.add_agreed(file, names) } else { group.check_not_agreed(file) }
   }
 
-  answers
+  Answers { agreements: groups.filter_map((_, group) => group.agreement), refusals }
+}
+
+fn read_answer(row: CsvFile) -> Answer {
+  match row.cell("answer").lower_ascii() {
+    "agreed" => :agreed
+    "refused" => :refused
+    "" => :unanswered
+    else => fail row.bad_cell("answer", "agreed, refused or empty")
+  }
+}
+
+fn Group.add_agreed(edit self, row: CsvFile, names: Names) {
+  name = row.cell("exchange")
+  if name.is_empty() { fail row.bad_cell("exchange", "a name in an agreed row") }
+  date =
+    time.Date.parse(row.cell("date")) else fail row.bad_cell("date", "a date such as 2027-10-01")
+  transfer = Transfer {
+    parcel: names.parcel(row),
+    from: names.tenant(row, "from"),
+    to: names.tenant(row, "to"),
+  }
+
+  if row.line() == @first_line { @agreement = Agreement { name, date, transfers: [] } }
+
+  edit agreement =
+    @agreement else fail partly_agreed(name, agreed_on: row.line(), not_on: @first_line)
+  if date != agreement.date {
+    fail row.bad_cell("date", "{agreement.date}, as on line {@first_line} of the same exchange")
+  }
+
+  agreement.transfers.push(transfer)
+}
+
+fn Group.check_not_agreed(self, row: CsvFile) {
+  if @agreement is some(agreement) {
+    fail partly_agreed(agreement.name, agreed_on: @first_line, not_on: row.line())
+  }
+}
+
+fn partly_agreed(name: Str, agreed_on: Int, not_on: Int) -> BadFile {
+  BadFile { line: not_on, message: "exchange {name} is agreed on line {agreed_on}, but not here" }
 }
 
 fn not_utf8(bytes: [u8]) -> BadFile {

@@ -1,4 +1,4 @@
-import ./helpers { headings, sheet_headings }
+import ./helpers { day, headings, sheet_headings }
 
 // Parcels a to d, of the tenants Müller, Weiß, Müller and Weiß.
 fn district() -> Land {
@@ -45,4 +45,56 @@ test "bad CSV, a missing heading and any other answer are mistakes" {
   expect problem_in("").starts_with("1: the headings lack exchange")
   expect problem_in(concat([sheet_headings, "\n,,a,,M", [u8(0xfc)], "ller,\n"]))
     == "3: the line isn't UTF-8 text"
+}
+
+test "an agreed exchange has its rows in order, wherever they stand" {
+  rows = """
+    north; 2,2030-01-01,d,Weiß,Müller,AGREED
+    1,2028-01-01,a,müller,WEIẞ,agreed
+    7,2028-01-01,b,Weiß,Müller,
+     north; 2 ,2030-01-01,c,Müller,Weiß,agreed
+    7,2029-01-01,b,Weiß,Müller,refused
+    North; 2,2030-01-01,c,Müller,Weiß,
+    """
+  expect read(rows).agreements == [
+    Agreement {
+      name: "north; 2",
+      date: day("2030-01-01"),
+      transfers: [Transfer { parcel: 3, from: 1, to: 0 }, Transfer { parcel: 2, from: 0, to: 1 }],
+    },
+    Agreement {
+      name: "1",
+      date: day("2028-01-01"),
+      transfers: [Transfer { parcel: 0, from: 0, to: 1 }],
+    },
+  ]
+}
+
+test "every cell of an agreed row counts" {
+  (row, column) = each(
+    (" ,2028-01-01,a,Müller,Weiß", "exchange"),
+    ("1,,a,Müller,Weiß", "date"),
+    ("1,2027-02-29,a,Müller,Weiß", "date"),
+    ("1,2028-01-01,x,Müller,Weiß", "parcel"),
+    ("1,2028-01-01,a,Muller,Weiß", "from"),
+    ("1,2028-01-01,a,Müller,Weiss", "to"),
+  )
+
+  expect problem(",,a,,Weiß,refused\n{row},agreed").starts_with("3: {column} must be")
+}
+
+test "an exchange can't be partly agreed, or agreed with different dates" {
+  first = "1,2028-01-01,a,Müller,Weiß,agreed\n"
+  other = "1,2028-01-01,b,Weiß,Müller,{each("", "refused")}\n"
+  expect problem(first + other) == "3: exchange 1 is agreed on line 2, but not here"
+  expect problem(other + other + first) == "2: exchange 1 is agreed on line 4, but not here"
+  expect problem(first + "1,2028-01-02,b,Weiß,Müller,agreed")
+    == `3: date must be 2028-01-01, as on line 2 of the same exchange, but is "2028-01-02"`
+}
+
+test "a damaged sheet is read or refused, without a panic" (position: u16, new_byte: u8?) {
+  var input = concat([sheet_headings, "1,2028-01-01,a,Müller,Weiß,agreed\n,,b,,Müller,refused\n"])
+  index = Int(position) % input.size
+  if new_byte is some(byte) { input[index] = byte } else { input.truncate(index) }
+  _ = parse(input, district()) catch e { expect 1 <= e.line <= 4 }
 }

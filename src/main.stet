@@ -68,7 +68,14 @@ fn main() -> u8 {
   }
 
   terms.refusals = answered.refusals
-  plan = proposal.propose(land, terms, options.circle)
+  plan = proposal.propose(land, terms, options.circle, answered.agreements) catch e {
+    for (name, reason) in e.reasons {
+      _ = report_error(1, "agreed exchange {name} can't be kept: {reason}")
+    }
+
+    return 1
+  }
+
   output = if options.sheet { sheet.write(plan) } else { report.write(plan) }
   io.with_stdout(add => add(output)) catch e {
     return report_error(3, "the output is incomplete: {e}")

@@ -274,3 +274,74 @@ test "a mistake in the answers exits with 1, and answers that can't be read with
       is CommandResult { exit_code: 2, stdout: "", .. }
   })
 }
+
+fn run_answered_case(name: Str, options: Str) -> CommandResult {
+  rows = case_file("{name}.answers.csv").trim_prefix(sheet_headings)
+  run_with_answers(case_file("{name}.csv"), rows, options)
+}
+
+test "new exchanges are planned around the agreed ones" with scenarios {
+  (name, options) = each(
+    ("agreed-before-the-period", "--from 2029-06-01 --circle 2"),
+    ("would-spoil-an-agreed-one", "--from 2027-01-07"),
+    ("follows-an-agreed-one", "--from 2027-01-07"),
+  )
+
+  expected = CommandResult { stdout: case_file("{name}.txt") }
+  with_tool(() => expect run_answered_case(name, "--tolerance 5 --rate 7.25 {options}") == expected)
+}
+
+test "a new exchange comes before an agreed one if the tolerance allows both" with scenarios {
+  options = "--rate 7.25 --from 2027-01-07 --until 2030-10-01 --sheet"
+  new_rows = "1,2027-10-01,b1,Brandt,Albers,\n1,2027-10-01,a1,Albers,Brandt,\n"
+  agreed_rows = "2,2033-10-01,c1,Conrad,Albers,agreed\n2,2033-10-01,a2,Albers,Conrad,agreed\n"
+  with_tool(() => {
+    expect run_answered_case("would-spoil-an-agreed-one", "--tolerance 6 {options}")
+      == CommandResult { stdout: sheet_headings + new_rows + agreed_rows }
+    expect run_answered_case("would-spoil-an-agreed-one", "--tolerance 5 {options}")
+      == CommandResult { stdout: sheet_headings + agreed_rows.replace("2,2033", "1,2033") }
+  })
+}
+
+test "an agreed exchange that relied on a refused one gets no plan" with scenarios {
+  // By itself it adds 0.4 ha to Brandt's 7.8 ha.
+  expected = CommandResult {
+    exit_code: 1,
+    stderr: "lease-swaps: agreed exchange 2 can't be kept: "
+      + "the value of Brandt's land would be outside the tolerance\n",
+  }
+
+  with_tool(() => expect run_answered_case("relies-on-a-refused-one", agreed) == expected)
+}
+
+test "each agreed exchange that can't be kept has one line, in date order" with scenarios {
+  rows = """
+    "two\nlines",2029-10-01,b3,Albers,Conrad,agreed
+    "two\nlines",2029-10-01,b2,Conrad,Albers,agreed
+    early bird,2028-10-01,a2,Conrad,Albers,agreed
+    ,,b2,,Albers,refused
+    """
+  stderr = `lease-swaps: agreed exchange early bird can't be kept: `
+    + "parcel a2 is farmed by Brandt, not by Conrad\n"
+    + `lease-swaps: agreed exchange two\x0alines can't be kept: `
+    + "parcel b2 is refused for Albers\n"
+  with_tool(() => {
+    result = run_with_answers(village.utf8_lossy(), rows, "{agreed} {each("", "--sheet")}")
+    expect result == CommandResult { exit_code: 1, stderr }
+  })
+}
+
+test "an exchange that's only partly agreed gets no plan" with scenarios {
+  rows = """
+    1,2028-10-01,c2,Albers,Conrad,
+    1,2028-10-01,a2,Brandt,Albers,
+    1,2028-10-01,a3,Conrad,Brandt,
+    2,2029-10-01,b3,Albers,Conrad,agreed
+    2,2029-10-01,b2,Conrad,Albers,
+    """
+  stderr = "lease-swaps: answers line 6: exchange 2 is agreed on line 5, but not here\n"
+  with_tool(
+    () => expect run_with_answers(village.utf8_lossy(), rows, agreed)
+      == CommandResult { exit_code: 1, stderr }
+  )
+}

@@ -87,8 +87,10 @@ fn label(land: Land, id: ParcelId) -> Text {
 fn exchange_section(plan: Plan, number: Int, step: Step) -> Text {
   transfers = step.exchange.transfers
   kind = if step.changes.size == 2 { "a swap" } else { "a circle of {step.changes.size}" }
-  var text = "EXCHANGE {number}: {kind} on {step.exchange.date}\n"
-  if step.exchange.date > max(plan.terms.first_day, exchange.leases_allow(plan.land, transfers)) {
+  remark = if step.exchange.is_agreed { " (agreed)" } else { "" }
+  var text = "EXCHANGE {number}: {kind} on {step.exchange.date}{remark}\n"
+  soonest = max(plan.terms.first_day, exchange.leases_allow(plan.land, transfers))
+  if step.exchange.date > soonest and not step.exchange.is_agreed {
     text.add("Its leases end sooner, but it has to follow an earlier exchange of this day.\n")
   }
 

@@ -16,7 +16,7 @@ pub fn write(plan: Plan) -> Text {
         land.parcels[transfer.parcel].name,
         land.tenants[transfer.from],
         land.tenants[transfer.to],
-        "",
+        if step.exchange.is_agreed { "agreed" } else { "" },
       ])
     }
   }
