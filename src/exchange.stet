@@ -38,6 +38,8 @@ pub fn Exchange.involves(self, tenant: TenantId) -> Bool {
   @transfers.any(transfer => transfer.from == tenant or transfer.to == tenant)
 }
 
+pub fn Exchange.parcels(self) -> List<ParcelId> { @transfers.map(transfer => transfer.parcel) }
+
 // Those who give come first, in the order of the transfers.
 pub fn Exchange.participants(self) -> List<TenantId> {
   claim result.all_distinct(tenant => tenant)
@@ -61,11 +63,10 @@ pub fn Exchange.participants(self) -> List<TenantId> {
   tenants
 }
 
-// The first day on which every lease among these transfers has ended.
-pub fn leases_allow(land: Land, transfers: [Transfer]) -> time.Date {
-  days = transfers.map(
-    transfer => land.parcels[transfer.parcel].free_from()
-      else panic("only a parcel whose lease ends is transferred")
+// The first day on which the lease of each of these parcels has ended.
+pub fn leases_allow(land: Land, parcels: [ParcelId]) -> time.Date {
+  days = parcels.map(
+    id => land.parcels[id].free_from() else panic("only a parcel whose lease ends is transferred")
   )
   days.max() else panic("an exchange has transfers")
 }

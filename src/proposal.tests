@@ -1,6 +1,9 @@
 import ./helpers {
   Job, day, job_with_refusals, random_agreements, random_job, sketch, sketch_with, swap_of, terms,
 }
+import time
+import ./exchange { Refusal }
+import ./land { ParcelId }
 import ./model
 
 fn agree(name: Str, swap: Exchange) -> Agreement {
@@ -34,12 +37,33 @@ test "agreements are checked in date order, and one that fails is left out of th
   }
 }
 
+// Every other parcel is fixed.
+fn with_leases(picture: Str, leased: [Int]) -> Land {
+  sketch_with(picture, (id, edit parcel) => if not leased.has(id) { parcel.tenure = :fixed })
+}
+
+test "a swap or a circle that works only ahead of an agreed exchange needs a day before it" {
+  // Once A has parcel 2, giving up parcel 1 for a stray field would leave A one more block.
+  land = with_leases("BADEDAECBEC", [1, 2, 5, 8, 10])
+  needs_circle = each(false, true)
+  refusals = Set.of([
+    Refusal { parcel: 10, to: 1 },
+    Refusal { parcel: 8, to: if needs_circle { 0 } else { 2 } },
+  ])
+  open = Terms { ..terms(5), refusals }
+  in_time = agree("1", swap_of(land, 2, 5, "2027-10-02"))
+  [new, agreed] =
+    exchanges_of(propose(land, open, 4, [in_time])) else panic("expected two exchanges")
+  expect new.date == day("2027-10-01") and agreed == in_time.exchange()
+  expect new.parcels().sorted() == if needs_circle { [1, 8, 10] } else { [1, 8] }
+
+  same_day = Agreement { ..in_time, date: day("2027-10-01") }
+  expect exchanges_of(propose(land, open, 4, [same_day])) == [same_day.exchange()]
+}
+
 test "a new exchange can't take away the only block that an agreed one saves" {
   // A's two ends can be joined by parcel 1 or by parcel 7, in return for a corner of a third block.
-  land = sketch_with("ABAEAA/ACAEAE", (id, edit parcel) => {
-    if not [1, 5, 7, 10].has(id) { parcel.tenure = :fixed }
-  })
-
+  land = with_leases("ABAEAA/ACAEAE", [1, 5, 7, 10])
   agreement = agree("1", swap_of(land, 7, 10, "2030-01-01"))
   period = Terms { ..terms(5), last_day: day("2029-12-31") }
   expect model.keeps_every_rule(land, period, [swap_of(land, 1, 5)])
@@ -88,4 +112,70 @@ test "by the model, no new exchange could come sooner by itself" (seed: u64) {
     sooner = days.keys().filter(other => other < dated.date and not dated.is_agreed)
     expect sooner.filter(other => model.can_move(job.land, job.terms, exchanges, at, other)) == []
   }
+}
+
+// The days on which the search promises to try a swap between these two tenants.
+fn days_to_try(job: Job, exchanges: [Exchange], swap: Exchange) -> List<time.Date> {
+  eves = exchanges
+    .filter(each => each.is_agreed and swap.participants().any(tenant => each.involves(tenant)))
+    .filter_map(each => each.date.plus_days(-1))
+  Set.of(eves + [job.terms.last_day else day("9999-12-31")]).keys()
+}
+
+test "by the model, no swap could be added on the last day or ahead of an agreed exchange" (
+  seed: u64,
+) {
+  (job, _, exchanges) = random_round(seed)
+  moved = exchanges.flat_map(each => each.parcels())
+  unmoved =
+    List.filled_by(job.land.parcels.size, id => ParcelId(id)).filter(id => not moved.has(id))
+  for at, a in unmoved {
+    for b in unmoved[..at] {
+      swap = swap_of(job.land, a, b)
+      for date in days_to_try(job, exchanges, swap) {
+        plan = exchanges.filter(each => each.date <= date)
+          + [Exchange { ..swap, date }]
+          + exchanges.filter(each => each.date > date)
+        expect not model.keeps_every_rule(job.land, job.terms, plan)
+      }
+    }
+  }
+}
+
+test "the random rounds lead to each case that they're meant to try" {
+  var seen = Set<Text>()
+  for seed in 0..300 {
+    (job, kept, exchanges) = random_round(u64(seed))
+    if kept.any(each => each.date < job.terms.first_day) { seen.add("agreed before the period") }
+    if kept.any(each => each.date > (job.terms.last_day else each.date)) {
+      seen.add("agreed after the period")
+    }
+
+    for at, new in exchanges {
+      if new.is_agreed { continue }
+      (before, after) = (exchanges[..at], exchanges[at + 1..])
+      waits = new.date > max(job.terms.first_day, exchange.leases_allow(job.land, new.parcels()))
+      if waits and before.last() is some(last) and last.is_agreed {
+        seen.add("waits for an agreed one")
+      }
+
+      last = Exchange { ..new, date: day("9999-12-31") }
+      if after.size > 0
+          and after.all(each => each.is_agreed)
+          and not model.keeps_every_rule(
+            job.land,
+            Terms { ..job.terms, last_day: none },
+            before + after + [last],
+          ) {
+        seen.add("has to come first")
+      }
+    }
+  }
+
+  expect seen.keys().sorted() == [
+    "agreed after the period",
+    "agreed before the period",
+    "has to come first",
+    "waits for an agreed one",
+  ]
 }

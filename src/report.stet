@@ -89,7 +89,7 @@ fn exchange_section(plan: Plan, number: Int, step: Step) -> Text {
   kind = if step.changes.size == 2 { "a swap" } else { "a circle of {step.changes.size}" }
   remark = if step.exchange.is_agreed { " (agreed)" } else { "" }
   var text = "EXCHANGE {number}: {kind} on {step.exchange.date}{remark}\n"
-  soonest = max(plan.terms.first_day, exchange.leases_allow(plan.land, transfers))
+  soonest = max(plan.terms.first_day, exchange.leases_allow(plan.land, step.exchange.parcels()))
   if step.exchange.date > soonest and not step.exchange.is_agreed {
     text.add("Its leases end sooner, but it has to follow an earlier exchange of this day.\n")
   }

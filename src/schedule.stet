@@ -7,7 +7,7 @@ import time
 import ./exchange { Exchange, Terms, Transfer }
 import ./farm { Gain, Lot }
 import ./history { History, Slot, Trade }
-import ./land { Land, TenantId }
+import ./land { Land, ParcelId, TenantId }
 
 // Each lot's tenant gives it up and takes the next lot, and the last tenant takes the first.
 pub data Circle { lots: List<Lot> }
@@ -26,11 +26,19 @@ data Booking {
 
 const end_of_calendar = time.Date { year: 9999, month: 12, day: 31 }
 
+// When a new circle is tried: on the last day, or also on the day before each agreed exchange of
+// its tenants.
+pub type Days = last | last_and_eves
+
+// A day at whose end a new circle could be added, and what it would gain there.
+pub data Opening { day: time.Date, gain: Gain }
+
 // Every circle keeps the rules in its slot, at each stage of the work.
 pub type Schedule {
   land: read Land,
   terms: Terms,
   pub readonly last_day: time.Date,       // for a new circle
+  eves: List<time.Date>,                  // the day before each agreed exchange, in order
   pub readonly histories: List<History>,  // by tenant
   bookings: List<Booking> = [],           // by circle
   next_turn: Int = 0,
@@ -39,14 +47,70 @@ pub type Schedule {
 // The agreed exchanges have to be in order, and keep the rules by themselves.
 pub fn Schedule.new(land: Land, terms: Terms, agreed: [Exchange]) -> Schedule {
   histories = List.filled_by(land.tenants.size, tenant => History(land, tenant))
-  var schedule = Schedule { land, terms, last_day: terms.last_day else end_of_calendar, histories }
+  eves = agreed.filter_map(each => eve_of(each.date))
+  var schedule = Schedule {
+    land,
+    terms,
+    last_day: terms.last_day else end_of_calendar,
+    eves,
+    histories,
+  }
+
   for each in agreed { schedule.book(each, soonest: each.date) }
   schedule
 }
 
+fn eve_of(date: time.Date) -> time.Date? { date.plus_days(-1) }
+
+// The most blocks that the tenant of `gives` might gain by a trade, whoever else is in the circle.
+pub fn Schedule.best_gain(edit self, gives: Lot, takes: Lot, days: Days) -> Gain? {
+  var day = @last_day, best = @gain(gives, takes, day)
+  if days is :last { return best }
+
+  // Only a day that's ahead of one more of the tenant's trades can make a difference.
+  soonest = @soonest(gives.parcels + takes.parcels)
+  while @last_trade_by(gives.tenant, day) is some(date) {
+    day = @eves[..@eves.partition_point(eve => eve < date)].last() else break
+    if day < soonest { break }
+    if @gain(gives, takes, day) is some(gain)
+        and not (best is some(other) and other.blocks >= gain.blocks) {
+      best = gain
+    }
+  }
+
+  best
+}
+
+// The latest of these days on which the circle could be added.
+pub fn Schedule.find_opening(edit self, circle: Circle, days: Days) -> Opening? {
+  var choices = Set.of([@last_day])
+  if days is :last_and_eves {
+    soonest = @soonest(circle.lots.flat_map(lot => lot.parcels))
+    for lot in circle.lots {
+      for trade in @histories[lot.tenant].trades {
+        if @bookings[trade.circle].is_agreed
+            and eve_of(trade.slot.date) is some(eve)
+            and soonest <= eve < @last_day {
+          choices.add(eve)
+        }
+      }
+    }
+  }
+
+  for day in reverse choices.keys().sorted() {
+    if @total_gain(circle, day) is some(gain) { return Opening { day, gain } }
+  }
+
+  none
+}
+
+fn Schedule.soonest(self, parcels: [ParcelId]) -> time.Date {
+  max(@terms.first_day, exchange.leases_allow(@land, parcels))
+}
+
 // What the tenant of `gives` would gain by a trade at the end of this day, or none if it or a later
 // trade of theirs would break a rule.
-pub fn Schedule.gain(edit self, gives: Lot, takes: Lot, day: time.Date) -> Gain? {
+fn Schedule.gain(edit self, gives: Lot, takes: Lot, day: time.Date) -> Gain? {
   slot = @end_of(day)
   edit history = @histories[gives.tenant]
   gain = try history.gain(@land, @terms, slot, gives, takes)
@@ -56,7 +120,7 @@ pub fn Schedule.gain(edit self, gives: Lot, takes: Lot, day: time.Date) -> Gain?
 
 // What a circle would gain at the end of this day, or none if it or a later one would break a rule.
 // That includes the rule that each saves somebody a block.
-pub fn Schedule.total_gain(edit self, circle: Circle, day: time.Date) -> Gain? {
+fn Schedule.total_gain(edit self, circle: Circle, day: time.Date) -> Gain? {
   slot = @end_of(day)
   var total = Gain {}, lost = Map<Size, Int>()
   for at, gives in circle.lots {
@@ -79,7 +143,7 @@ fn Schedule.blocks_saved(self, booking: Booking) -> Int {
   booking.tenants.sum(tenant => @histories[tenant].trade_in(booking.slot).blocks_saved)
 }
 
-// Books a circle that has a gain at the end of this day, and brings it forward.
+// Books a circle that has an opening on this day, and brings it forward.
 pub fn Schedule.add(edit self, circle: Circle, day: time.Date) {
   var transfers = List<Transfer>()
   for at, gives in circle.lots {
@@ -90,7 +154,7 @@ pub fn Schedule.add(edit self, circle: Circle, day: time.Date) {
   }
 
   // It starts just behind the other exchanges that its tenants have by then.
-  soonest = max(@terms.first_day, exchange.leases_allow(@land, transfers))
+  soonest = @soonest(transfers.map(transfer => transfer.parcel))
   var date = soonest
   for lot in circle.lots {
     if @last_trade_by(lot.tenant, day) is some(last) { date = max(date, last) }

@@ -64,7 +64,7 @@ test "the random jobs lead to each kind of exchange that they're meant to try" {
     job = random_job(u64(seed))
     for step in propose(job.land, job.terms, job.max_size).steps {
       date = step.exchange.date
-      soonest = max(job.terms.first_day, exchange.leases_allow(job.land, step.exchange.transfers))
+      soonest = max(job.terms.first_day, exchange.leases_allow(job.land, step.exchange.parcels()))
       seen.add("among {step.changes.size}")
       if date == job.terms.last_day { seen.add("on the last day") }
       if date == job.terms.first_day and date.year > 2027 { seen.add("on a late first day") }

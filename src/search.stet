@@ -2,12 +2,13 @@
 //
 // A circle is grown from a first lot. Its tenant picks a lot that borders the farm, that lot's
 // tenant picks another, and so on, until someone accepts the first lot.
+import time
 import ./blocks
 import ./exchange { Exchange, Terms }
 import ./farm { Gain, Lot }
-import ./land { Land, TenantId }
+import ./land { Land, ParcelId, TenantId }
 import ./lots
-import ./schedule { Circle, Schedule }
+import ./schedule { Circle, Days, Opening, Schedule }
 
 // The most tenants that one exchange may have.
 pub type CircleSize = Int where it >= 2
@@ -32,7 +33,7 @@ fn Chain.beats(self, best: Chain?) -> Bool { not (best is some(other) and not @i
 type Search { land: read Land, terms: Terms, holders: List<TenantId>, schedule: Schedule }
 
 // Which exchanges a round looks for. With no `max_choices`, a tenant weighs up every lot.
-data Scope { kinds: lots.Kinds, max_size: CircleSize, max_choices: Int? }
+data Scope { kinds: lots.Kinds, max_size: CircleSize, max_choices: Int?, days: Days = :last }
 
 // What's on offer at the start of a round. `wanted` has, for each tenant, the lots that border the
 // farm, with the most promising first.
@@ -61,8 +62,18 @@ pub fn find_exchanges(
 
   // A round that finds a circle moves some parcels, and none moves twice, so these loops end.
   while search.run_round(plain) {}
-  while search.run_round(with_bundles) or search.run_round(every_swap) {}
-  search.schedule.settle()
+  loop {
+    while search.run_round(with_bundles) or search.run_round(every_swap) {}
+    search.schedule.settle()
+
+    // What's left may work only ahead of an agreed exchange. These rounds are slower, so they come
+    // last, when few lots are on offer.
+    if agreed.all(each => each.date <= terms.first_day) { break }
+    has_found = search.run_round(Scope { ..with_bundles, days: :last_and_eves })
+      or search.run_round(Scope { ..every_swap, days: :last_and_eves })
+    if not has_found { break }
+  }
+
   search.schedule.new_exchanges()
 }
 
@@ -76,8 +87,8 @@ fn Search.run_round(edit self, scope: Scope) -> Bool {
 
   while queue.pop(Chain.is_better) is some(chain) {
     // An exchange that was taken since may have spoiled this one.
-    if @gain_now(round, chain) is some(gain) and gain.blocks >= chain.gain.blocks {
-      @carry_out(round.circle(chain))
+    if @opening_now(round, chain) is some(opening) and opening.gain.blocks >= chain.gain.blocks {
+      @carry_out(round.circle(chain), opening.day)
       has_found = true
     } else if @best_circle(round, chain.lots[0]) is some(other) {
       queue.push(other, Chain.is_better)
@@ -88,23 +99,29 @@ fn Search.run_round(edit self, scope: Scope) -> Bool {
 }
 
 fn Search.new_round(self, scope: Scope) -> Round {
-  offers = lots.find(@land, @terms, @holders, scope.kinds)
+  looks_back = scope.days is :last_and_eves
+  offers =
+    lots.find(@land, @terms, if looks_back { @steady_holders() } else { @holders }, scope.kinds)
   heads = blocks.find_heads(@land, @holders)
   var ranked = List.filled(@land.tenants.size, List<(Int, Size)>())
   for id, lot in offers {
-    var touched = Set<Size>(), is_whole = true
+    var touched = Set<(TenantId, ParcelId)>(), is_whole = true
     for parcel in lot.parcels {
       for next in @land.neighbors[parcel] {
         if @holders[next] != lot.tenant {
-          touched.add(heads[next])
+          touched.add((@holders[next], heads[next]))
         } else if not lot.parcels.has(next) {
           is_whole = false
         }
+
+        // Until it moves, the neighbor is still part of its first tenant's farm.
+        first = @land.parcels[next].tenant
+        if looks_back and first != lot.tenant { touched.add((first, heads[next])) }
       }
     }
 
     // A rough guess at what the move does for both tenants.
-    for tenant, joined in touched.keys().group_by(head => @holders[head]) {
+    for tenant, joined in touched.keys().group_by(block => block.0) {
       // A refused lot mustn't use up one of the tenant's choices.
       if lot.is_refused(@terms, tenant) { continue }
       nearer = @distance(lot.tenant, lot) - @distance(tenant, lot)
@@ -116,19 +133,26 @@ fn Search.new_round(self, scope: Scope) -> Round {
   Round { scope, lots: offers, wanted: ranked.map(own => own.sorted().map(entry => entry.1)) }
 }
 
+// The holders, with each parcel that moves given to nobody. If the rest of a tenant's parcels have
+// a whole block among them on any day, it's a block here too.
+fn Search.steady_holders(self) -> List<TenantId> {
+  nobody = @land.tenants.size
+  List.filled_by(@holders.size, id => if @holders[id] == @land.parcels[id].tenant {
+    @holders[id]
+  } else {
+    nobody
+  })
+}
+
 fn Search.is_on_offer(self, lot: Lot) -> Bool { lot.parcels.all(id => @holders[id] == lot.tenant) }
 
 fn Search.distance(self, tenant: TenantId, lot: Lot) -> Int {
   @schedule.histories[tenant].farm.distances.to(lot.parcels[0])
 }
 
-fn Search.gain(edit self, gives: Lot, takes: Lot) -> Gain? {
-  @schedule.gain(gives, takes, @schedule.last_day)
-}
-
-fn Search.gain_now(edit self, round: Round, chain: Chain) -> Gain? {
+fn Search.opening_now(edit self, round: Round, chain: Chain) -> Opening? {
   if not chain.lots.all(id => @is_on_offer(round.lots[id])) { return none }
-  @schedule.total_gain(round.circle(chain), @schedule.last_day)
+  @schedule.find_opening(round.circle(chain), round.scope.days)
 }
 
 // Only a circle that saves a block is worth its paperwork.
@@ -139,13 +163,15 @@ fn Search.best_circle(edit self, round: Round, first: Size) -> Chain? {
     var longer = List<Chain>()
     for chain in beam { @extend(round, chain, edit longer) }
     for chain in longer {
-      last_gain =
-        @gain(round.lots[chain.lots[chain.lots.size - 1]], round.lots[first]) else continue
-      closed = Chain { ..chain, gain: chain.gain.plus(last_gain) }
+      last = round.lots[chain.lots[chain.lots.size - 1]]
+      last_gain = @schedule.best_gain(last, round.lots[first], round.scope.days) else continue
+      var closed = Chain { ..chain, gain: chain.gain.plus(last_gain) }
       if closed.gain.blocks == 0 or not closed.beats(best) { continue }
 
-      // Each tenant would join, but together they may leave a later exchange no block to save.
-      if @gain_now(round, closed) is not none { best = closed }
+      // Each tenant would join, but maybe on different days, and together they may leave a later
+      // exchange no block to save.
+      closed.gain = @opening_now(round, closed)?.gain else continue
+      if closed.beats(best) { best = closed }
     }
 
     longer.sort_with(Chain.is_better)
@@ -168,7 +194,7 @@ fn Search.extend(edit self, round: Round, chain: Chain, edit longer: List<Chain>
     }
 
     if chain.lots.any(other => round.lots[other].tenant == takes.tenant) { continue }
-    if @gain(gives, takes) is some(gain) {
+    if @schedule.best_gain(gives, takes, round.scope.days) is some(gain) {
       longer.push(Chain { lots: chain.lots + [id], gain: chain.gain.plus(gain) })
     }
 
@@ -177,10 +203,10 @@ fn Search.extend(edit self, round: Round, chain: Chain, edit longer: List<Chain>
   }
 }
 
-fn Search.carry_out(edit self, circle: Circle) {
+fn Search.carry_out(edit self, circle: Circle, day: time.Date) {
   for at, gives in circle.lots {
     for id in circle.taken_for(at).parcels { @holders[id] = gives.tenant }
   }
 
-  @schedule.add(circle, @schedule.last_day)
+  @schedule.add(circle, day)
 }
