@@ -26,10 +26,6 @@ data Booking {
 
 const end_of_calendar = time.Date { year: 9999, month: 12, day: 31 }
 
-// When a new circle is tried: on the last day, or also on the day before each agreed exchange of
-// its tenants.
-pub type Days = last | last_and_eves
-
 // A day at whose end a new circle could be added, and what it would gain there.
 pub data Opening { day: time.Date, gain: Gain }
 
@@ -62,60 +58,49 @@ pub fn Schedule.new(land: Land, terms: Terms, agreed: [Exchange]) -> Schedule {
 
 fn eve_of(date: time.Date) -> time.Date? { date.plus_days(-1) }
 
-// The most blocks that the tenant of `gives` might gain by a trade, whoever else is in the circle.
-pub fn Schedule.best_gain(edit self, gives: Lot, takes: Lot, days: Days) -> Gain? {
-  var day = @last_day, best = @gain(gives, takes, day)
-  if days is :last { return best }
-
-  // Only a day that's ahead of one more of the tenant's trades can make a difference.
-  soonest = @soonest(gives.parcels + takes.parcels)
-  while @last_trade_by(gives.tenant, day) is some(date) {
-    day = @eves[..@eves.partition_point(eve => eve < date)].last() else break
-    if day < soonest { break }
-    if @gain(gives, takes, day) is some(gain)
+// The gain with the most blocks that the tenant of `gives` could have by a trade, on the last day
+// or on any eve from `soonest` on. It's none if the trade or a later one would always break a rule.
+pub fn Schedule.best_gain(edit self, gives: Lot, takes: Lot, soonest: time.Date) -> Gain? {
+  var day = @last_day, best: Gain? = none
+  loop {
+    slot = @end_of(day)
+    edit history = @histories[gives.tenant]
+    if history.gain(@land, @terms, slot, gives, takes) is some(gain)
         and not (best is some(other) and other.blocks >= gain.blocks) {
+      // A later trade that it spoils from here, it would spoil from any earlier day too.
+      if history.losses(@land, @terms, slot, gives, takes) is none { return best }
       best = gain
     }
-  }
 
-  best
+    // Only a day that's ahead of one more of the tenant's trades can make a difference.
+    if day == soonest { return best }
+    passed = @last_trade_by(gives.tenant, day) else return best
+    day = @eves[..@eves.partition_point(eve => eve < passed)].last() else return best
+    if day < soonest { return best }
+  }
 }
 
-// The latest of these days on which the circle could be added.
-pub fn Schedule.find_opening(edit self, circle: Circle, days: Days) -> Opening? {
-  var choices = Set.of([@last_day])
-  if days is :last_and_eves {
-    soonest = @soonest(circle.lots.flat_map(lot => lot.parcels))
-    for lot in circle.lots {
-      for trade in @histories[lot.tenant].trades {
-        if @bookings[trade.circle].is_agreed
-            and eve_of(trade.slot.date) is some(eve)
-            and soonest <= eve < @last_day {
-          choices.add(eve)
-        }
-      }
+// The latest day from `soonest` on when the circle could be added, among the last day and the eves
+// of its own tenants' agreed exchanges.
+pub fn Schedule.find_opening(edit self, circle: Circle, soonest: time.Date) -> Opening? {
+  var days = Set.of([@last_day])
+  for lot in circle.lots {
+    for trade in @histories[lot.tenant].trades {
+      if not @bookings[trade.circle].is_agreed { continue }
+      if eve_of(trade.slot.date) is some(eve) and soonest <= eve < @last_day { days.add(eve) }
     }
   }
 
-  for day in reverse choices.keys().sorted() {
+  for day in reverse days.keys().sorted() {
     if @total_gain(circle, day) is some(gain) { return Opening { day, gain } }
   }
 
   none
 }
 
-fn Schedule.soonest(self, parcels: [ParcelId]) -> time.Date {
+// The first day that the terms and these parcels' leases allow.
+pub fn Schedule.soonest(self, parcels: [ParcelId]) -> time.Date {
   max(@terms.first_day, exchange.leases_allow(@land, parcels))
-}
-
-// What the tenant of `gives` would gain by a trade at the end of this day, or none if it or a later
-// trade of theirs would break a rule.
-fn Schedule.gain(edit self, gives: Lot, takes: Lot, day: time.Date) -> Gain? {
-  slot = @end_of(day)
-  edit history = @histories[gives.tenant]
-  gain = try history.gain(@land, @terms, slot, gives, takes)
-  _ = try history.losses(@land, @terms, slot, gives, takes)
-  gain
 }
 
 // What a circle would gain at the end of this day, or none if it or a later one would break a rule.

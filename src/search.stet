@@ -8,7 +8,7 @@ import ./exchange { Exchange, Terms }
 import ./farm { Gain, Lot }
 import ./land { Land, ParcelId, TenantId }
 import ./lots
-import ./schedule { Circle, Days, Opening, Schedule }
+import ./schedule { Circle, Opening, Schedule }
 
 // The most tenants that one exchange may have.
 pub type CircleSize = Int where it >= 2
@@ -20,7 +20,7 @@ const beam_width = 4
 const usual_choices = 64
 
 // A circle, finished or not, as positions in `Round.lots`.
-data Chain { lots: List<Size>, gain: Gain }
+data Chain { lots: List<Size>, gain: Gain, soonest: time.Date }
 
 // The gain is shared among the participants, so a long circle has to achieve more than a swap.
 fn Chain.is_better(self, other: Chain) -> Bool {
@@ -32,12 +32,15 @@ fn Chain.beats(self, best: Chain?) -> Bool { not (best is some(other) and not @i
 // `holders` has each parcel's tenant after all the exchanges, so one that's agreed isn't on offer.
 type Search { land: read Land, terms: Terms, holders: List<TenantId>, schedule: Schedule }
 
+// When a round tries a circle: on the last day, or also on the eve of each agreed exchange.
+type Days = last | last_and_eves
+
 // Which exchanges a round looks for. With no `max_choices`, a tenant weighs up every lot.
 data Scope { kinds: lots.Kinds, max_size: CircleSize, max_choices: Int?, days: Days = :last }
 
 // What's on offer at the start of a round. `wanted` has, for each tenant, the lots that border the
-// farm, with the most promising first.
-data Round { scope: Scope, lots: List<Lot>, wanted: List<List<Size>> }
+// farm, with the most promising first. `soonest` has the first day on which each lot is tried.
+data Round { scope: Scope, lots: List<Lot>, wanted: List<List<Size>>, soonest: List<time.Date> }
 
 fn Round.circle(self, chain: Chain) -> Circle { Circle { lots: chain.lots.map(id => @lots[id]) } }
 
@@ -130,7 +133,10 @@ fn Search.new_round(self, scope: Scope) -> Round {
     }
   }
 
-  Round { scope, lots: offers, wanted: ranked.map(own => own.sorted().map(entry => entry.1)) }
+  wanted = ranked.map(own => own.sorted().map(entry => entry.1))
+  soonest =
+    offers.map(lot => if looks_back { @schedule.soonest(lot.parcels) } else { @schedule.last_day })
+  Round { scope, lots: offers, wanted, soonest }
 }
 
 // The holders, with each parcel that moves given to nobody. If the rest of a tenant's parcels have
@@ -152,19 +158,20 @@ fn Search.distance(self, tenant: TenantId, lot: Lot) -> Int {
 
 fn Search.opening_now(edit self, round: Round, chain: Chain) -> Opening? {
   if not chain.lots.all(id => @is_on_offer(round.lots[id])) { return none }
-  @schedule.find_opening(round.circle(chain), round.scope.days)
+  @schedule.find_opening(round.circle(chain), chain.soonest)
 }
 
 // Only a circle that saves a block is worth its paperwork.
 fn Search.best_circle(edit self, round: Round, first: Size) -> Chain? {
   if not @is_on_offer(round.lots[first]) { return none }
-  var best: Chain? = none, beam: List<Chain> = [Chain { lots: [first], gain: Gain {} }]
+  var best: Chain? = none
+  var beam: List<Chain> = [Chain { lots: [first], gain: Gain {}, soonest: round.soonest[first] }]
   while not beam.is_empty() and beam[0].lots.size < round.scope.max_size {
     var longer = List<Chain>()
     for chain in beam { @extend(round, chain, edit longer) }
     for chain in longer {
       last = round.lots[chain.lots[chain.lots.size - 1]]
-      last_gain = @schedule.best_gain(last, round.lots[first], round.scope.days) else continue
+      last_gain = @schedule.best_gain(last, round.lots[first], chain.soonest) else continue
       var closed = Chain { ..chain, gain: chain.gain.plus(last_gain) }
       if closed.gain.blocks == 0 or not closed.beats(best) { continue }
 
@@ -194,8 +201,9 @@ fn Search.extend(edit self, round: Round, chain: Chain, edit longer: List<Chain>
     }
 
     if chain.lots.any(other => round.lots[other].tenant == takes.tenant) { continue }
-    if @schedule.best_gain(gives, takes, round.scope.days) is some(gain) {
-      longer.push(Chain { lots: chain.lots + [id], gain: chain.gain.plus(gain) })
+    soonest = max(chain.soonest, round.soonest[id])
+    if @schedule.best_gain(gives, takes, soonest) is some(gain) {
+      longer.push(Chain { lots: chain.lots + [id], gain: chain.gain.plus(gain), soonest })
     }
 
     choices += 1
