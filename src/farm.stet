@@ -2,7 +2,7 @@
 // nobody else's land, so the search and the schedule try trades on one farm at a time.
 import ./distances { Distances }
 import ./exchange { Terms }
-import ./fields { Fields }
+import ./fields { Fields, Tally }
 import ./land { Land, ParcelId, Points, TenantId }
 
 // Parcels of one tenant that change hands together. What a tenant takes in an agreed exchange may
@@ -105,9 +105,17 @@ fn Farm.might_gain_access(self, land: Land, gives: Lot, takes: Lot) -> Bool {
   left <= 0 or left <= takes.parcels.sum(id => land.neighbors[id].size)
 }
 
-// Makes the trade, whether or not it's a good one. Trading the lots the other way undoes it.
+pub fn Farm.tally(self) -> Tally { @fields.tally }
+
+// Makes the trade, whether or not it's a good one.
 pub fn Farm.trade(edit self, land: Land, gives: Lot, takes: Lot) {
-  @fields.trade(land, gives.parcels, takes.parcels)
+  @replay(land, gives, takes, @fields.try_trade(land, gives.parcels, takes.parcels))
+}
+
+// The same, but much quicker, where the caller knows the tally that it leaves. Replaying the lots
+// the other way, with the earlier tally, undoes a trade.
+pub fn Farm.replay(edit self, land: Land, gives: Lot, takes: Lot, after: Tally) {
+  @fields.replay(gives.parcels, takes.parcels, after)
   @value += takes.value - gives.value
   @spread = @spread_after(land, gives.parcels, takes.parcels)
 }

@@ -43,9 +43,16 @@ pub fn Fields.has(self, id: ParcelId) -> Bool { @marks[id] is :held }
 pub fn Fields.try_trade(edit self, land: Land, gives: [ParcelId], takes: [ParcelId]) -> Tally {
   before = @tally
   @trade(land, gives, takes)
-  for id in gives { @marks[id] = :held }
-  for id in takes { @marks[id] = :foreign }
-  replace(edit @tally, before)
+  after = @tally
+  @replay(takes, gives, before)
+  after
+}
+
+// Makes a trade at once, where the caller already knows the tally that it leaves.
+pub fn Fields.replay(edit self, gives: [ParcelId], takes: [ParcelId], after: Tally) {
+  for id in gives { @marks[id] = :foreign }
+  for id in takes { @marks[id] = :held }
+  @tally = after
 }
 
 // The tenant has to hold all of `gives`, and none of `takes`.

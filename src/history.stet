@@ -2,6 +2,7 @@
 import time
 import ./exchange { Terms }
 import ./farm { Farm, Gain, Lot }
+import ./fields { Tally }
 import ./land { Land, Points, TenantId }
 
 // A place in the order of the exchanges. No two exchanges have the same turn.
@@ -9,13 +10,21 @@ pub data Slot { date: time.Date, turn: Int }
 
 pub Slot is Ordered
 
-// The tenant's part in one circle, and the blocks that it saves them in its present slot.
-pub data Trade { circle: Size, slot: Slot, gives: Lot, takes: Lot, blocks_saved: Int = 0 }
+// The tenant's part in one circle. In its present slot, it finds their farm with the tally
+// `before`, and saves them `blocks_saved`.
+pub data Trade {
+  circle: Size,
+  slot: Slot,
+  gives: Lot,
+  takes: Lot,
+  before: Tally = Tally {},
+  blocks_saved: Int = 0,
+}
 
 pub data Loss { circle: Size, blocks: Int }
 
 // The farm has the first `done` trades carried out. It stays where it was last needed, since the
-// next question is usually about a slot nearby, and a trade is slow on a large farm.
+// next question is usually about a slot nearby.
 pub type History {
   pub readonly farm: Farm,
   done: Size = 0,
@@ -105,7 +114,7 @@ fn History.saved_behind(
   passed = @trades[at]
   @farm.trade(land, gives, takes)
   gain = @farm.gain(land, terms, passed.gives, passed.takes)
-  @farm.trade(land, takes, gives)
+  @farm.replay(land, takes, gives, passed.before)
   gain?.blocks
 }
 
@@ -132,18 +141,24 @@ fn History.recount(edit self, land: Land, terms: Terms, start: Size, end: Size) 
     @go_to(land, at)
     edit trade = @trades[at]
     gain = @farm.gain(land, terms, trade.gives, trade.takes) else panic("this order was tried")
-    trade.blocks_saved = gain.blocks
+    (trade.before, trade.blocks_saved) = (@farm.tally(), gain.blocks)
   }
 }
 
 fn History.go_to(edit self, land: Land, count: Size) {
   while @done < count {
-    @farm.trade(land, @trades[@done].gives, @trades[@done].takes)
+    // A trade that keeps the rules leaves no block without access.
+    trade = @trades[@done]
+    @farm.replay(land, trade.gives, trade.takes, Tally {
+      blocks: trade.before.blocks - trade.blocks_saved,
+    })
+
     @done += 1
   }
 
   while @done > count {
     @done -= 1
-    @farm.trade(land, @trades[@done].takes, @trades[@done].gives)
+    trade = @trades[@done]
+    @farm.replay(land, trade.takes, trade.gives, trade.before)
   }
 }
