@@ -20,7 +20,7 @@ pub fn Lot.of(land: Land, take parcels: List<ParcelId>) -> Lot {
 }
 
 pub fn Lot.is_refused(self, terms: Terms, to: TenantId) -> Bool {
-  @parcels.any(id => terms.refuses(id, to))
+  not terms.refusals.is_empty() and @parcels.any(id => terms.refuses(id, to))
 }
 
 // How many blocks fewer a trade leaves, and how many borders nearer to the farmyard it brings the

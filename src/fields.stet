@@ -40,7 +40,12 @@ pub fn Fields.new(land: Land) -> Fields {
 pub fn Fields.has(self, id: ParcelId) -> Bool { @marks[id] is :held }
 
 // The tally that the trade would leave. The fields stay as they were.
-pub fn Fields.try_trade(edit self, land: Land, gives: [ParcelId], takes: [ParcelId]) -> Tally {
+pub inline fn Fields.try_trade(
+  edit self,
+  land: Land,
+  gives: [ParcelId],
+  takes: [ParcelId],
+) -> Tally {
   before = @tally
   @trade(land, gives, takes)
   after = @tally

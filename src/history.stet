@@ -42,6 +42,18 @@ pub fn History.can_afford(self, terms: Terms, gives: Lot, takes: Lot) -> Bool {
   terms.tolerates(@farm.first_value, @last_value - gives.value + takes.value)
 }
 
+// What one more trade would gain after all the others, or none if it would break a rule.
+pub inline fn History.gain_at_end(
+  edit self,
+  land: Land,
+  terms: Terms,
+  gives: Lot,
+  takes: Lot,
+) -> Gain? {
+  if @done < @trades.size { @go_to(land, @trades.size) }
+  @farm.gain(land, terms, gives, takes)
+}
+
 // What one more trade would gain in this slot, or none if it would break a rule there.
 pub fn History.gain(
   edit self,

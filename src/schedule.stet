@@ -60,7 +60,16 @@ fn eve_of(date: time.Date) -> time.Date? { date.plus_days(-1) }
 
 // The gain with the most blocks that the tenant of `gives` could have by a trade, on the last day
 // or on any eve from `soonest` on. It's none if the trade or a later one would always break a rule.
-pub fn Schedule.best_gain(edit self, gives: Lot, takes: Lot, soonest: time.Date) -> Gain? {
+pub inline fn Schedule.best_gain(edit self, gives: Lot, takes: Lot, soonest: time.Date) -> Gain? {
+  // This is the search's inner loop, so it takes a short cut where no days need comparing.
+  if @eves.is_empty() {
+    return @histories[gives.tenant].gain_at_end(@land, @terms, gives, takes)
+  }
+
+  @best_gain_by_day(gives, takes, soonest)
+}
+
+fn Schedule.best_gain_by_day(edit self, gives: Lot, takes: Lot, soonest: time.Date) -> Gain? {
   var day = @last_day, best: Gain? = none
   loop {
     slot = @end_of(day)
