@@ -12,6 +12,12 @@ pub fn Agreement.exchange(self) -> Exchange {
   Exchange { date: @date, transfers: @transfers, is_agreed: true }
 }
 
+spec fn is_as_agreed(exchange: Exchange, agreement: Agreement) -> Bool {
+  exchange.is_agreed
+    and exchange.date == agreement.date
+    and exchange.transfers == agreement.transfers
+}
+
 // The name of each agreement that can't be kept, and the reason.
 pub data Unkept { reasons: List<(Text, Text)> }
 
@@ -24,6 +30,22 @@ pub fn propose(
 ) -> Plan {
   claim if succeeds { result.land == land and result.terms == terms }
 
+  // Each agreement is in the plan with just its moves and its date, and nothing else is called
+  // agreed.
+  claim if succeeds {
+    every agreement in agreements {
+      any step in result.steps { is_as_agreed(step.exchange, agreement) }
+    }
+  }
+
+  claim if succeeds {
+    every step in result.steps {
+      if step.exchange.is_agreed {
+        any agreement in agreements { is_as_agreed(step.exchange, agreement) }
+      }
+    }
+  }
+
   in_order = agreements.sorted_by(agreement => agreement.date)
   check_by_themselves(land, terms, in_order)
   agreed = in_order.map(agreement => agreement.exchange())
@@ -31,8 +53,17 @@ pub fn propose(
 
   // The plan comes last, so that its distances don't take up memory beside those of the farms. The
   // sort is stable, so each day begins with its agreed exchanges.
+  plan_of(land, terms, (agreed + found).sorted_by(each => each.date))
+}
+
+fn plan_of(land: Land, terms: Terms, exchanges: [Exchange]) -> Plan {
+  claim result.land == land and result.terms == terms
+  claim result.steps.map(step => step.exchange) == exchanges
+
   var plan = Plan(land, terms)
-  for exchange in (agreed + found).sorted_by(each => each.date) {
+  for at, exchange in exchanges {
+    invariant plan.steps.map(step => step.exchange) == exchanges[..at]
+
     plan.add(exchange) catch breach {
       panic("a proposed exchange broke a rule: {breach.reason(land)}")
     }

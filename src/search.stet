@@ -53,6 +53,8 @@ pub fn find_exchanges(
   agreed: [Exchange] = [],
   max_choices: Int = usual_choices,
 ) -> List<Exchange> {
+  claim every each in result { not each.is_agreed }
+
   var holders = land.first_holders()
   for transfer in agreed.flat_map(each => each.transfers) { holders[transfer.parcel] = transfer.to }
   var search = Search { land, terms, holders, schedule: Schedule(land, terms, agreed) }
