@@ -1,6 +1,10 @@
 // These tests run the real main on a simulated machine.
 import server/scenarios { CommandResult, run_command }
-import ./helpers { file_of, headings, random_job, sheet_headings }
+import ./exchange { Transfer }
+import ./helpers {
+  Job, file_of, headings, job_with_refusals, random_agreements, random_job, sheet_headings,
+}
+import ./model
 
 const village: [u8] = embed "../examples/village.csv"
 const village_plan: [u8] = embed "../examples/village.txt"
@@ -103,14 +107,21 @@ test "each option narrows the plan" with scenarios {
   })
 }
 
-// The tests against the model start from a job, so this carries them over to the command.
-test "a random job's file and options give that job's report" (seed: u64) with scenarios {
-  job = random_job(seed)
+fn options_of(job: Job) -> Text {
   terms = job.terms
   until = if terms.last_day is some(last_day) { " --until {last_day}" } else { "" }
   period = "--from {terms.first_day}{until}"
-  options = "--tolerance {terms.tolerance} --rate {terms.rate} --circle {job.max_size} {period}"
-  expected = CommandResult { stdout: report.write(proposal.propose(job.land, terms, job.max_size)) }
+  "--tolerance {terms.tolerance} --rate {terms.rate} --circle {job.max_size} {period}"
+}
+
+// The tests against the model start from a job, so this carries them over to the command.
+test "a random job's file and options give that job's report" (seed: u64) with scenarios {
+  job = random_job(seed)
+  options = options_of(job)
+  expected = CommandResult {
+    stdout: report.write(proposal.propose(job.land, job.terms, job.max_size)),
+  }
+
   with_tool(() => expect run_command("- {options}", input: file_of(job.land)) == expected)
 }
 
@@ -344,4 +355,43 @@ test "an exchange that's only partly agreed gets no plan" with scenarios {
     () => expect run_with_answers(village.utf8_lossy(), rows, agreed)
       == CommandResult { exit_code: 1, stderr }
   )
+}
+
+fn rows_of(land: Land, name_and_date: Str, moves: [Transfer], answer: Str) -> Text {
+  var rows = ""
+  for move in moves {
+    tenants = "{land.tenants[move.from]},{land.tenants[move.to]}"
+    rows.add("{name_and_date},{land.parcels[move.parcel].name},{tenants},{answer}\n")
+  }
+
+  rows
+}
+
+test "a random round's answers give its plan, and so does the sheet of that plan" (seed: u64)
+    with scenarios {
+  job = job_with_refusals(seed)
+  (land, options) = (job.land, options_of(job))
+  (kept, _) = model.sort_out(land, job.terms, random_agreements(job, seed))
+  plan = proposal.propose(land, job.terms, job.max_size, kept)
+  refused = job.terms.refusals.map(each => Transfer {
+    parcel: each.parcel,
+    from: land.parcels[each.parcel].tenant,
+    to: each.to,
+  })
+
+  refused_rows = rows_of(land, ",", refused, "refused")
+  agreed_rows = kept.map(each => rows_of(land, "{each.name},{each.date}", each.transfers, "agreed"))
+  var rows = ""
+  for at, step in plan.steps {
+    answer = if step.exchange.is_agreed { "agreed" } else { "" }
+    rows.add(rows_of(land, "{at + 1},{step.exchange.date}", step.exchange.transfers, answer))
+  }
+
+  with_tool(() => {
+    answers = refused_rows + agreed_rows.join("") + refused_rows
+    expect run_with_answers(file_of(land), answers, "{options} --sheet")
+      == CommandResult { stdout: sheet_headings + rows + refused_rows }
+    expect run_with_answers(file_of(land), rows + refused_rows, options)
+      == CommandResult { stdout: report.write(plan) }
+  })
 }

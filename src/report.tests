@@ -1,6 +1,6 @@
 import random
 import time
-import ./helpers { Job, grid, plain_parcel, random_job, sketch_with, terms }
+import ./helpers { Job, grid, plain_parcel, random_agreements, random_job, sketch_with, terms }
 import ./land { Parcel, TenantId }
 import ./model
 import ./proposal
@@ -76,7 +76,9 @@ fn exchange_lines(job: Job, number: Int, step: Step, edit holders: List<TenantId
   kind = if givers.size == 2 { "a swap" } else { "a circle of {givers.size}" }
   var lines: List<Text> = ["EXCHANGE {number}: {kind} on {date}"]
   eve = time.Date.from_day_number(date.day_number() - 1)
-  if transfers.all(transfer => model.may_move(land, job.terms, transfer.parcel, eve)) {
+  if step.exchange.is_agreed {
+    lines[0].add(" (agreed)")
+  } else if transfers.all(transfer => model.may_move(land, job.terms, transfer.parcel, eve)) {
     lines.push("Its leases end sooner, but it has to follow an earlier exchange of this day.")
   }
 
@@ -147,7 +149,8 @@ fn summary_lines(job: Job, first: [TenantId], last: [TenantId]) -> List<Text> {
 // Takes nothing from the plan but its dates and transfers, and ignores how columns are padded.
 test "every figure in the report is the model's" (seed: u64) {
   job = random_job(seed)
-  plan = proposal.propose(job.land, job.terms, job.max_size)
+  (kept, _) = model.sort_out(job.land, job.terms, random_agreements(job, seed))
+  plan = proposal.propose(job.land, job.terms, job.max_size, each([], kept))
   first = job.land.parcels.map(parcel => parcel.tenant)
   var holders = copy first
   var expected = ["HOLDINGS BEFORE"] + holding_lines(job.land, first) + [""]
