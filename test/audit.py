@@ -1,5 +1,5 @@
 #!/usr/bin/env python3
-"""Runs the built program on a large map, and checks every rule from the printed report alone."""
+"""Runs the built program on a large map for two rounds, and checks every rule from the printed reports."""
 import os
 import random
 import re
@@ -37,14 +37,22 @@ for y in range(SIDE):
         cells = [name, tenant_of[name], ares / 100, soil, ";".join(borders), road, lease_end[name], fixed, yard]
         rows.append(",".join(map(str, cells)))
 
-report = subprocess.run(
-    [os.environ["PROGRAM"], "-", f"--tolerance={TOLERANCE}", f"--rate={RATE_CENTS / 100}", "--from=2027-01-07"],
-    input="\n".join(rows), stdout=subprocess.PIPE, text=True, check=True,
-).stdout
+with open("parcels.csv", "w") as file:
+    file.write("\n".join(rows))
 
 held = defaultdict(set)
-for name, tenant in tenant_of.items():
-    held[tenant].add(name)
+
+
+def run(*options, answers=""):
+    terms = [f"--tolerance={TOLERANCE}", f"--rate={RATE_CENTS / 100}", "--from=2027-01-07"]
+    command = [os.environ["PROGRAM"], "parcels.csv", *terms, *options]
+    return subprocess.run(command, input=answers, capture_output=True, text=True)
+
+
+def start_afresh():
+    held.clear()
+    for name, tenant in tenant_of.items():
+        held[tenant].add(name)
 
 
 def blocks_in(parcels):
@@ -121,7 +129,7 @@ def points(parcels):
     return f"{sum(value[name] for name in parcels) / 100:.2f}"
 
 
-def check_holdings(title):
+def check_holdings(report, title):
     printed = defaultdict(set)
     for line in report.split(title + "\n")[1].split("\n\n")[0].splitlines():
         if line.startswith(" "):
@@ -143,61 +151,104 @@ def check_summary(tenant, parcels, blocks, largest, distance):
     assert -Fraction(1, 20) < Fraction(distance) - farm.distance <= Fraction(1, 20), tenant
 
 
-check_holdings("HOLDINGS BEFORE")
+def audit(result, agreed, refused):
+    """Returns the date and the moves of each exchange."""
+    assert result.returncode == 0, result.stderr
+    report = result.stdout
+    start_afresh()
+    check_holdings(report, "HOLDINGS BEFORE")
+    today, total_rent, exchanges, moved, kept = "2027-01-07", Counter(), [], set(), []
+    for section in report.split("HOLDINGS AFTER")[0].split("EXCHANGE ")[1:]:
+        date = re.search(r" on (\S+)", section)[1]
+        assert date >= today, section
+        today, rent = date, Counter()
+        moves = re.findall(r"^  (\d+/\d+) +(\S+) +(\S+)", section, re.M)
+        blocks_before = {tenant: len(blocks_of(tenant)) for move in moves for tenant in move[1:]}
+        soonest = max("2027-01-07", max(lease_end[move[0]] for move in moves).replace("09-30", "10-01"))
+        if " (agreed)\n" in section:
+            kept.append((date, moves))
+            soonest = date
+        exchange = Exchange(date, soonest, moves, {tenant: frozenset(held[tenant]) for tenant in blocks_before})
+        assert is_fair(exchange, exchange.held), section
+        assert ("it has to follow an earlier exchange of this day" in section) == (date > soonest), section
+        earlier = [other for other in exchanges if other.held.keys() & exchange.held.keys()]
+        for day in {soonest} | {other.date for other in earlier}:
+            if soonest <= day < date:
+                passed = [other for other in earlier if other.date > day]
+                assert not can_go_before(exchange, passed), f"{section}could come on {day}"
+        exchanges.append(exchange)
+
+        for name, giver, taker in moves:
+            assert name not in immovable and name not in moved and lease_end[name] < date, section
+            assert (name, taker) not in refused, section
+            row = [name, giver, taker, hectares([name]), points([name]), lease_end[name]]
+            assert row in map(str.split, section.splitlines()), section
+            held[giver].remove(name)
+            held[taker].add(name)
+            moved.add(name)
+            parcel_rent = (value[name] * RATE_CENTS + 50) // 100
+            rent[taker] += parcel_rent
+            rent[giver] -= parcel_rent
+
+        changes = re.findall(r"^  (farm\S+) +(\d+) -> (\d+) +(\S+)$", section, re.M)
+        assert {change[0] for change in changes} == set(blocks_before), section
+        assert sum(cents(change[3]) for change in changes) == 0, section
+        for tenant, before, after, amount in changes:
+            blocks = blocks_of(tenant)
+            assert len(blocks) == int(after) <= int(before) == blocks_before[tenant], section
+            assert all(block & roads for block in blocks), section
+            assert abs(value_of(tenant) - first_value[tenant]) * 100 <= first_value[tenant] * TOLERANCE, section
+            assert cents(amount) == rent[tenant], section
+            total_rent[tenant] += rent[tenant]
+
+    assert kept == agreed
+    check_holdings(report, "HOLDINGS AFTER")
+    summary = re.findall(r"^  (farm\S+) .*% +(\S+)$", report.split("SUMMARY")[1], re.M)
+    assert {tenant: cents(amount) for tenant, amount in summary} == {tenant: total_rent[tenant] for tenant in held}
+    for row in re.findall(r"^  farm.*", report.split("SUMMARY")[1], re.M):
+        tenant, *pairs, percent, _ = row.replace("->", "").split()
+        check_summary(tenant, first_held[tenant], *pairs[0::2])
+        check_summary(tenant, held[tenant], *pairs[1::2])
+        change = Fraction(value_of(tenant) - first_value[tenant], first_value[tenant]) * 100
+        assert abs(Fraction(percent.rstrip("%")) - change) <= Fraction(1, 200), row
+
+    # A search that proposed little would keep every rule too.
+    last_blocks = sum(len(blocks_of(tenant)) for tenant in held)
+    print(f"{first_blocks} blocks became {last_blocks}")
+    assert last_blocks * 2 < first_blocks
+    return [(exchange.date, exchange.moves) for exchange in exchanges]
+
+
+def sheet(numbers, refused):
+    """Agrees to these exchanges of the first round."""
+    lines = ["exchange,date,parcel,from,to,answer"]
+    lines += [f"{n},{plan[n][0]},{','.join(move)},agreed" for n in numbers for move in plan[n][1]]
+    lines += [f",,{name},,{taker},refused" for name, taker in sorted(refused)]
+    return "\n".join(lines)
+
+
+start_afresh()
 first_value = {tenant: value_of(tenant) for tenant in held}
 first_held = {tenant: frozenset(held[tenant]) for tenant in held}
 first_blocks = sum(len(blocks_of(tenant)) for tenant in held)
-today, total_rent, exchanges = "2027-01-07", Counter(), []
-for section in report.split("HOLDINGS AFTER")[0].split("EXCHANGE ")[1:]:
-    date = re.search(r" on (\S+)", section)[1]
-    assert date >= today, section
-    today, rent = date, Counter()
-    moves = re.findall(r"^  (\d+/\d+) +(\S+) +(\S+)", section, re.M)
-    blocks_before = {tenant: len(blocks_of(tenant)) for move in moves for tenant in move[1:]}
-    soonest = max("2027-01-07", max(lease_end[move[0]] for move in moves).replace("09-30", "10-01"))
-    exchange = Exchange(date, soonest, moves, {tenant: frozenset(held[tenant]) for tenant in blocks_before})
-    assert is_fair(exchange, exchange.held), section
-    assert ("it has to follow an earlier exchange of this day" in section) == (date > soonest), section
-    earlier = [other for other in exchanges if other.held.keys() & exchange.held.keys()]
-    for day in {soonest} | {other.date for other in earlier}:
-        if soonest <= day < date:
-            passed = [other for other in earlier if other.date > day]
-            assert not can_go_before(exchange, passed), f"{section}could come on {day}"
-    exchanges.append(exchange)
+plan = audit(run(), [], set())
 
-    for name, giver, taker in moves:
-        assert name not in immovable and lease_end[name] < date, section
-        row = [name, giver, taker, hectares([name]), points([name]), lease_end[name]]
-        assert row in map(str.split, section.splitlines()), section
-        held[giver].remove(name)
-        held[taker].add(name)
-        immovable.add(name)
-        parcel_rent = (value[name] * RATE_CENTS + 50) // 100
-        rent[taker] += parcel_rent
-        rent[giver] -= parcel_rent
+# The tenants agree to half of the plan, and refuse a move in each of the other exchanges.
+chosen = sorted(rng.sample(range(len(plan)), len(plan) // 2))
+refused = {(moves[0][0], moves[0][2]) for n, (_, moves) in enumerate(plan) if n not in chosen}
 
-    changes = re.findall(r"^  (farm\S+) +(\d+) -> (\d+) +(\S+)$", section, re.M)
-    assert {change[0] for change in changes} == set(blocks_before), section
-    assert sum(cents(change[3]) for change in changes) == 0, section
-    for tenant, before, after, amount in changes:
-        blocks = blocks_of(tenant)
-        assert len(blocks) == int(after) <= int(before) == blocks_before[tenant], section
-        assert all(block & roads for block in blocks), section
-        assert abs(value_of(tenant) - first_value[tenant]) * 100 <= first_value[tenant] * TOLERANCE, section
-        assert cents(amount) == rent[tenant], section
-        total_rent[tenant] += rent[tenant]
+# Many of those that they agreed to relied on one that's now refused.
+start_afresh()
+possible, impossible = [], []
+for n in chosen:
+    exchange = Exchange(None, None, plan[n][1], {giver: frozenset(held[giver]) for _, giver, _ in plan[n][1]})
+    if is_fair(exchange, exchange.held):
+        held.update(carried_out(exchange, exchange.held))
+        possible.append(n)
+    else:
+        impossible.append(n)
 
-check_holdings("HOLDINGS AFTER")
-summary = re.findall(r"^  (farm\S+) .*% +(\S+)$", report.split("SUMMARY")[1], re.M)
-assert {tenant: cents(amount) for tenant, amount in summary} == {tenant: total_rent[tenant] for tenant in held}
-for row in re.findall(r"^  farm.*", report.split("SUMMARY")[1], re.M):
-    tenant, *pairs, percent, _ = row.replace("->", "").split()
-    check_summary(tenant, first_held[tenant], *pairs[0::2])
-    check_summary(tenant, held[tenant], *pairs[1::2])
-    change = Fraction(value_of(tenant) - first_value[tenant], first_value[tenant]) * 100
-    assert abs(Fraction(percent.rstrip("%")) - change) <= Fraction(1, 200), row
-
-# A search that proposed little would keep every rule too.
-last_blocks = sum(len(blocks_of(tenant)) for tenant in held)
-print(f"{first_blocks} blocks became {last_blocks}")
-assert last_blocks * 2 < first_blocks
+result = run("--answers=-", answers=sheet(chosen, refused))
+named = re.findall(r"^lease-swaps: agreed exchange (\d+) can't be kept: .+$", result.stderr, re.M)
+assert (result.returncode, result.stdout) == (1, "") and list(map(int, named)) == impossible
+audit(run("--answers=-", answers=sheet(possible, refused)), [plan[n] for n in possible], refused)
