@@ -25,7 +25,7 @@ data Options {
   until: time.Date?,         // the last day for an exchange
   circle: CircleSize = 4,    // the most tenants in one exchange
   sheet: Bool,               // print the plan as CSV, to fill in the tenants' answers
-  answers: cli.FileOrDash?,  // such a sheet, filled in, or - for standard input
+  answers: cli.FileOrDash?,  // plan around the answers in such a sheet
 }
 
 Options is cli.Cli {
