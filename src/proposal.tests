@@ -1,9 +1,8 @@
 import ./helpers {
   Job, day, job_with_refusals, random_agreements, random_job, sketch, sketch_with, swap_of, terms,
 }
-import time
 import ./exchange { Refusal }
-import ./land { ParcelId }
+import ./land { TenantId }
 import ./model
 
 fn agree(name: Str, swap: Exchange) -> Agreement {
@@ -114,33 +113,56 @@ test "by the model, no new exchange could come sooner by itself" (seed: u64) {
   }
 }
 
-// The days on which the search promises to try a swap between these two tenants.
-fn days_to_try(job: Job, exchanges: [Exchange], swap: Exchange) -> List<time.Date> {
-  eves = exchanges
-    .filter(each => each.is_agreed and swap.participants().any(tenant => each.involves(tenant)))
-    .filter_map(each => each.date.plus_days(-1))
-  Set.of(eves + [job.terms.last_day else day("9999-12-31")]).keys()
+// The parcels that never move, singly and in the whole blocks that they make after `done`.
+fn lots_left(land: Land, exchanges: [Exchange], done: [Exchange], tenant: Int) -> List<List<Int>> {
+  moved = exchanges.flat_map(each => each.parcels())
+  var holders = land.first_holders(), lots = Set<List<Int>>()
+  for transfer in done.flat_map(each => each.transfers) { holders[transfer.parcel] = transfer.to }
+  for block in model.blocks(land, holders, tenant) {
+    lots.add(block)
+    for id in block { lots.add([id]) }
+  }
+
+  lots.keys().filter(lot => not lot.any(id => moved.has(id)))
 }
 
-test "by the model, no swap could be added on the last day or ahead of an agreed exchange" (
-  seed: u64,
-) {
-  (job, _, exchanges) = random_round(seed)
-  moved = exchanges.flat_map(each => each.parcels())
-  unmoved =
-    List.filled_by(job.land.parcels.size, id => ParcelId(id)).filter(id => not moved.has(id))
-  for at, a in unmoved {
-    for b in unmoved[..at] {
-      swap = swap_of(job.land, a, b)
-      for date in days_to_try(job, exchanges, swap) {
-        plan = exchanges.filter(each => each.date <= date)
-          + [Exchange { ..swap, date }]
-          + exchanges.filter(each => each.date > date)
+fn expect_no_swap_left(job: Job, exchanges: [Exchange], a: TenantId, b: TenantId) {
+  eves = exchanges
+    .filter(each => each.is_agreed and (each.involves(a) or each.involves(b)))
+    .filter_map(each => each.date.plus_days(-1))
+  for date in Set.of(eves + [job.terms.last_day else day("9999-12-31")]) {
+    before = exchanges.filter(each => each.date <= date)
+    returns = lots_left(job.land, exchanges, before, b)
+    for gives in lots_left(job.land, exchanges, before, a) {
+      for takes in returns {
+        transfers = gives.map(parcel => Transfer { parcel, from: a, to: b })
+          + takes.map(parcel => Transfer { parcel, from: b, to: a })
+        plan = before + [Exchange { date, transfers }] + exchanges[before.size..]
         expect not model.keeps_every_rule(job.land, job.terms, plan)
       }
     }
   }
 }
+
+// A small limit on the choices does to a small map what the usual one does to a large map.
+fn expect_finished(seed: u64) {
+  (job, kept, usual) = random_round(seed)
+  agreed = kept.map(agreement => agreement.exchange())
+  narrow = search.find_exchanges(job.land, job.terms, job.max_size, agreed, max_choices: 1)
+  for exchanges in [usual, (agreed + narrow).sorted_by(each => each.date)] {
+    for a in 0..job.land.tenants.size {
+      for b in 0..a { expect_no_swap_left(job, exchanges, a, b) }
+    }
+  }
+}
+
+test "by the model, no swap is left for the last day, or for an agreed exchange's eve" (seed: u64) {
+  expect_finished(seed)
+}
+
+// The first of these rounds has a swap that's crowded out, and the second has a swap of a block
+// that's whole only until it's added to. Few others do.
+test "no swap is left in two rare rounds" { expect_finished(each(49, 2109)) }
 
 test "the random rounds lead to each case that they're meant to try" {
   var seen = Set<Text>()
