@@ -168,7 +168,7 @@ fn Search.best_circle(edit self, round: Round, first: Size) -> Chain? {
   if not @is_on_offer(round.lots[first]) { return none }
   var best: Chain? = none
   var beam: List<Chain> = [Chain { lots: [first], gain: Gain {}, soonest: round.soonest[first] }]
-  while not beam.is_empty() and beam[0].lots.size < round.scope.max_size {
+  while not beam.is_empty() {
     var longer = List<Chain>()
     for chain in beam { @extend(round, chain, edit longer) }
     for chain in longer {
@@ -183,6 +183,7 @@ fn Search.best_circle(edit self, round: Round, first: Size) -> Chain? {
       if closed.beats(best) { best = closed }
     }
 
+    if beam[0].lots.size + 1 == round.scope.max_size { break }
     longer.sort_with(Chain.is_better)
     longer.truncate(beam_width)
     beam = longer
