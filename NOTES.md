@@ -42,10 +42,10 @@ None.
   two separate blocks, or all of a tenant's fields without access. For circles and bundles a tenant
   weighs up only the most promising offers, but in the end every swap of single parcels or whole
   blocks is tried.
-- New exchanges are first sought behind all the others that fall in the period. Then come those that
-  work only ahead of an agreed exchange of one of their tenants, which are tried on the day before it.
-- A new exchange is dated the day after its last lease ends, or the first day if that's later. It
-  waits longer only if, moved alone to the end of any earlier day that those allow, it or a later
+- New exchanges are first sought behind all the others, up to the last day. Then come those that work
+  only ahead of an agreed exchange of one of their tenants, which are tried on the day before it.
+- A new exchange is dated the day after its last lease ends, or the first day if that's later.
+  It waits longer only if, moved alone to the end of any earlier day that those allow, it or a later
   exchange would break a rule. That counts the rules on saving a block and on distance from the
   farmyard. The report says when an exchange waits.
 - Where several sets of dates would do, any one is printed, and it's the same on every run.
@@ -67,7 +67,7 @@ None.
 - In the answers, `agreed` and `refused` may be in capitals. Exchanges' names match exactly, and may
   hold any character. A tenant's name that's only too like one in the file of parcels is unknown.
 - A refused row counts as not agreed, so it's a mistake for it to have an agreed exchange's name.
-- The first mistake in the answers is the one that's reported. For an exchange that's only partly
+- Only the first mistake that's met in the answers is reported. For an exchange that's only partly
   agreed, it names the first row that isn't. Bytes that aren't UTF-8 are bad CSV, on their own line.
 - An agreed exchange needn't be a single circle, so long as each participant both gives and takes.
 - A refusal is printed with the parcel's tenant in `from`, whatever that cell held.

@@ -21,25 +21,74 @@ That prints [examples/village.txt](examples/village.txt), whose first exchange i
       Conrad  3 -> 1       +11.60
 
 Land value is in points: hectares times soil rating. Everyone goes on paying their old rent, plus
-the adjustment. An exchange may rely on earlier ones, so if a tenant turns one down, mark its
-parcels as fixed and run the command again.
+the adjustment. An exchange may rely on earlier ones, so if a tenant turns one down,
+[plan again around their answers](#a-round-of-answers).
 
-An exchange is dated later than its leases and `--from` allow only if it can't be brought forward by
-itself without breaking a rule for someone, and the report then says that it waits.
+A new exchange is dated later than its leases and `--from` allow only if it can't be brought forward
+by itself without breaking a rule for someone, and the report then says that it waits.
 
 | Option | Meaning |
 |-|-|
 | `--tolerance PERCENT` | How far the value of each tenant's land may rise or fall. Required. |
 | `--rate AMOUNT` | The yearly rent for one point. Required. |
-| `--from DATE` | The first day for an exchange. It's otherwise today, in UTC. |
-| `--until DATE` | The last day for an exchange. Parcels whose leases aren't over by then stay put. |
-| `--circle N` | The most tenants in one exchange. It's otherwise 4, and 2 allows only swaps. |
+| `--from DATE` | The first day for a new exchange. It's otherwise today, in UTC. |
+| `--until DATE` | The last day for a new exchange. Parcels whose leases aren't over by then stay put. |
+| `--circle N` | The most tenants in one new exchange. It's otherwise 4, and 2 allows only swaps. |
 | `--sheet` | Prints the plan as CSV in place of the report. |
 | `--answers FILE` | Plans again around the answers in such a sheet. |
 
-It exits with 0 for a plan, even an empty one, 1 for a mistake in the file, 2 for a wrong option or
-a file that can't be read, and 3 if output was lost. If a pipe's reader stops early, as `head` does,
-it ends quietly with 141.
+It exits with 0 for a plan, even an empty one, 1 for a mistake in a file or an agreed exchange that
+can't be kept, 2 for a wrong option or a file that can't be read, and 3 if output was lost. If a
+pipe's reader stops early, as `head` does, it ends quietly with 141.
+
+## A round of answers
+Print the plan as a sheet:
+
+    terms="--tolerance 5 --rate 7.25 --from 2027-01-07"
+    tmp/lease-swaps examples/village.csv $terms --sheet > answers.csv
+
+Fill in the last column. Here all three tenants agree to the circle, but Conrad won't have b3:
+
+    exchange,date,parcel,from,to,answer
+    1,2028-10-01,c2,Albers,Conrad,agreed
+    1,2028-10-01,a2,Brandt,Albers,agreed
+    1,2028-10-01,a3,Conrad,Brandt,agreed
+    2,2029-10-01,b3,Albers,Conrad,refused
+    2,2029-10-01,b2,Conrad,Albers,
+
+Plan again, with the file of parcels unchanged:
+
+    tmp/lease-swaps examples/village.csv $terms --answers answers.csv --sheet > next.csv
+
+The circle stays, and Conrad is offered c1. This sheet serves the next round, and without `--sheet`
+you get the report, in which the circle is marked `(agreed)`.
+
+    exchange,date,parcel,from,to,answer
+    1,2028-10-01,c2,Albers,Conrad,agreed
+    1,2028-10-01,a2,Brandt,Albers,agreed
+    1,2028-10-01,a3,Conrad,Brandt,agreed
+    2,2030-10-01,c1,Albers,Conrad,
+    2,2030-10-01,b2,Conrad,Albers,
+    ,,b3,Albers,Conrad,refused
+
+| `answer` | Meaning |
+|-|-|
+| `agreed` | Rows with the same `exchange`, which may be any name, are one exchange. All of them have to be agreed, with one date. It's in the plan with just those moves, on that date. |
+| `refused` | The row's parcel never goes to the tenant in `to`, but may go to anyone else. |
+| empty | The row is ignored, and its parcel is planned afresh. |
+
+Headings, cells and names are read as in the file of parcels. Either file may be `-`, but not both.
+
+Agreed exchanges have to keep the rules and the refusals by themselves, in date order, and within a
+day in the order of their first rows. `--from`, `--until` and `--circle` don't bind them. So if one
+relies on an earlier exchange, agree to that too. Otherwise no plan is printed, and each that fails
+gets a line such as:
+
+    lease-swaps: agreed exchange 2 can't be kept: Brandt would have more blocks
+
+A new exchange may come before or after an agreed one, but follows those of its own day. It waits, or
+is left out, if it would spoil one. Some work only ahead of an agreed exchange, so even a plan that's
+agreed in full may gain new ones. The tolerance always counts from the file of parcels.
 
 ## The file of parcels
 It's CSV in UTF-8, with commas, and `-` reads it from standard input. All these headings are
@@ -73,6 +122,8 @@ three farms, and İPEK and ipek as two.
   over less that of what's handed over, and the adjustments sum to zero cents.
 - A plan's last holdings are just what its exchanges make of the first. Each exchange lists just its
   participants, with their block counts before and after it.
+- If a plan is made, each agreed exchange is in it with just its moves, in their order, on its date,
+  and no other exchange is marked as agreed.
 - Points and changes in value are rounded to the nearest hundredth.
 - The average distance of a list of parcels is the exact one, rounded to the nearest tenth with a half
   going up.
@@ -82,7 +133,7 @@ fails just when it's too like an earlier tenant's, and otherwise gives a tenant 
 in small letters. The two forms in which names are compared are only tested, on spellings that were
 sorted by hand, and so is that each row's parcel goes to the tenant who was looked up.
 
-**Checked on every exchange, in date order.** The check is proved to accept each exchange that keeps
+**Checked on every exchange, agreed or new, in the printed order.** The check is proved to accept each exchange that keeps
 these rules and to refuse all others, and always to give an answer, unless memory runs out.
 [src/rules.stet](src/rules.stet) has their exact terms.
 - Each parcel has exactly one tenant. Only the parcels that an exchange lists change hands, and none
@@ -92,25 +143,30 @@ these rules and to refuse all others, and always to give an answer, unless memor
 - A participant who saves no block isn't moved further from the farmyard.
 - Each tenant's land stays within the tolerance of its value at the start.
 - Fixed parcels and farmyards never move, and no parcel moves before its lease has ended.
-- The date is inside the agreed period.
+- No parcel goes to a tenant for whom it's refused.
+- A new exchange is inside the period, and follows the agreed ones of its day.
 
 **Only tested:**
 - That the search and its dates pass that check. If they ever didn't, the program would stop and
   print no plan.
-- That `--circle` is kept to, that no exchange could come sooner by itself, and that no fair swap of
-  two parcels is left among those that haven't moved.
-- The rest of reading the file, and the options, which is where the proofs start.
-- Printing the report, which is where they stop. That includes putting each figure in its place,
-  working out the hectares and the largest block, and listing the parcels for a tenant's average.
+- That `--circle` is kept to, that no new exchange could come sooner by itself, and that no fair swap
+  of two parcels is left among those that haven't moved. Swaps are tried on the last day, and on the
+  day before each agreed exchange of either tenant.
+- Which agreed exchanges are named as failing, in what order, and the words of the reason.
+- The rest of reading the file, the answers and the options, which is where the proofs start.
+- Printing the report and the sheet, which is where they stop. That includes putting each figure in
+  its place, working out the hectares and the largest block, and listing the parcels for a tenant's
+  average.
 
-A separate model checks those on small random maps, some in several pieces, with varied periods and
-circles of up to 6. test/audit.py checks the rules, the waits and the figures from the printed report
-for 10,000 parcels.
+A separate model checks those on small random maps, some in several pieces, with varied periods,
+answers and circles of up to 6. test/audit.py checks the rules, the waits and the figures from the
+printed reports of two rounds for 10,000 parcels.
 
 The search is greedy, so a better plan may exist, and so may earlier dates if several exchanges moved
 together. It takes a second or two for 2,000 parcels among 50 tenants, and a minute or two for 40,000
 among 1,000. Large blocks add little to that, which test/large_farms.py checks. But tenants who each
 have thousands of scattered parcels take minutes, and `--circle 50` takes some 20 times as long as 4.
+A round with agreed exchanges takes some two to five times as long as one without.
 Memory is about 5 bytes times the parcels times the tenants, so 200 MB for that larger district.
 
 [NOTES.md](NOTES.md) has the rules, including those on which the spec is silent.

@@ -395,3 +395,21 @@ test "a random round's answers give its plan, and so does the sheet of that plan
       == CommandResult { stdout: report.write(plan) }
   })
 }
+
+test "the round that README.md shows" with scenarios {
+  circle = """
+    1,2028-10-01,c2,Albers,Conrad,agreed
+    1,2028-10-01,a2,Brandt,Albers,agreed
+    1,2028-10-01,a3,Conrad,Brandt,agreed
+
+    """
+  rows = circle + "2,2029-10-01,b3,Albers,Conrad,refused\n2,2029-10-01,b2,Conrad,Albers,\n"
+  swap = "2,2030-10-01,c1,Albers,Conrad,\n2,2030-10-01,b2,Conrad,Albers,\n"
+  expected = CommandResult {
+    stdout: sheet_headings + circle + swap + ",,b3,Albers,Conrad,refused\n",
+  }
+
+  with_tool(
+    () => expect run_with_answers(village.utf8_lossy(), rows, "{agreed} --sheet") == expected
+  )
+}
