@@ -61,9 +61,7 @@ fn plan_of(land: Land, terms: Terms, exchanges: [Exchange]) -> Plan {
   claim result.steps.map(step => step.exchange) == exchanges
 
   var plan = Plan(land, terms)
-  for at, exchange in exchanges {
-    invariant plan.steps.map(step => step.exchange) == exchanges[..at]
-
+  for exchange in exchanges {
     plan.add(exchange) catch breach {
       panic("a proposed exchange broke a rule: {breach.reason(land)}")
     }
