@@ -133,9 +133,9 @@ fails just when it's too like an earlier tenant's, and otherwise gives a tenant 
 in small letters. The two forms in which names are compared are only tested, on spellings that were
 sorted by hand, and so is that each row's parcel goes to the tenant who was looked up.
 
-**Checked on every exchange, agreed or new, in the printed order.** The check is proved to accept each exchange that keeps
-these rules and to refuse all others, and always to give an answer, unless memory runs out.
-[src/rules.stet](src/rules.stet) has their exact terms.
+**Checked on every exchange, agreed or new, in the printed order.** The check is proved to accept
+each exchange that keeps these rules and to refuse all others, and always to give an answer, unless
+memory runs out. [src/rules.stet](src/rules.stet) has their exact terms.
 - Each parcel has exactly one tenant. Only the parcels that an exchange lists change hands, and none
   does so twice.
 - Each participant both gives and takes, so nobody is left without land.
