@@ -1,11 +1,16 @@
 # Notes
 
 ## Open questions about the spec
-None.
+- **Who should bear what's left over when `--round` unbalances an exchange?** The ticket asks for each
+  tenant's nearest multiple, but among three or more tenants those needn't sum to zero, as SPEC.md and
+  rule 2 demand. With `--round 5`, +12.00, +12.00 and -24.00 would be +10.00, +10.00 and -25.00, so
+  the landlords would lose 5.00 a year. Rule 2 is kept: in just those exchanges, as few tenants as
+  possible get the multiple on the other side of their figure, here +15.00 for the first. Rules 15 to
+  17 still hold. "Other rules" says who is chosen.
 
 ## Rules that must always hold
 1. Every parcel has exactly one tenant, before and after each exchange.
-2. The rent adjustments sum to zero cents, in each exchange and over the whole plan.
+2. The rent adjustments sum to zero cents, in each exchange and over the whole plan, rounded or not.
 3. No exchange leaves me with more separate blocks than I had the day before.
 4. No exchange that I take part in leaves me with a field that I can't reach.
 5. My land is never worth more or less than the agreed tolerance allows, however many exchanges I join.
@@ -20,6 +25,10 @@ None.
 13. An exchange that I agreed to is in the plan just as agreed, and keeps every rule whatever is
     planned around it, or else no plan is printed.
 14. A parcel never goes to a tenant for whom it's refused.
+15. With `--round`, my adjustment in each exchange is a multiple of AMOUNT, and is less than AMOUNT
+    away from the unrounded one.
+16. My rent in the summary is exactly the sum of those printed for me in the exchanges.
+17. Rounding never changes who gets which parcel, or when.
 
 ## Other rules
 - A tenant who has a field without access joins only an exchange that leaves them none, by giving away
@@ -63,6 +72,10 @@ None.
 - `road`, `fixed` and `farmyard` take `yes`, `no` or nothing, which means no.
 - The report rounds points and percentages to hundredths, with a half going away from zero. The
   rules are applied to the exact figures, and to the exact distances.
+- With `--round`, each adjustment in an exchange goes to the nearest multiple, with a half going away
+  from zero. If those sum to too much, the ones that were rounded up furthest go down a multiple until
+  the sum is zero, and the other way round if it's too little. In a tie, the tenant who comes first in
+  the file of parcels is moved, so an agreed exchange has the same rents in every round.
 - Input with too many decimals is refused, and never rounded. The rate is at most 100,000.
 - In the answers, `agreed` and `refused` may be in capitals. Exchanges' names match exactly, and may
   hold any character. A tenant's name that's only too like one in the file of parcels is unknown.
