@@ -34,6 +34,7 @@ by itself without breaking a rule for someone, and the report then says that it 
 | `--from DATE` | The first day for a new exchange. It's otherwise today, in UTC. |
 | `--until DATE` | The last day for a new exchange. Parcels whose leases aren't over by then stay put. |
 | `--circle N` | The most tenants in one new exchange. It's otherwise 4, and 2 allows only swaps. |
+| `--round AMOUNT` | Rounds the rent adjustments to multiples of AMOUNT, from 0.01 to 1000. |
 | `--sheet` | Prints the plan as CSV in place of the report. |
 | `--answers FILE` | Plans again around the answers in such a sheet. |
 

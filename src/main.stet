@@ -10,6 +10,7 @@ import ./land { Land }
 import ./parcel_file
 import ./proposal
 import ./report
+import ./round_sums { Unit }
 import ./search { CircleSize }
 import ./sheet
 
@@ -24,6 +25,7 @@ data Options {
   from: time.Date?,          // the first day for an exchange, which is otherwise today
   until: time.Date?,         // the last day for an exchange
   circle: CircleSize = 4,    // the most tenants in one exchange
+  round: Unit?,              // round the rent adjustments to multiples of this
   sheet: Bool,               // print the plan as CSV, to fill in the tenants' answers
   answers: cli.FileOrDash?,  // plan around the answers in such a sheet
 }
@@ -34,6 +36,7 @@ Options is cli.Cli {
   rate as "--rate AMOUNT"
   from as "--from DATE"
   until as "--until DATE"
+  round as "--round AMOUNT"
   answers as "--answers FILE"
 }
 
@@ -76,7 +79,7 @@ fn main() -> u8 {
     return 1
   }
 
-  output = if options.sheet { sheet.write(plan) } else { report.write(plan) }
+  output = if options.sheet { sheet.write(plan) } else { report.write(plan, options.round) }
   io.with_stdout(add => add(output)) catch e {
     return report_error(3, "the output is incomplete: {e}")
   }

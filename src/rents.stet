@@ -1,9 +1,10 @@
 // Works out the rent adjustments that balance the differences in land value.
 import ./exchange { Money, Rate, Transfer }
 import ./land { Land, Parcel }
+import ./plan { Plan, Step }
+import ./round_sums { Unit }
 
-// This is the only rounding. Both sides of a transfer use the same rounded rent, so no cent is left
-// over, and the adjustments of several exchanges add up to that of the whole plan.
+// Both sides of a transfer use the same rounded rent, so no cent is left over.
 pub fn yearly_rent(parcel: Parcel, rate: Rate) -> Money {
   // It's the nearest cent to the value times the rate, and half a cent is rounded up.
   claim -500_000
@@ -39,4 +40,20 @@ pub fn adjustments(land: Land, transfers: [Transfer], rate: Rate) -> List<Money>
   }
 
   amounts
+}
+
+// Each tenant's adjustment for one exchange, in multiples of the unit if there is one.
+pub fn of_step(plan: Plan, step: Step, unit: Unit?) -> List<Money> {
+  amounts = adjustments(plan.land, step.exchange.transfers, plan.terms.rate)
+  round_sums.balanced(amounts, unit else return amounts)
+}
+
+// Each tenant's adjustments for all the exchanges, added up after they're rounded.
+pub fn totals(plan: Plan, unit: Unit?) -> List<Money> {
+  var sums = List.filled(plan.land.tenants.size, Money(0))
+  for step in plan.steps {
+    for tenant, amount in of_step(plan, step, unit) { sums[tenant] += amount }
+  }
+
+  sums
 }

@@ -6,6 +6,7 @@ import ./holdings { Holdings }
 import ./land { Hectares, Land, ParcelId, Points }
 import ./plan { Plan, Step }
 import ./rents
+import ./round_sums { Unit }
 
 type Hundredths = Decimal(2)
 
@@ -13,17 +14,21 @@ type Hundredths = Decimal(2)
 data Holding { blocks: List<Block>, value: Points, distance: Tenths? }
 data Block { parcels: List<ParcelId>, area: Hectares, has_access: Bool }
 
-pub fn write(plan: Plan) -> Text {
+// With a unit, the rent adjustments are rounded to its multiples.
+pub fn write(plan: Plan, unit: Unit? = none) -> Text {
   before = by_tenant(plan, plan.before)
   after = by_tenant(plan, plan.after)
-  var sections: List<Text> = [heading(plan), "HOLDINGS BEFORE\n" + holdings(plan.land, before)]
+  var sections: List<Text> = [
+    heading(plan, unit),
+    "HOLDINGS BEFORE\n" + holdings(plan.land, before),
+  ]
   if plan.steps.is_empty() {
     sections.push("No exchange was found that joins fields and keeps the rules.\n")
   }
 
-  for at, step in plan.steps { sections.push(exchange_section(plan, at + 1, step)) }
+  for at, step in plan.steps { sections.push(exchange_section(plan, at + 1, step, unit)) }
   sections.push("HOLDINGS AFTER\n" + holdings(plan.land, after))
-  sections.push("SUMMARY\n" + summary(plan, before, after))
+  sections.push("SUMMARY\n" + summary(plan, before, after, unit))
   sections.join("\n") + warnings(plan.land, after)
 }
 
@@ -46,16 +51,17 @@ fn by_tenant(plan: Plan, state: Holdings) -> List<Holding> {
   })
 }
 
-fn heading(plan: Plan) -> Text {
+fn heading(plan: Plan, unit: Unit?) -> Text {
   terms = plan.terms
   exchanges = plan.steps.size.with_noun("exchange", "exchanges")
   tenants = plan.land.tenants.size.with_noun("tenant", "tenants")
   until = if terms.last_day is some(last_day) { " until {last_day}" } else { "" }
+  rounding = unit.map(amount => "Rent adjustments are in multiples of {amount}.\n") else ""
   """
     {exchanges} for {tenants}, from {terms.first_day}{until}
     Land value is in points: hectares times soil rating. It stays within {terms.tolerance}% for each tenant.
     A point rents for {terms.rate} a year. A tenant with + pays that much more, and one with - less.
-
+    {rounding}
     """
 }
 
@@ -84,7 +90,7 @@ fn label(land: Land, id: ParcelId) -> Text {
   }
 }
 
-fn exchange_section(plan: Plan, number: Int, step: Step) -> Text {
+fn exchange_section(plan: Plan, number: Int, step: Step, unit: Unit?) -> Text {
   transfers = step.exchange.transfers
   kind = if step.changes.size == 2 { "a swap" } else { "a circle of {step.changes.size}" }
   remark = if step.exchange.is_agreed { " (agreed)" } else { "" }
@@ -94,7 +100,7 @@ fn exchange_section(plan: Plan, number: Int, step: Step) -> Text {
     text.add("Its leases end sooner, but it has to follow an earlier exchange of this day.\n")
   }
 
-  text + transfer_table(plan.land, transfers) + change_table(plan, step)
+  text + transfer_table(plan.land, transfers) + change_table(plan, step, unit)
 }
 
 fn transfer_table(land: Land, transfers: [Transfer]) -> Text {
@@ -115,8 +121,8 @@ fn transfer_table(land: Land, transfers: [Transfer]) -> Text {
   indented_table(rows, name_columns: 3)
 }
 
-fn change_table(plan: Plan, step: Step) -> Text {
-  amounts = rents.adjustments(plan.land, step.exchange.transfers, plan.terms.rate)
+fn change_table(plan: Plan, step: Step, unit: Unit?) -> Text {
+  amounts = rents.of_step(plan, step, unit)
   var rows: List<List<Text>> = [["Tenant", "Blocks", "Rent a year"]]
   for change in step.changes {
     blocks = "{change.blocks_before} -> {change.blocks_after}"
@@ -126,9 +132,8 @@ fn change_table(plan: Plan, step: Step) -> Text {
   "\n" + indented_table(rows, name_columns: 1)
 }
 
-fn summary(plan: Plan, before: [Holding], after: [Holding]) -> Text {
-  transfers = plan.steps.flat_map(step => step.exchange.transfers)
-  amounts = rents.adjustments(plan.land, transfers, plan.terms.rate)
+fn summary(plan: Plan, before: [Holding], after: [Holding], unit: Unit?) -> Text {
+  amounts = rents.totals(plan, unit)
   var rows: List<List<Text>> = [
     ["Tenant", "Blocks", "Largest block, ha", "Distance", "Value", "Rent a year"],
   ]
