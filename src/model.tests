@@ -168,3 +168,30 @@ pub fn sort_out(
 
   (kept, failed)
 }
+
+// Every way to round each amount up or down to a multiple.
+fn roundings(cents: [Int], unit: Int) -> List<List<Int>> {
+  var ways: List<List<Int>> = [[]]
+  for amount in cents {
+    choices = Set.of([amount.floor_div(unit) * unit, -(-amount).floor_div(unit) * unit]).keys()
+    ways = ways.flat_map(way => choices.map(choice => way + [choice]))
+  }
+
+  ways
+}
+
+// Of those that sum to zero, the one that keeps the fewest from their nearest multiple, then the
+// one that's least far off in all, and then the one that moves the earliest.
+pub fn best_rounding(cents: [Int], unit: Int) -> List<Int> {
+  best = roundings(cents, unit).filter(way => way.sum() == 0).min_by(way => {
+    errors = List.filled_by(way.size, at => (way[at] - cents[at]).abs())
+    moved = List
+      .filled_by(way.size, at => at)
+      .filter(
+        at => 2 * errors[at] > unit or (2 * errors[at] == unit and way[at].abs() < cents[at].abs())
+      )
+    (moved.size, errors.sum(), moved)
+  })
+
+  best else panic("some rounding sums to zero")
+}

@@ -1,5 +1,6 @@
 import random
 import time
+import ./exchange { Money }
 import ./helpers { Job, grid, plain_parcel, random_agreements, random_job, sketch_with, terms }
 import ./land { Parcel, TenantId }
 import ./model
@@ -35,8 +36,12 @@ fn rent_of(job: Job, holders: [TenantId], tenant: Int) -> Int {
     .sum(id => nearest(value_of(job.land, id) * job.terms.rate.units, 1_000_000))
 }
 
-fn rent_change(job: Job, was: [TenantId], now: [TenantId], tenant: Int) -> Text {
-  with_sign(rent_of(job, now, tenant) - rent_of(job, was, tenant))
+// In cents, by tenant.
+fn rent_changes(job: Job, was: [TenantId], now: [TenantId]) -> List<Int> {
+  List.filled_by(
+    job.land.tenants.size,
+    tenant => rent_of(job, now, tenant) - rent_of(job, was, tenant),
+  )
 }
 
 fn has_road(land: Land, block: [Int]) -> Bool { block.any(id => land.parcels[id].has_road) }
@@ -69,8 +74,15 @@ fn holding_lines(land: Land, holders: [TenantId]) -> List<Text> {
   lines
 }
 
-// Carries the exchange out on `holders`.
-fn exchange_lines(job: Job, number: Int, step: Step, edit holders: List<TenantId>) -> List<Text> {
+// Carries the exchange out on `holders`, and adds the rents that it prints to `paid`.
+fn exchange_lines(
+  job: Job,
+  unit: Unit?,
+  number: Int,
+  step: Step,
+  edit holders: List<TenantId>,
+  edit paid: List<Int>,
+) -> List<Text> {
   (land, date, transfers) = (job.land, step.exchange.date, step.exchange.transfers)
   givers = Set.of(transfers.map(transfer => transfer.from)).keys()
   kind = if givers.size == 2 { "a swap" } else { "a circle of {givers.size}" }
@@ -95,12 +107,12 @@ fn exchange_lines(job: Job, number: Int, step: Step, edit holders: List<TenantId
   }
 
   lines += ["", "Tenant Blocks Rent a year"]
+  changes = model.best_rounding(rent_changes(job, was, holders), unit?.units else 1)
   for tenant in givers {
+    paid[tenant] += changes[tenant]
     (before, after) =
       (model.blocks(land, was, tenant).size, model.blocks(land, holders, tenant).size)
-    lines.push(
-      "{land.tenants[tenant]} {before} -> {after} {rent_change(job, was, holders, tenant)}"
-    )
+    lines.push("{land.tenants[tenant]} {before} -> {after} {with_sign(changes[tenant])}")
   }
 
   lines
@@ -110,7 +122,7 @@ fn distance_of(farm: model.Standing) -> Text {
   if farm.has_unlinked { "?" } else { figure(nearest(10 * farm.travel, farm.area), 1) }
 }
 
-fn summary_lines(job: Job, first: [TenantId], last: [TenantId]) -> List<Text> {
+fn summary_lines(job: Job, first: [TenantId], last: [TenantId], paid: [Int]) -> List<Text> {
   land = job.land
   var lines: List<Text> = ["Tenant Blocks Largest block, ha Distance Value Rent a year"]
   var blocks_before = 0, blocks_after = 0, remarks = List<Text>()
@@ -125,7 +137,7 @@ fn summary_lines(job: Job, first: [TenantId], last: [TenantId]) -> List<Text> {
       largest.join(" -> "),
       "{distance_of(was)} -> {distance_of(now)}",
       "{with_sign(change)}%",
-      rent_change(job, first, last, tenant),
+      with_sign(paid[tenant]),
     ]
 
     lines.push("{name} {cells.join(" ")}")
@@ -152,21 +164,28 @@ test "every figure in the report is the model's" (seed: u64) {
   (kept, _) = model.sort_out(job.land, job.terms, random_agreements(job, seed))
   plan = proposal.propose(job.land, job.terms, job.max_size, each([], kept))
   first = job.land.parcels.map(parcel => parcel.tenant)
-  var holders = copy first
-  var expected = ["HOLDINGS BEFORE"] + holding_lines(job.land, first) + [""]
+  var rng = random.new(seed), holders = copy first, paid = List.filled(job.land.tenants.size, 0)
+  unit: Unit? = each(none, Unit.of(Money.units(rng.between(1, Int(10).pow(rng.between(1, 5))))))
+  var expected = List<Text>()
+  if unit is some(amount) {
+    expected.push("Rent adjustments are in multiples of {figure(amount.units, 2)}.")
+  }
+
+  expected += ["", "HOLDINGS BEFORE"] + holding_lines(job.land, first) + [""]
   if plan.steps.is_empty() {
     expected += ["No exchange was found that joins fields and keeps the rules.", ""]
   }
 
   for at, step in plan.steps {
-    expected += exchange_lines(job, at + 1, step, edit holders) + [""]
+    expected += exchange_lines(job, unit, at + 1, step, edit holders, edit paid) + [""]
   }
 
   expected += ["HOLDINGS AFTER"] + holding_lines(job.land, holders) + [""]
-  expected += ["SUMMARY"] + summary_lines(job, first, holders)
+  expected += ["SUMMARY"] + summary_lines(job, first, holders, paid)
+  if unit is none { expect paid == rent_changes(job, first, holders) }
 
-  lines = write(plan).lines().map(line => line.words().list().join(" "))
-  expect lines[4..] == expected
+  lines = write(plan, unit).lines().map(line => line.words().list().join(" "))
+  expect lines[3..] == expected
 
   until = if job.terms.last_day is some(last_day) { " until {last_day}" } else { "" }
   expect lines[0].starts_with("{plan.steps.size} exchange")

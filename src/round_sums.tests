@@ -1,4 +1,5 @@
 import random
+import ./model
 
 test nearest_multiple {
   -11.60, 5   => -10
@@ -33,33 +34,12 @@ test "the largest rents fit" {
     == [999_999_999_999_000, 1000, -1_000_000_000_000_000]
 }
 
-// Every way to round each amount up or down to a multiple.
-fn roundings(cents: [Int], unit: Int) -> List<List<Int>> {
-  var ways: List<List<Int>> = [[]]
-  for amount in cents {
-    choices = Set.of([amount.floor_div(unit) * unit, -(-amount).floor_div(unit) * unit]).keys()
-    ways = ways.flat_map(way => choices.map(choice => way + [choice]))
-  }
-
-  ways
-}
-
 test "no rounding that sums to zero moves fewer from their nearest, or is nearer" (seed: u64) {
   var rng = random.new(seed)
   unit = rng.between(1, each(10, 100_000))
   var cents = List.filled_by(rng.below(8), _ => rng.between(-3 * unit, 3 * unit))
   cents.insert(rng.below(cents.size + 1), -cents.sum())
 
-  best = roundings(cents, unit).filter(way => way.sum() == 0).min_by(way => {
-    errors = List.filled_by(way.size, at => (way[at] - cents[at]).abs())
-    moved = List
-      .filled_by(way.size, at => at)
-      .filter(
-        at => 2 * errors[at] > unit or (2 * errors[at] == unit and way[at].abs() < cents[at].abs())
-      )
-    (moved.size, errors.sum(), moved)
-  })
-
   rounded = balanced(cents.map(amount => Money.units(amount)), Money.units(unit))
-  expect rounded.map(amount => amount.units) == best
+  expect rounded.map(amount => amount.units) == model.best_rounding(cents, unit)
 }

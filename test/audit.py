@@ -1,5 +1,5 @@
 #!/usr/bin/env python3
-"""Runs the built program on a large map for two rounds, and checks every rule from the printed reports."""
+"""Runs the built program on a large map for two rounds, the first also with --round, and checks every rule from the printed reports."""
 import os
 import random
 import re
@@ -151,8 +151,19 @@ def check_summary(tenant, parcels, blocks, largest, distance):
     assert -Fraction(1, 20) < Fraction(distance) - farm.distance <= Fraction(1, 20), tenant
 
 
-def audit(result, agreed, refused):
-    """Returns the date and the moves of each exchange."""
+def check_rents(printed, exact, unit):
+    """Only as many miss their nearest multiple as it takes to sum to zero."""
+    missed, excess = 0, 0
+    for tenant, rent in exact.items():
+        assert printed[tenant] % unit == 0 and abs(printed[tenant] - rent) < unit, printed
+        nearest = (-1 if rent < 0 else 1) * ((2 * abs(rent) + unit) // (2 * unit))
+        missed += printed[tenant] != nearest * unit
+        excess += nearest
+    assert missed == abs(excess), printed
+
+
+def audit(result, agreed, refused, unit=1):
+    """Returns the date and the moves of each exchange. Rents are in multiples of `unit` cents."""
     assert result.returncode == 0, result.stderr
     report = result.stdout
     start_afresh()
@@ -193,13 +204,13 @@ def audit(result, agreed, refused):
         changes = re.findall(r"^  (farm\S+) +(\d+) -> (\d+) +(\S+)$", section, re.M)
         assert {change[0] for change in changes} == set(blocks_before), section
         assert sum(cents(change[3]) for change in changes) == 0, section
+        check_rents({change[0]: cents(change[3]) for change in changes}, rent, unit)
         for tenant, before, after, amount in changes:
             blocks = blocks_of(tenant)
             assert len(blocks) == int(after) <= int(before) == blocks_before[tenant], section
             assert all(block & roads for block in blocks), section
             assert abs(value_of(tenant) - first_value[tenant]) * 100 <= first_value[tenant] * TOLERANCE, section
-            assert cents(amount) == rent[tenant], section
-            total_rent[tenant] += rent[tenant]
+            total_rent[tenant] += cents(amount)
 
     assert kept == agreed
     check_holdings(report, "HOLDINGS AFTER")
@@ -232,6 +243,7 @@ first_value = {tenant: value_of(tenant) for tenant in held}
 first_held = {tenant: frozenset(held[tenant]) for tenant in held}
 first_blocks = sum(len(blocks_of(tenant)) for tenant in held)
 plan = audit(run(), [], set())
+assert audit(run("--round=5"), [], set(), unit=500) == plan
 
 # The tenants agree to half of the plan, and refuse a move in each of the other exchanges.
 chosen = sorted(rng.sample(range(len(plan)), len(plan) // 2))
