@@ -2,7 +2,7 @@
 import ./exchange { Money, Rate, Transfer }
 import ./land { Land, Parcel }
 import ./plan { Plan, Step }
-import ./round_sums { Unit }
+import ./round_sums { Unit, is_round_for, nearest }
 
 // Both sides of a transfer use the same rounded rent, so no cent is left over.
 pub fn yearly_rent(parcel: Parcel, rate: Rate) -> Money {
@@ -44,12 +44,28 @@ pub fn adjustments(land: Land, transfers: [Transfer], rate: Rate) -> List<Money>
 
 // Each tenant's adjustment for one exchange, in multiples of the unit if there is one.
 pub fn of_step(plan: Plan, step: Step, unit: Unit?) -> List<Money> {
+  spec exact = adjustments(plan.land, step.exchange.transfers, plan.terms.rate)
+  claim result.size == plan.land.tenants.size and result.sum(amount => amount.units) == 0
+  claim if unit is none { result == exact }
+  claim if unit is some(size) {
+    every tenant, amount in result { is_round_for(amount.units, exact[tenant].units, size) }
+  }
+
+  claim if unit is some(size) and exact.sum(amount => nearest(amount.units, size)) == 0 {
+    every tenant, amount in result { amount.units == nearest(exact[tenant].units, size) }
+  }
+
   amounts = adjustments(plan.land, step.exchange.transfers, plan.terms.rate)
   round_sums.balanced(amounts, unit else return amounts)
 }
 
 // Each tenant's adjustments for all the exchanges, added up after they're rounded.
 pub fn totals(plan: Plan, unit: Unit?) -> List<Money> {
+  claim result.size == plan.land.tenants.size and result.sum(amount => amount.units) == 0
+  claim every tenant, total in result {
+    total.units == plan.steps.sum(step => of_step(plan, step, unit)[tenant].units)
+  }
+
   var sums = List.filled(plan.land.tenants.size, Money(0))
   for step in plan.steps {
     for tenant, amount in of_step(plan, step, unit) { sums[tenant] += amount }
