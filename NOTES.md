@@ -76,7 +76,8 @@
   from zero. If those sum to too much, the ones that were rounded up furthest go down a multiple until
   the sum is zero, and the other way round if it's too little. In a tie, the tenant who comes first in
   the file of parcels is moved, so an agreed exchange has the same rents in every round.
-- Input with too many decimals is refused, and never rounded. The rate is at most 100,000.
+- Input with too many decimals is refused, and never rounded. The rate is at most 100,000. In an
+  option, zeros at the end don't count, so `--round 5.000` is 5.00.
 - In the answers, `agreed` and `refused` may be in capitals. Exchanges' names match exactly, and may
   hold any character. A tenant's name that's only too like one in the file of parcels is unknown.
 - A refused row counts as not agreed, so it's a mistake for it to have an agreed exchange's name.

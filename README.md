@@ -34,13 +34,22 @@ by itself without breaking a rule for someone, and the report then says that it 
 | `--from DATE` | The first day for a new exchange. It's otherwise today, in UTC. |
 | `--until DATE` | The last day for a new exchange. Parcels whose leases aren't over by then stay put. |
 | `--circle N` | The most tenants in one new exchange. It's otherwise 4, and 2 allows only swaps. |
-| `--round AMOUNT` | Rounds the rent adjustments to multiples of AMOUNT, from 0.01 to 1000. |
+| `--round AMOUNT` | [Rounds the rent adjustments](#round-sums) to multiples of AMOUNT, which is from 0.01 to 1000, with up to 2 decimals. |
 | `--sheet` | Prints the plan as CSV in place of the report. |
 | `--answers FILE` | Plans again around the answers in such a sheet. |
 
 It exits with 0 for a plan, even an empty one, 1 for a mistake in a file or an agreed exchange that
 can't be kept, 2 for a wrong option or a file that can't be read, and 3 if output was lost. If a
 pipe's reader stops early, as `head` does, it ends quietly with 141.
+
+## Round sums
+With `--round 5`, each adjustment in an exchange goes to the nearest multiple of 5.00, with a half
+going away from zero. So -11.60 becomes -10.00, and +12.50 becomes +15.00. The summary adds up the
+figures that the exchanges print. Nothing else in the plan changes, and nor does the sheet.
+
+An exchange's adjustments always sum to zero. Among three or more tenants the nearest multiples may
+not, and then as few tenants as possible get the multiple on the other side of their figure: those
+for whom that's least far off. So +11.00, +12.00 and -23.00 become +10.00, +15.00 and -25.00.
 
 ## A round of answers
 Print the plan as a sheet:
@@ -121,6 +130,9 @@ three farms, and İPEK and ipek as two.
 - Blocks, access, land values and each parcel's distance from the farmyard are worked out correctly.
 - Each parcel's rent is right to the nearest cent. A tenant's adjustment is the rent of what's taken
   over less that of what's handed over, and the adjustments sum to zero cents.
+- With `--round`, each adjustment in an exchange is a multiple of AMOUNT, and less than AMOUNT from the
+  unrounded one. They still sum to zero, and each is the nearest multiple whenever those sum to zero.
+- A tenant's total is the sum of their adjustments in the exchanges, rounded or not.
 - A plan's last holdings are just what its exchanges make of the first. Each exchange lists just its
   participants, with their block counts before and after it.
 - If a plan is made, each agreed exchange is in it with just its moves, in their order, on its date,
@@ -154,6 +166,9 @@ memory runs out. [src/rules.stet](src/rules.stet) has their exact terms.
   of two parcels is left among those that haven't moved. Swaps are tried on the last day, and on the
   day before each agreed exchange of either tenant.
 - Which agreed exchanges are named as failing, in what order, and the words of the reason.
+- Who gets the other multiple when the nearest ones don't sum to zero, and that they're as few as
+  possible.
+- That `--round` changes no exchange or date. The plan is made before the option is looked at.
 - The rest of reading the file, the answers and the options, which is where the proofs start.
 - Printing the report and the sheet, which is where they stop. That includes putting each figure in
   its place, working out the hectares and the largest block, and listing the parcels for a tenant's
@@ -161,7 +176,7 @@ memory runs out. [src/rules.stet](src/rules.stet) has their exact terms.
 
 A separate model checks those on small random maps, some in several pieces, with varied periods,
 answers and circles of up to 6. test/audit.py checks the rules, the waits and the figures from the
-printed reports of two rounds for 10,000 parcels.
+printed reports of two rounds for 10,000 parcels, the first also with `--round`.
 
 The search is greedy, so a better plan may exist, and so may earlier dates if several exchanges moved
 together. It takes a second or two for 2,000 parcels among 50 tenants, and a minute or two for 40,000
