@@ -126,25 +126,25 @@ Any other names are **two tenants**, with no warning. So Müller, Mueller and Mu
 three farms, and İPEK and ipek as two.
 
 ## What's proved and what's tested
-**Proved,** for any list of parcels and borders:
+The proofs cover the working out. Reading the files and the options, and printing the report and the
+sheet, are only tested, except where this says otherwise.
+
+**Proved,** for any parcels and borders:
 - Blocks, access, land values and each parcel's distance from the farmyard are worked out correctly.
 - Each parcel's rent is right to the nearest cent. A tenant's adjustment is the rent of what's taken
   over less that of what's handed over, and the adjustments sum to zero cents.
 - With `--round`, each adjustment in an exchange is a multiple of AMOUNT, and less than AMOUNT from the
-  unrounded one. They still sum to zero, and each is the nearest multiple whenever those sum to zero.
-- A tenant's total is the sum of their adjustments in the exchanges, rounded or not.
-- A plan's last holdings are just what its exchanges make of the first. Each exchange lists just its
-  participants, with their block counts before and after it.
-- If a plan is made, each agreed exchange is in it with just its moves, in their order, on its date,
-  and no other exchange is marked as agreed.
-- Points and changes in value are rounded to the nearest hundredth.
-- The average distance of a list of parcels is the exact one, rounded to the nearest tenth with a half
-  going up.
-
-**Proved,** for any file: no two of its tenants are too alike, or else it's refused. Looking up a name
-fails just when it's too like an earlier tenant's, and otherwise gives a tenant whose name is the same
-in small letters. The two forms in which names are compared are only tested, on spellings that were
-sorted by hand, and so is that each row's parcel goes to the tenant who was looked up.
+  unrounded one. They still sum to zero. If the nearest multiples sum to zero, everyone gets theirs.
+- A tenant's total is the sum of their adjustments in the exchanges. So with `--round`, it can be
+  several times AMOUNT from the unrounded total.
+- The holdings after are the holdings before, with just the plan's exchanges carried out.
+- Each exchange lists just the tenants who take part, with their block counts before and after it.
+- If a plan is made, each agreed exchange is in it with the same moves and date, and no other is
+  marked as agreed.
+- Points and changes in value are rounded to the nearest hundredth. Average distances are rounded to
+  the nearest tenth, with a half going up.
+- A tenant's name is refused if it's too like an earlier tenant's, and never mistaken for one that
+  differs in small letters. Which spellings count as the same or too alike is only tested.
 
 **Checked on every exchange, agreed or new, in the printed order.** The check is proved to accept
 each exchange that keeps these rules and to refuse all others, and always to give an answer, unless
@@ -153,26 +153,29 @@ memory runs out. [src/rules.stet](src/rules.stet) has their exact terms.
   does so twice.
 - Each participant both gives and takes, so nobody is left without land.
 - Somebody saves a block, nobody gets more, and no participant is left with a field without access.
-- A participant who saves no block isn't moved further from the farmyard.
+- A participant who saves no block isn't moved further from the farmyard, counting the borders to
+  their average hectare. This doesn't protect a tenant with no farmyard. A field that no chain of
+  borders links to the farmyard counts as the furthest, even if it's just across the road.
 - Each tenant's land stays within the tolerance of its value at the start.
 - Fixed parcels and farmyards never move, and no parcel moves before its lease has ended.
 - No parcel goes to a tenant for whom it's refused.
-- A new exchange is inside the period, and follows the agreed ones of its day.
+- Exchanges are in date order. A new one is between `--from` and `--until`, and follows the agreed
+  ones of its day.
 
 **Only tested:**
 - That the search and its dates pass that check. If they ever didn't, the program would stop and
   print no plan.
-- That `--circle` is kept to, that no new exchange could come sooner by itself, and that no fair swap
-  of two parcels is left among those that haven't moved. Swaps are tried on the last day, and on the
-  day before each agreed exchange of either tenant.
-- Which agreed exchanges are named as failing, in what order, and the words of the reason.
+- That `--circle` is kept to, and that no new exchange could come sooner by itself.
+- That no fair swap of two parcels is left among those that haven't moved. Swaps are tried on the last
+  day, and on the day before each agreed exchange of either tenant.
+- That a plan is made whenever the agreed exchanges can be kept, and otherwise which are named, in
+  what order and for what reason.
 - Who gets the other multiple when the nearest ones don't sum to zero, and that they're as few as
   possible.
-- That `--round` changes no exchange or date. The plan is made before the option is looked at.
-- The rest of reading the file, the answers and the options, which is where the proofs start.
-- Printing the report and the sheet, which is where they stop. That includes putting each figure in
-  its place, working out the hectares and the largest block, and listing the parcels for a tenant's
-  average.
+- That `--round` changes no exchange or date.
+- That each row of the files is read as written, and its parcel given to the tenant whom it names.
+- That each figure is printed in its right place, that hectares and the largest block are right, and
+  that a tenant's average distance counts just their own parcels.
 
 A separate model checks those on small random maps, some in several pieces, with varied periods,
 answers and circles of up to 6. test/audit.py checks the rules, the waits and the figures from the
