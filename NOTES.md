@@ -1,12 +1,7 @@
 # Notes
 
 ## Open questions about the spec
-- **Who should bear what's left over when `--round` unbalances an exchange?** The ticket asks for each
-  tenant's nearest multiple, but among three or more tenants those needn't sum to zero, as SPEC.md and
-  rule 2 demand. With `--round 5`, +12.00, +12.00 and -24.00 would be +10.00, +10.00 and -25.00, so
-  the landlords would lose 5.00 a year. Rule 2 is kept: in just those exchanges, as few tenants as
-  possible get the multiple on the other side of their figure, here +15.00 for the first. Rules 15 to
-  17 still hold. "Other rules" says who is chosen.
+None.
 
 ## Rules that must always hold
 1. Every parcel has exactly one tenant, before and after each exchange.
