@@ -296,10 +296,17 @@ test "new exchanges are planned around the agreed ones" with scenarios {
     ("agreed-before-the-period", "--from 2029-06-01 --circle 2"),
     ("would-spoil-an-agreed-one", "--from 2027-01-07"),
     ("follows-an-agreed-one", "--from 2027-01-07"),
+    ("would-split-an-agreed-block", "--from 2027-01-07"),
   )
 
   expected = CommandResult { stdout: case_file("{name}.txt") }
   with_tool(() => expect run_answered_case(name, "--tolerance 5 --rate 7.25 {options}") == expected)
+}
+
+test "no new exchange leaves a tenant more blocks than they agreed to" with scenarios {
+  name = each("would-worsen-an-agreed-circle", "would-worsen-an-agreed-swap")
+  expected = CommandResult { stdout: case_file("{name}.answers.csv") }
+  with_tool(() => expect run_answered_case(name, "{agreed} --sheet") == expected)
 }
 
 test "a new exchange comes before an agreed one if the tolerance allows both" with scenarios {
