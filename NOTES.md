@@ -24,6 +24,8 @@ None.
     away from the unrounded one.
 16. My rent in the summary is exactly the sum of those printed for me in the exchanges.
 17. Rounding never changes who gets which parcel, or when.
+18. After an exchange that I agreed to, I have no more blocks than the agreed exchanges alone would
+    have left me.
 
 ## Other rules
 - A tenant who has a field without access joins only an exchange that leaves them none, by giving away
@@ -50,8 +52,8 @@ None.
   only ahead of an agreed exchange of one of their tenants, which are tried on the day before it.
 - A new exchange is dated the day after its last lease ends, or the first day if that's later.
   It waits longer only if, moved alone to the end of any earlier day that those allow, it or a later
-  exchange would break a rule. That counts the rules on saving a block and on distance from the
-  farmyard. The report says when an exchange waits.
+  exchange would break a rule. That counts rule 18, and the rules on saving a block and on distance
+  from the farmyard. The report says when an exchange waits.
 - Where several sets of dates would do, any one is printed, and it's the same on every run.
 - Exchanges are numbered and printed in date order, with the block counts of that order.
 - A lease that ends on 9999-12-31 never ends.

@@ -100,13 +100,19 @@ pub fn may_move(land: Land, terms: Terms, id: Size, day: time.Date) -> Bool {
   lease_end < day and terms.first_day <= day <= (terms.last_day else day)
 }
 
-// Whether each exchange, in this order, saves a block and gives nobody grounds to refuse it.
+// Whether each exchange, in this order, saves a block and gives nobody grounds to refuse it. An
+// agreed one also has to leave its tenants no more blocks than the agreed ones alone would.
 fn are_fair(land: Land, terms: Terms, exchanges: [Exchange]) -> Bool {
-  var holders = land.parcels.map(parcel => parcel.tenant)
+  var holders = land.parcels.map(parcel => parcel.tenant), as_agreed = copy holders
   for exchange in exchanges {
     was = copy holders
     for transfer in exchange.transfers { holders[transfer.parcel] = transfer.to }
     if blocks_saved(land, terms, was, holders) is none | some(0) { return false }
+    if not exchange.is_agreed { continue }
+    for transfer in exchange.transfers { as_agreed[transfer.parcel] = transfer.to }
+    for tenant in Set.of(exchange.transfers.flat_map(move => [move.from, move.to])) {
+      if blocks(land, holders, tenant).size > blocks(land, as_agreed, tenant).size { return false }
+    }
   }
 
   true

@@ -8,8 +8,8 @@ import ./exchange { Exchange, Refusal, Terms, Transfer, is_tolerable }
 import ./holdings { Holdings, describes, spread }
 import ./land { Land, ParcelId, TenantId }
 import ./rules {
-  at_start, can_hand_over, gives_and_takes, is_fair, is_fair_outcome, is_in_period, keeps_near,
-  moved, respects_leases, respects_refusals, takes_part,
+  at_start, can_hand_over, gives_and_takes, is_fair, is_fair_outcome, is_in_period, is_unspoiled,
+  keeps_near, moved, respects_leases, respects_refusals, takes_part,
 }
 
 // An exchange, and the number of blocks that each participant has before and after it.
@@ -67,6 +67,17 @@ pub type Plan {
     is_sound(@land, @terms, @distances, holders_after(@land, @steps[..at]), step)
   }
 
+  // After an exchange that they agreed to, nobody has more blocks than the agreed exchanges alone
+  // would have left them.
+  claim every at, step in @steps {
+    is_unspoiled(
+      @land,
+      holders_after(@land, @steps[..at]),
+      holders_as_agreed(@land, @steps[..at]),
+      step.exchange,
+    )
+  }
+
 pub spec fn all_transfers(steps: [Step]) -> [Transfer] {
   steps.flat_map(step => step.exchange.transfers)
 }
@@ -74,6 +85,13 @@ pub spec fn all_transfers(steps: [Step]) -> [Transfer] {
 pub spec fn holders_after(land: Land, steps: [Step]) -> [TenantId] {
   last = steps.last() else return at_start(land)
   moved(holders_after(land, steps[..steps.size - 1]), last.exchange.transfers)
+}
+
+// The same, with the new exchanges left out.
+pub spec fn holders_as_agreed(land: Land, steps: [Step]) -> [TenantId] {
+  last = steps.last() else return at_start(land)
+  was = holders_as_agreed(land, steps[..steps.size - 1])
+  if last.exchange.is_agreed { moved(was, last.exchange.transfers) } else { was }
 }
 
 pub spec fn is_sound(

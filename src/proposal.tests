@@ -1,5 +1,6 @@
 import ./helpers {
-  Job, day, job_with_refusals, random_agreements, random_job, sketch, sketch_with, swap_of, terms,
+  Job, day, job_with_refusals, random_agreements, random_job, random_land, sketch, sketch_with,
+  swap_of, terms,
 }
 import ./exchange { Refusal }
 import ./land { TenantId }
@@ -100,6 +101,17 @@ test "by the model, the plan has the agreed exchanges as they are, and keeps eve
     == kept.map(each => (each.date, each.transfers))
   expect model.keeps_every_rule(job.land, job.terms, exchanges)
   expect exchanges.all(each => each.is_agreed or each.participants().size <= job.max_size)
+}
+
+test "nobody ends with more blocks than in a plan that was agreed in full" (seed: u64) {
+  job = each(any_job(seed), Job { land: random_land(seed), terms: terms(30) })
+  first = propose(job.land, job.terms, job.max_size)
+  second =
+    propose(job.land, job.terms, job.max_size, exchanges_of(first).map(each => agree("x", each)))
+  expect model.keeps_every_rule(job.land, job.terms, exchanges_of(second))
+  for tenant, count in second.after.block_counts {
+    expect count <= first.after.block_counts[tenant]
+  }
 }
 
 test "by the model, no new exchange could come sooner by itself" (seed: u64) {

@@ -102,6 +102,23 @@ pub spec fn keeps_near(
   }
 }
 
+// An agreed exchange leaves its participants no more blocks than they would have with the agreed
+// exchanges alone. `as_agreed` has the tenant of each parcel after just the earlier ones of those.
+pub spec fn is_unspoiled(
+  land: Land,
+  was: [TenantId],
+  as_agreed: [TenantId],
+  exchange: Exchange,
+) -> Bool {
+  opaque
+  every tenant in 0..land.tenants.size {
+    if exchange.is_agreed and takes_part(exchange, tenant) {
+      block_count(land, moved(was, exchange.transfers), tenant)
+        <= block_count(land, moved(as_agreed, exchange.transfers), tenant)
+    }
+  }
+}
+
 // The average distance is travel divided by area, and this compares two without dividing.
 pub spec fn is_further(
   land: Land,

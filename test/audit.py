@@ -80,8 +80,9 @@ def cents(amount):
 
 Standing = namedtuple("Standing", "blocks distance is_allowed")
 
-# `held` has each participant's parcels just before the exchange.
-Exchange = namedtuple("Exchange", "date soonest moves held")
+# `held` has each participant's parcels just before the exchange. If it's agreed, `most_blocks` has how many
+# blocks the agreed exchanges alone would leave each of them.
+Exchange = namedtuple("Exchange", "date soonest moves held most_blocks", defaults=[{}])
 
 
 @cache
@@ -103,10 +104,10 @@ def carried_out(exchange, holdings):
 
 
 def is_fair(exchange, holdings):
-    pairs = [
-        (standing(tenant, holdings[tenant]), standing(tenant, parcels))
-        for tenant, parcels in carried_out(exchange, holdings).items()
-    ]
+    after = {tenant: standing(tenant, parcels) for tenant, parcels in carried_out(exchange, holdings).items()}
+    if any(after[tenant].blocks > most for tenant, most in exchange.most_blocks.items()):
+        return False
+    pairs = [(standing(tenant, holdings[tenant]), now) for tenant, now in after.items()]
     return any(now.blocks < was.blocks for was, now in pairs) and all(
         now.is_allowed and (now.blocks, now.distance) <= (was.blocks, was.distance) for was, now in pairs
     )
@@ -169,6 +170,7 @@ def audit(result, agreed, refused, unit=1):
     start_afresh()
     check_holdings(report, "HOLDINGS BEFORE")
     today, total_rent, exchanges, moved, kept = "2027-01-07", Counter(), [], set(), []
+    as_agreed = dict(first_held)
     for section in report.split("HOLDINGS AFTER")[0].split("EXCHANGE ")[1:]:
         date = re.search(r" on (\S+)", section)[1]
         assert date >= today, section
@@ -176,10 +178,13 @@ def audit(result, agreed, refused, unit=1):
         moves = re.findall(r"^  (\d+/\d+) +(\S+) +(\S+)", section, re.M)
         blocks_before = {tenant: len(blocks_of(tenant)) for move in moves for tenant in move[1:]}
         soonest = max("2027-01-07", max(lease_end[move[0]] for move in moves).replace("09-30", "10-01"))
+        exchange = Exchange(date, soonest, moves, {tenant: frozenset(held[tenant]) for tenant in blocks_before})
         if " (agreed)\n" in section:
             kept.append((date, moves))
             soonest = date
-        exchange = Exchange(date, soonest, moves, {tenant: frozenset(held[tenant]) for tenant in blocks_before})
+            as_agreed.update(carried_out(exchange, {tenant: as_agreed[tenant] for tenant in blocks_before}))
+            most_blocks = {tenant: len(blocks_in(as_agreed[tenant])) for tenant in blocks_before}
+            exchange = exchange._replace(soonest=soonest, most_blocks=most_blocks)
         assert is_fair(exchange, exchange.held), section
         assert ("it has to follow an earlier exchange of this day" in section) == (date > soonest), section
         earlier = [other for other in exchanges if other.held.keys() & exchange.held.keys()]
