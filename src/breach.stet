@@ -11,6 +11,7 @@ pub type Breach =
   | wrong_taker(Transfer)
   | one_sided(TenantId)
   | more_blocks(TenantId)
+  | more_blocks_than_agreed(TenantId)
   | no_access(TenantId, ParcelId)
   | value_outside_tolerance(TenantId)
   | saves_no_block
@@ -32,6 +33,7 @@ pub fn Breach.reason(self, land: Land) -> Text {
     :wrong_taker(transfer) => "parcel {parcels[transfer.parcel].name} wouldn't get a new tenant"
     :one_sided(tenant) => "{tenants[tenant]} wouldn't both give and take land"
     :more_blocks(tenant) => "{tenants[tenant]} would have more blocks"
+    :more_blocks_than_agreed(tenant) => "{tenants[tenant]} would have more blocks than agreed"
     :no_access(tenant, id) => "{tenants[tenant]} would have no access to parcel {parcels[id].name}"
     :value_outside_tolerance(tenant) =>
       "the value of {tenants[tenant]}'s land would be outside the tolerance"

@@ -18,6 +18,7 @@ test "a reason names the tenant or the parcel that's concerned" {
     (:wrong_taker(Transfer { ..transfer, from: 1, to: 1 }), "parcel p1 wouldn't get a new tenant"),
     (:one_sided(1), "B wouldn't both give and take land"),
     (:more_blocks(2), "C would have more blocks"),
+    (:more_blocks_than_agreed(2), "C would have more blocks than agreed"),
     (:no_access(1, 0), "B would have no access to parcel p0"),
     (:value_outside_tolerance(3), "the value of D's land would be outside the tolerance"),
     (:saves_no_block, "it would save nobody a block"),

@@ -11,7 +11,7 @@ pub data Slot { date: time.Date, turn: Int }
 pub Slot is Ordered
 
 // The tenant's part in one circle. In its present slot, it finds their farm with the tally
-// `before`, and saves them `blocks_saved`.
+// `before`, and saves them `blocks_saved`. If it's agreed, it may leave them `most_blocks`.
 pub data Trade {
   circle: Size,
   slot: Slot,
@@ -19,7 +19,10 @@ pub data Trade {
   takes: Lot,
   before: Tally = Tally {},
   blocks_saved: Int = 0,
+  most_blocks: Int? = none,
 }
+
+fn Trade.blocks_after(self) -> Int { @before.blocks - @blocks_saved }
 
 pub data Loss { circle: Size, blocks: Int }
 
@@ -35,6 +38,11 @@ pub type History {
 pub fn History.new(land: Land, tenant: TenantId) -> History {
   farm = Farm(land, tenant)
   History { last_value: farm.first_value, farm }
+}
+
+// From now on, none of the trades so far may leave the tenant more blocks than it does today.
+pub fn History.mark_agreed(edit self) {
+  for edit trade in @trades { trade.most_blocks = trade.blocks_after() }
 }
 
 // Whether one more trade would leave the tenant inside the tolerance in the end.
@@ -125,9 +133,12 @@ fn History.saved_behind(
   @go_to(land, at)
   passed = @trades[at]
   @farm.trade(land, gives, takes)
+  blocks = @farm.tally().blocks
   gain = @farm.gain(land, terms, passed.gives, passed.takes)
   @farm.replay(land, takes, gives, passed.before)
-  gain?.blocks
+  saved = try gain?.blocks
+  if passed.most_blocks is some(most) and blocks - saved > most { return none }
+  saved
 }
 
 // The trade and those that come after it have to keep the rules.
@@ -161,10 +172,7 @@ fn History.go_to(edit self, land: Land, count: Size) {
   while @done < count {
     // A trade that keeps the rules leaves no block without access.
     trade = @trades[@done]
-    @farm.replay(land, trade.gives, trade.takes, Tally {
-      blocks: trade.before.blocks - trade.blocks_saved,
-    })
-
+    @farm.replay(land, trade.gives, trade.takes, Tally { blocks: trade.blocks_after() })
     @done += 1
   }
 

@@ -22,6 +22,7 @@ pub type Plan {
   pub readonly distances: List<Distances>,  // by tenant
   pub readonly before: Holdings,
   pub readonly after: Holdings,
+  pub readonly as_agreed: List<TenantId>,  // by parcel, after the agreed steps alone
   pub readonly steps: List<Step>,
 }
   claim @distances.size == @land.tenants.size and every tenant, own in @distances {
@@ -66,6 +67,10 @@ pub type Plan {
   claim every at, step in @steps {
     is_sound(@land, @terms, @distances, holders_after(@land, @steps[..at]), step)
   }
+
+  claim @as_agreed == holders_as_agreed(@land, @steps)
+  claim @as_agreed.size == @land.parcels.size
+    and every holder in @as_agreed { holder < @land.tenants.size }
 
   // After an exchange that they agreed to, nobody has more blocks than the agreed exchanges alone
   // would have left them.
@@ -127,7 +132,7 @@ pub fn Plan.new(take land: Land, terms: Terms) -> Plan {
 
   before = Holdings.of(land, land.first_holders())
   distances = List.filled_by(land.tenants.size, tenant => Distances(land, tenant))
-  Plan { land, terms, distances, after: before, before, steps: [] }
+  Plan { land, terms, distances, after: before, as_agreed: before.holders, before, steps: [] }
 }
 
 // Carries out the exchange after those that are in the plan, or fails with a rule that it breaks.
@@ -135,12 +140,13 @@ pub fn Plan.add(edit self, exchange: Exchange) {
   claim never panics
   claim terminates
 
-  // It accepts every fair exchange that comes in order, and no other.
+  // It accepts every fair exchange that comes in order and hasn't been spoiled, and no other.
   claim succeeds
     == (is_fair(@land, @terms, @distances, old @after.holders, exchange)
+      and is_unspoiled(@land, old @after.holders, old @as_agreed, exchange)
       and comes_last(old @steps, exchange))
   claim if fails { identical(self, old self) }
-  claim identical(self, Plan { ..old self, after: @after, steps: @steps })
+  claim identical(self, Plan { ..old self, after: @after, as_agreed: @as_agreed, steps: @steps })
   claim if succeeds {
     @steps.map(step => step.exchange) == (old @steps).map(step => step.exchange) + [exchange]
   }
@@ -176,6 +182,12 @@ pub fn Plan.add(edit self, exchange: Exchange) {
   }
 
   after = @try_out(exchange)
+  if exchange.is_agreed {
+    as_agreed = with_transfers(@as_agreed, exchange.transfers)
+    check_unspoiled(@land, exchange, after, as_agreed)
+    @as_agreed = as_agreed
+  }
+
   @steps.push(Step { exchange, changes: changes(exchange, @after, after) })
   @after = after
 }
@@ -257,6 +269,24 @@ fn Plan.check_distances(self, exchange: Exchange, after: Holdings) {
   }
 }
 
+fn check_unspoiled(land: Land, exchange: Exchange, after: Holdings, as_agreed: [TenantId]) {
+  proved require describes(land, after) and as_agreed.size == land.parcels.size
+  proved require every holder in as_agreed { holder < land.tenants.size }
+  claim succeeds == every tenant in 0..land.tenants.size {
+    if takes_part(exchange, tenant) {
+      block_count(land, after.holders, tenant) <= block_count(land, as_agreed, tenant)
+    }
+  }
+
+  // Until there's a new exchange, the whole map needn't be counted again.
+  if as_agreed == after.holders { return }
+  for tenant, most in blocks.count_blocks(land, as_agreed, blocks.find_heads(land, as_agreed)) {
+    if after.block_counts[tenant] > most and exchange.involves(tenant) {
+      fail Breach.more_blocks_than_agreed(tenant)
+    }
+  }
+}
+
 fn check_sides(exchange: Exchange) {
   claim succeeds == gives_and_takes(exchange)
 
@@ -302,6 +332,26 @@ fn hand_over(land: Land, holders: [TenantId], transfers: [Transfer]) -> List<Ten
     if transfer.from != first_tenant { fail Breach.wrong_giver(transfer) }
     if transfer.to == first_tenant or transfer.to >= land.tenants.size {
       fail Breach.wrong_taker(transfer)
+    }
+
+    next[transfer.parcel] = transfer.to
+  }
+
+  next
+}
+
+fn with_transfers(holders: [TenantId], transfers: [Transfer]) -> List<TenantId> {
+  proved require every transfer in transfers { transfer.parcel < holders.size }
+  claim result == moved(holders, transfers)
+  claim every id, holder in result {
+    holder == holders[id] or any transfer in transfers { transfer.to == holder }
+  }
+
+  var next = copy holders
+  for at, transfer in transfers {
+    invariant next == moved(holders, transfers[..at])
+    invariant every id, holder in next {
+      holder == holders[id] or any each in transfers { each.to == holder }
     }
 
     next[transfer.parcel] = transfer.to

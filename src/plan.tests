@@ -129,6 +129,14 @@ test "an agreed exchange can't follow a new one of its day" {
   plan.add(Exchange { ..second, date: day("2027-10-02") })
 }
 
+test "an agreed exchange is refused if a new one has added to the blocks that it leaves" {
+  var plan = Plan(sketch("BADEDAECBEC"), terms(5))
+  plan.add(swap_of(plan.land, 1, 8))
+  second = swap_of(plan.land, 2, 5, "2027-10-02")
+  expect plan.add(Exchange { ..second, is_agreed: true }) fails :more_blocks_than_agreed(0)
+  plan.add(second)
+}
+
 // The claims say that a plan follows rules.stet. This says that the model reads the rules alike.
 test "a plan accepts just the swaps that the model does, one after another" (seed: u64) {
   job = each(random_job(seed), job_with_refusals(seed))

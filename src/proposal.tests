@@ -42,20 +42,26 @@ fn with_leases(picture: Str, leased: [Int]) -> Land {
   sketch_with(picture, (id, edit parcel) => if not leased.has(id) { parcel.tenure = :fixed })
 }
 
-test "a swap or a circle that works only ahead of an agreed exchange needs a day before it" {
-  // Once A has parcel 2, giving up parcel 1 for a stray field would leave A one more block.
+test "a new exchange is left out if it would add to a tenant's agreed blocks" {
+  // A would have two blocks in place of one, though B would save a block by it.
   land = with_leases("BADEDAECBEC", [1, 2, 5, 8, 10])
+  open = Terms { ..terms(5), refusals: Set.of([Refusal { parcel: 10, to: 1 }]) }
+  agreement = agree("1", swap_of(land, 2, 5, "2027-10-02"))
+  expect model.keeps_every_rule(land, open, [swap_of(land, 1, 8), swap_of(land, 2, 5)])
+  expect exchanges_of(propose(land, open, 4, [agreement])) == [agreement.exchange()]
+}
+
+test "a swap or a circle that works only ahead of an agreed exchange needs a day before it" {
+  // Once B has given up parcel 1, taking parcel 0 for a stray field would save nobody a block.
+  land = with_leases("ABDEBDEBC", [0, 1, 5, 7, 8])
   needs_circle = each(false, true)
-  refusals = Set.of([
-    Refusal { parcel: 10, to: 1 },
-    Refusal { parcel: 8, to: if needs_circle { 0 } else { 2 } },
-  ])
+  refusals = Set.of([Refusal { parcel: 7, to: if needs_circle { 0 } else { 2 } }])
   open = Terms { ..terms(5), refusals }
-  in_time = agree("1", swap_of(land, 2, 5, "2027-10-02"))
+  in_time = agree("1", swap_of(land, 1, 5, "2027-10-02"))
   [new, agreed] =
     exchanges_of(propose(land, open, 4, [in_time])) else panic("expected two exchanges")
   expect new.date == day("2027-10-01") and agreed == in_time.exchange()
-  expect new.parcels().sorted() == if needs_circle { [1, 8, 10] } else { [1, 8] }
+  expect new.parcels().sorted() == if needs_circle { [0, 7, 8] } else { [0, 7] }
 
   same_day = Agreement { ..in_time, date: day("2027-10-01") }
   expect exchanges_of(propose(land, open, 4, [same_day])) == [same_day.exchange()]

@@ -53,6 +53,7 @@ pub fn Schedule.new(land: Land, terms: Terms, agreed: [Exchange]) -> Schedule {
   }
 
   for each in agreed { schedule.book(each, soonest: each.date) }
+  for edit history in schedule.histories { history.mark_agreed() }
   schedule
 }
 
