@@ -5,6 +5,7 @@ Its arguments are the side of a square district and the number of tenants, or el
 """
 import os
 import random
+import re
 import resource
 import subprocess
 import sys
@@ -61,4 +62,15 @@ with open("parcels.csv", "w") as file:
 first, usual = run()
 headings, *rows = first.stdout.splitlines()
 everything = range(1, int(rows[-1].split(",")[0]) + 1)
-assert is_quick("all agreed", everything)
+
+# Some of a random choice rely on others that weren't chosen.
+chosen = set(random.Random(1).sample(everything, len(everything) * 3 // 4))
+refusal, _ = agree_to(chosen)
+chosen -= set(map(int, re.findall(r"agreed exchange (\d+) can't be kept", refusal.stderr)))
+
+assert all([
+    is_quick("all agreed", everything),
+    is_quick("all agreed, many after the last day", everything, "--until=2035-06-01"),
+    is_quick("the earlier half agreed", everything[: len(everything) // 2]),
+    is_quick("a random part agreed", chosen),
+])
