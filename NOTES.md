@@ -49,7 +49,8 @@ None.
   weighs up only the most promising offers, but in the end every swap of single parcels or whole
   blocks is tried.
 - New exchanges are first sought behind all the others, up to the last day. Then come those that work
-  only ahead of an agreed exchange of one of their tenants, which are tried on the day before it.
+  only ahead of an agreed exchange of one of their tenants, which are tried on the day before it. Circles
+  and bundles are sought there just once, among fewer offers.
 - A new exchange is dated the day after its last lease ends, or the first day if that's later.
   It waits longer only if, moved alone to the end of any earlier day that those allow, it or a later
   exchange would break a rule. That counts rule 18, and the rules on saving a block and on distance

@@ -39,7 +39,11 @@ pub const borders_per_block = 4
 pub fn Gain.merit(self) -> F64 { F64(@blocks * borders_per_block) + @nearness }
 
 // A farm's area in square metres, and the sum of each square metre's distance from the farmyard.
-data Spread { area: Int = 0, travel: Int = 0 }
+pub data Spread { area: Int = 0, travel: Int = 0 }
+
+pub fn Spread.plus(self, other: Spread) -> Spread {
+  Spread { area: @area + other.area, travel: @travel + other.travel }
+}
 
 fn Spread.distance(self) -> F64 { F64(@travel) / F64(@area) }
 
@@ -48,10 +52,20 @@ fn Spread.is_further_than(self, other: Spread) -> Bool {
   i128(@travel) * i128(other.area) > i128(other.travel) * i128(@area)
 }
 
+// For a farm that began with `fields` parcels. It's none if the tenant is only taken further from
+// the farmyard.
+pub inline fn Gain.of(saved: Int, before: Spread, after: Spread, fields: Size) -> Gain? {
+  if saved == 0 and after.is_further_than(before) { return none }
+  Gain { blocks: saved, nearness: (before.distance() - after.distance()) * F64(fields) }
+}
+
+// What a farm's parcels add up to, or a change in that.
+pub data Figures { value: Points, spread: Spread }
+
 pub type Farm {
   pub readonly distances: Distances,
   fields: Fields,
-  first_count: Size,
+  pub readonly first_count: Size,
   pub readonly first_value: Points,
   value: Points,
   spread: Spread = Spread {},
@@ -72,7 +86,7 @@ pub fn Farm.new(land: Land, tenant: TenantId) -> Farm {
     value,
   }
 
-  farm.spread = farm.spread_after(land, [], own)
+  farm.spread = farm.change_in_spread(land, [], own)
   farm.fields.trade(land, [], own)
   farm
 }
@@ -92,10 +106,20 @@ pub fn Farm.gain(edit self, land: Land, terms: Terms, gives: Lot, takes: Lot) ->
   after = @fields.try_trade(land, gives.parcels, takes.parcels)
   saved = @fields.tally.blocks - after.blocks
   if saved < 0 or after.landlocked > 0 { return none }
-  spread = @spread_after(land, gives.parcels, takes.parcels)
-  if saved == 0 and spread.is_further_than(@spread) { return none }
-  nearer = @spread.distance() - spread.distance()
-  Gain { blocks: saved, nearness: nearer * F64(@first_count) }
+  spread = @spread.plus(@change_in_spread(land, gives.parcels, takes.parcels))
+  Gain.of(saved, @spread, spread, @first_count)
+}
+
+// No trade saves more blocks than the sum of this for the lot that's taken and the one that's
+// given, if that one is in one piece.
+pub fn Farm.most_saved(edit self, land: Land, lot: Lot) -> Int {
+  blocks = @fields.tally.blocks
+  if not @fields.has(lot.parcels[0]) {
+    return blocks - @fields.try_trade(land, [], lot.parcels).blocks
+  }
+
+  // If giving the lot splits a block, the one that's taken may join it up again.
+  max(blocks - @fields.try_trade(land, lot.parcels, []).blocks, 0)
 }
 
 // A quick test for a farm with many blocks that lack access. A trade can mend only those that have
@@ -107,6 +131,15 @@ fn Farm.might_gain_access(self, land: Land, gives: Lot, takes: Lot) -> Bool {
 
 pub fn Farm.tally(self) -> Tally { @fields.tally }
 
+pub fn Farm.figures(self) -> Figures { Figures { value: @value, spread: @spread } }
+
+pub fn Farm.change(self, land: Land, gives: Lot, takes: Lot) -> Figures {
+  Figures {
+    value: takes.value - gives.value,
+    spread: @change_in_spread(land, gives.parcels, takes.parcels),
+  }
+}
+
 // Makes the trade, whether or not it's a good one.
 pub fn Farm.trade(edit self, land: Land, gives: Lot, takes: Lot) {
   @replay(land, gives, takes, @fields.try_trade(land, gives.parcels, takes.parcels))
@@ -117,11 +150,11 @@ pub fn Farm.trade(edit self, land: Land, gives: Lot, takes: Lot) {
 pub fn Farm.replay(edit self, land: Land, gives: Lot, takes: Lot, after: Tally) {
   @fields.replay(gives.parcels, takes.parcels, after)
   @value += takes.value - gives.value
-  @spread = @spread_after(land, gives.parcels, takes.parcels)
+  @spread = @spread.plus(@change_in_spread(land, gives.parcels, takes.parcels))
 }
 
-fn Farm.spread_after(self, land: Land, gives: [ParcelId], takes: [ParcelId]) -> Spread {
-  var spread = @spread
+fn Farm.change_in_spread(self, land: Land, gives: [ParcelId], takes: [ParcelId]) -> Spread {
+  var spread = Spread {}
   for (ids, sign) in [(gives, -1), (takes, 1)] {
     for id in ids {
       area = sign * land.parcels[id].area.units

@@ -85,14 +85,27 @@ pub fn History.losses(
   gives: Lot,
   takes: Lot,
 ) -> List<Loss>? {
+  start = @count_before(slot)
+
+  // A block that the trade adds usually stays to the end, so a look there often saves the walk.
+  if start + 1 < @trades.size {
+    _ = try @saved_behind(land, terms, @trades.size - 1, gives, takes)
+  }
+
   var losses = List<Loss>()
-  for at in @count_before(slot)..@trades.size {
+  for at in start..@trades.size {
     saved = try @saved_behind(land, terms, at, gives, takes)
     losses.push(Loss { circle: @trades[at].circle, blocks: @trades[at].blocks_saved - saved })
   }
 
   losses
 }
+
+pub fn History.go_to_end_of(edit self, land: Land, day: time.Date) {
+  @go_to(land, @trades.partition_point(trade => trade.slot.date <= day))
+}
+
+pub fn History.most_saved(edit self, land: Land, lot: Lot) -> Int { @farm.most_saved(land, lot) }
 
 pub fn History.count_before(self, slot: Slot) -> Size {
   @trades.partition_point(trade => trade.slot < slot)

@@ -109,11 +109,16 @@ test "by the model, the plan has the agreed exchanges as they are, and keeps eve
   expect exchanges.all(each => each.is_agreed or each.participants().size <= job.max_size)
 }
 
+// A first plan, and the next round's if the tenants agree to all of it.
+fn agreed_in_full(job: Job) -> (Plan, Plan) {
+  first = propose(job.land, job.terms, job.max_size)
+  agreements = exchanges_of(first).map(each => agree("x", each))
+  (first, propose(job.land, job.terms, job.max_size, agreements))
+}
+
 test "nobody ends with more blocks than in a plan that was agreed in full" (seed: u64) {
   job = each(any_job(seed), Job { land: random_land(seed), terms: terms(30) })
-  first = propose(job.land, job.terms, job.max_size)
-  second =
-    propose(job.land, job.terms, job.max_size, exchanges_of(first).map(each => agree("x", each)))
+  (first, second) = agreed_in_full(job)
   expect model.keeps_every_rule(job.land, job.terms, exchanges_of(second))
   for tenant, count in second.after.block_counts {
     expect count <= first.after.block_counts[tenant]
@@ -176,6 +181,14 @@ fn expect_finished(seed: u64) {
 
 test "by the model, no swap is left for the last day, or for an agreed exchange's eve" (seed: u64) {
   expect_finished(seed)
+}
+
+test "by the model, no swap is left around a plan that was agreed in full" (seed: u64) {
+  job = Job { land: random_land(seed), terms: terms(30) }
+  exchanges = exchanges_of(agreed_in_full(job).1)
+  for a in 0..job.land.tenants.size {
+    for b in 0..a { expect_no_swap_left(job, exchanges, a, b) }
+  }
 }
 
 // The first of these rounds has a swap that's crowded out, and the second has a swap of a block

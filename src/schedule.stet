@@ -8,6 +8,7 @@ import ./exchange { Exchange, Terms, Transfer }
 import ./farm { Gain, Lot }
 import ./history { History, Slot, Trade }
 import ./land { Land, ParcelId, TenantId }
+import ./outlook { Outlook }
 
 // Each lot's tenant gives it up and takes the next lot, and the last tenant takes the first.
 pub data Circle { lots: List<Lot> }
@@ -34,7 +35,7 @@ pub type Schedule {
   land: read Land,
   terms: Terms,
   pub readonly last_day: time.Date,       // for a new circle
-  eves: List<time.Date>,                  // the day before each agreed exchange, in order
+  eves: List<List<time.Date>>,            // by tenant, the day before each agreed exchange
   pub readonly histories: List<History>,  // by tenant
   bookings: List<Booking> = [],           // by circle
   next_turn: Int = 0,
@@ -43,69 +44,68 @@ pub type Schedule {
 // The agreed exchanges have to be in order, and keep the rules by themselves.
 pub fn Schedule.new(land: Land, terms: Terms, agreed: [Exchange]) -> Schedule {
   histories = List.filled_by(land.tenants.size, tenant => History(land, tenant))
-  eves = agreed.filter_map(each => eve_of(each.date))
   var schedule = Schedule {
     land,
     terms,
     last_day: terms.last_day else end_of_calendar,
-    eves,
+    eves: [],
     histories,
   }
 
   for each in agreed { schedule.book(each, soonest: each.date) }
   for edit history in schedule.histories { history.mark_agreed() }
+  schedule.eves =
+    schedule.histories.map(own => own.trades.filter_map(trade => trade.slot.date.plus_days(-1)))
   schedule
 }
 
-fn eve_of(date: time.Date) -> time.Date? { date.plus_days(-1) }
-
-// The gain with the most blocks that the tenant of `gives` could have by a trade, on the last day
-// or on any eve from `soonest` on. It's none if the trade or a later one would always break a rule.
-pub inline fn Schedule.best_gain(edit self, gives: Lot, takes: Lot, soonest: time.Date) -> Gain? {
-  // This is the search's inner loop, so it takes a short cut where no days need comparing.
-  if @eves.is_empty() {
+// What the tenant of `gives` would gain by a trade on the last day, or none if it or a later one
+// would break a rule.
+pub inline fn Schedule.gain_on_last_day(edit self, gives: Lot, takes: Lot) -> Gain? {
+  // This is the search's inner loop, so it takes a short cut where no trade can be later.
+  if @eves[gives.tenant].is_empty() {
     return @histories[gives.tenant].gain_at_end(@land, @terms, gives, takes)
   }
 
-  @best_gain_by_day(gives, takes, soonest)
+  @gain_on(@last_day, gives, takes)
 }
 
-fn Schedule.best_gain_by_day(edit self, gives: Lot, takes: Lot, soonest: time.Date) -> Gain? {
-  var day = @last_day, best: Gain? = none
-  loop {
-    slot = @end_of(day)
-    edit history = @histories[gives.tenant]
-    if history.gain(@land, @terms, slot, gives, takes) is some(gain)
-        and not (best is some(other) and other.blocks >= gain.blocks) {
-      // A later trade that it spoils from here, it would spoil from any earlier day too.
-      if history.losses(@land, @terms, slot, gives, takes) is none { return best }
-      best = gain
-    }
+fn Schedule.gain_on(edit self, day: time.Date, gives: Lot, takes: Lot) -> Gain? {
+  slot = @end_of(day)
+  edit history = @histories[gives.tenant]
+  gain = try history.gain(@land, @terms, slot, gives, takes)
+  _ = try history.losses(@land, @terms, slot, gives, takes)
+  gain
+}
 
-    // Only a day that's ahead of one more of the tenant's trades can make a difference.
-    if day == soonest { return best }
-    passed = @last_trade_by(gives.tenant, day) else return best
-    day = @eves[..@eves.partition_point(eve => eve < passed)].last() else return best
-    if day < soonest { return best }
-  }
+pub fn Schedule.outlook(edit self, tenant: TenantId, lots: [Lot], ids: [Size]) -> Outlook {
+  Outlook(@land, @terms, edit @histories[tenant], lots, ids)
 }
 
 // The latest day from `soonest` on when the circle could be added, among the last day and the eves
-// of its own tenants' agreed exchanges.
-pub fn Schedule.find_opening(edit self, circle: Circle, soonest: time.Date) -> Opening? {
-  var days = Set.of([@last_day])
-  for lot in circle.lots {
-    for trade in @histories[lot.tenant].trades {
-      if not @bookings[trade.circle].is_agreed { continue }
-      if eve_of(trade.slot.date) is some(eve) and soonest <= eve < @last_day { days.add(eve) }
+// of its own tenants' agreed exchanges. A day is tried only if it `might_work`.
+pub fn Schedule.find_opening(
+  edit self,
+  circle: Circle,
+  soonest: time.Date,
+  might_work: fn(time.Date) -> Bool,
+) -> Opening? {
+  var day = @last_day
+  while day >= soonest {
+    if might_work(day) and @total_gain(circle, day) is some(gain) {
+      // A later circle that it spoils from here, it would spoil from any earlier day too.
+      return if @spoils_another(circle, day) { none } else { Opening { day, gain } }
     }
-  }
 
-  for day in reverse days.keys().sorted() {
-    if @total_gain(circle, day) is some(gain) { return Opening { day, gain } }
+    day = try circle.lots.filter_map(lot => @eve_before(lot.tenant, day)).max()
   }
 
   none
+}
+
+fn Schedule.eve_before(self, tenant: TenantId, day: time.Date) -> time.Date? {
+  eves = @eves[tenant]
+  eves[..eves.partition_point(eve => eve < day)].last()
 }
 
 // The first day that the terms and these parcels' leases allow.
@@ -113,25 +113,30 @@ pub fn Schedule.soonest(self, parcels: [ParcelId]) -> time.Date {
   max(@terms.first_day, exchange.leases_allow(@land, parcels))
 }
 
-// What a circle would gain at the end of this day, or none if it or a later one would break a rule.
-// That includes the rule that each saves somebody a block.
+// What a circle would gain at the end of this day, or none if it would itself break a rule.
 fn Schedule.total_gain(edit self, circle: Circle, day: time.Date) -> Gain? {
   slot = @end_of(day)
-  var total = Gain {}, lost = Map<Size, Int>()
+  var total = Gain {}
   for at, gives in circle.lots {
-    takes = circle.taken_for(at)
     edit history = @histories[gives.tenant]
-    total = total.plus(try history.gain(@land, @terms, slot, gives, takes))
-    for loss in try history.losses(@land, @terms, slot, gives, takes) {
-      lost.get_or_insert(loss.circle, 0) += loss.blocks
-    }
+    total = total.plus(try history.gain(@land, @terms, slot, gives, circle.taken_for(at)))
   }
 
-  if total.blocks == 0 or lost.any((id, blocks) => blocks >= @blocks_saved(@bookings[id])) {
-    return none
+  if total.blocks == 0 { none } else { total }
+}
+
+// Whether a circle at the end of this day would make a later one break a rule. That includes the
+// rule that each saves somebody a block.
+fn Schedule.spoils_another(edit self, circle: Circle, day: time.Date) -> Bool {
+  slot = @end_of(day)
+  var lost = Map<Size, Int>()
+  for at, gives in circle.lots {
+    edit history = @histories[gives.tenant]
+    losses = history.losses(@land, @terms, slot, gives, circle.taken_for(at)) else return true
+    for loss in losses { lost.get_or_insert(loss.circle, 0) += loss.blocks }
   }
 
-  total
+  lost.any((id, blocks) => blocks >= @blocks_saved(@bookings[id]))
 }
 
 fn Schedule.blocks_saved(self, booking: Booking) -> Int {

@@ -8,6 +8,7 @@ import ./exchange { Exchange, Terms }
 import ./farm { Gain, Lot }
 import ./land { Land, ParcelId, TenantId }
 import ./lots
+import ./outlook { Outlook, Prospect }
 import ./schedule { Circle, Opening, Schedule }
 
 // The most tenants that one exchange may have.
@@ -18,6 +19,7 @@ const beam_width = 4
 
 // How many lots a tenant weighs up in return for one lot, among those of about the right value.
 const usual_choices = 64
+const choices_on_eves = 16
 
 // A circle, finished or not, as positions in `Round.lots`.
 data Chain { lots: List<Size>, gain: Gain, soonest: time.Date }
@@ -40,7 +42,14 @@ data Scope { kinds: lots.Kinds, max_size: CircleSize, max_choices: Int?, days: D
 
 // What's on offer at the start of a round. `wanted` has, for each tenant, the lots that border the
 // farm, with the most promising first. `soonest` has the first day on which each lot is tried.
-data Round { scope: Scope, lots: List<Lot>, wanted: List<List<Size>>, soonest: List<time.Date> }
+// Only a round that tries the eves has `outlooks`, which are by tenant.
+data Round {
+  scope: Scope,
+  lots: List<Lot>,
+  wanted: List<List<Size>>,
+  soonest: List<time.Date>,
+  outlooks: List<Outlook>,
+}
 
 fn Round.circle(self, chain: Chain) -> Circle { Circle { lots: chain.lots.map(id => @lots[id]) } }
 
@@ -65,18 +74,26 @@ pub fn find_exchanges(
   // left untried. One may let in a tenant who lacked access, and open the way for more circles.
   every_swap = Scope { kinds: :plain, max_size: 2, max_choices: none }
 
+  // What's left may work only ahead of an agreed exchange. These rounds are slower, so they come
+  // last, when few lots are on offer, and circles and bundles get just one brief round.
+  swaps_on_eves = Scope { ..every_swap, days: :last_and_eves }
+  circles_on_eves = Scope {
+    ..with_bundles,
+    max_choices: min(max_choices, choices_on_eves),
+    days: :last_and_eves,
+  }
+
   // A round that finds a circle moves some parcels, and none moves twice, so these loops end.
   while search.run_round(plain) {}
+  var has_tried_eves = false
   loop {
     while search.run_round(with_bundles) or search.run_round(every_swap) {}
     search.schedule.settle()
-
-    // What's left may work only ahead of an agreed exchange. These rounds are slower, so they come
-    // last, when few lots are on offer.
     if agreed.all(each => each.date <= terms.first_day) { break }
-    has_found = search.run_round(Scope { ..with_bundles, days: :last_and_eves })
-      or search.run_round(Scope { ..every_swap, days: :last_and_eves })
+    has_found =
+      (not has_tried_eves and search.run_round(circles_on_eves)) or search.run_round(swaps_on_eves)
     if not has_found { break }
+    has_tried_eves = true
   }
 
   search.schedule.new_exchanges()
@@ -103,7 +120,7 @@ fn Search.run_round(edit self, scope: Scope) -> Bool {
   has_found
 }
 
-fn Search.new_round(self, scope: Scope) -> Round {
+fn Search.new_round(edit self, scope: Scope) -> Round {
   looks_back = scope.days is :last_and_eves
   offers =
     lots.find(@land, @terms, if looks_back { @steady_holders() } else { @holders }, scope.kinds)
@@ -138,7 +155,13 @@ fn Search.new_round(self, scope: Scope) -> Round {
   wanted = ranked.map(own => own.sorted().map(entry => entry.1))
   soonest =
     offers.map(lot => if looks_back { @schedule.soonest(lot.parcels) } else { @schedule.last_day })
-  Round { scope, lots: offers, wanted, soonest }
+  outlooks = if looks_back { @outlooks(offers, wanted) } else { [] }
+  Round { scope, lots: offers, wanted, soonest, outlooks }
+}
+
+fn Search.outlooks(edit self, offers: [Lot], take wanted: List<List<Size>>) -> List<Outlook> {
+  for id, lot in offers { wanted[lot.tenant].push(id) }
+  List.filled_by(wanted.size, tenant => @schedule.outlook(tenant, offers, wanted[tenant]))
 }
 
 // The holders, with each parcel that moves given to nobody. If the rest of a tenant's parcels have
@@ -160,7 +183,36 @@ fn Search.distance(self, tenant: TenantId, lot: Lot) -> Int {
 
 fn Search.opening_now(edit self, round: Round, chain: Chain) -> Opening? {
   if not chain.lots.all(id => @is_on_offer(round.lots[id])) { return none }
-  @schedule.find_opening(round.circle(chain), chain.soonest)
+  circle = round.circle(chain)
+  if round.scope.days is :last {
+    return @schedule.find_opening(circle, chain.soonest, _ => true)
+  }
+
+  ids = chain.lots
+  prospects = List.filled_by(ids.size, at => @prospect(round, ids[at], ids[(at + 1) % ids.size]))
+  @schedule.find_opening(circle, chain.soonest, day => outlook.might_work(prospects, day))
+}
+
+// The most that a tenant might gain by a trade on one of the round's days, from `soonest` on.
+inline fn Search.best_gain(
+  edit self,
+  round: Round,
+  gives: Size,
+  takes: Size,
+  soonest: time.Date,
+) -> Gain? {
+  match round.scope.days {
+    :last => @schedule.gain_on_last_day(round.lots[gives], round.lots[takes])
+    :last_and_eves => @prospect(round, gives, takes).best_gain(@terms, soonest)
+  }
+}
+
+fn Search.prospect(self, round: Round, gives: Size, takes: Size) -> Prospect {
+  from round
+
+  tenant = round.lots[gives].tenant
+  change = @schedule.histories[tenant].farm.change(@land, round.lots[gives], round.lots[takes])
+  round.outlooks[tenant].prospect(gives, takes, change)
 }
 
 // Only a circle that saves a block is worth its paperwork.
@@ -172,8 +224,8 @@ fn Search.best_circle(edit self, round: Round, first: Size) -> Chain? {
     var longer = List<Chain>()
     for chain in beam { @extend(round, chain, edit longer) }
     for chain in longer {
-      last = round.lots[chain.lots[chain.lots.size - 1]]
-      last_gain = @schedule.best_gain(last, round.lots[first], chain.soonest) else continue
+      last = chain.lots[chain.lots.size - 1]
+      last_gain = @best_gain(round, last, first, chain.soonest) else continue
       var closed = Chain { ..chain, gain: chain.gain.plus(last_gain) }
       if closed.gain.blocks == 0 or not closed.beats(best) { continue }
 
@@ -194,7 +246,8 @@ fn Search.best_circle(edit self, round: Round, first: Size) -> Chain? {
 
 // Adds a chain to `longer` for each lot that the last tenant would take.
 fn Search.extend(edit self, round: Round, chain: Chain, edit longer: List<Chain>) {
-  gives = round.lots[chain.lots[chain.lots.size - 1]]
+  last = chain.lots[chain.lots.size - 1]
+  gives = round.lots[last]
   var choices = 0
   for id in round.wanted[gives.tenant] {
     takes = round.lots[id]
@@ -205,7 +258,7 @@ fn Search.extend(edit self, round: Round, chain: Chain, edit longer: List<Chain>
 
     if chain.lots.any(other => round.lots[other].tenant == takes.tenant) { continue }
     soonest = max(chain.soonest, round.soonest[id])
-    if @schedule.best_gain(gives, takes, soonest) is some(gain) {
+    if @best_gain(round, last, id, soonest) is some(gain) {
       longer.push(Chain { lots: chain.lots + [id], gain: chain.gain.plus(gain), soonest })
     }
 
