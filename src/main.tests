@@ -286,6 +286,16 @@ test "a mistake in the answers exits with 1, and answers that can't be read with
   })
 }
 
+test "a refusal that's the wrong way round gets no plan" with scenarios {
+  rows = ",,b3,Albers,Conrad,refused\n,,c2,Conrad,ALBERS,refused\n"
+  stderr =
+    "lease-swaps: answers line 3: parcel c2 can't be refused for Albers, who already farms it\n"
+  with_tool(() => {
+    result = run_with_answers(village.utf8_lossy(), rows, "{agreed} {each("", "--sheet")}")
+    expect result == CommandResult { exit_code: 1, stderr }
+  })
+}
+
 fn run_answered_case(name: Str, options: Str) -> CommandResult {
   rows = case_file("{name}.answers.csv").trim_prefix(sheet_headings)
   run_with_answers(case_file("{name}.csv"), rows, options)
