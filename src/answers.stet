@@ -35,6 +35,11 @@ fn Names.tenant(self, row: CsvFile, column: Str) -> TenantId {
 }
 
 pub fn parse(bytes: [u8], land: Land) -> Answers {
+  // No refusal is lost by being for the tenant who has the parcel already.
+  claim if succeeds {
+    every refusal in result.refusals { land.parcels.get(refusal.parcel)?.tenant != refusal.to }
+  }
+
   text = bytes.utf8() else fail not_utf8(bytes)
   names = Names(land)
   var file = CsvFile(text, sheet.columns), groups = Map<Text, Group>(), refusals = Set<Refusal>()

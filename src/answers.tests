@@ -38,6 +38,15 @@ test "a refusal has to name a known parcel and tenant" {
     == "2: to must be a tenant in the file of parcels, but is \"{tenant}\""
 }
 
+test "a parcel can be refused for anyone but its own tenant, whatever is in from" {
+  (parcel, own, other) = each(("a", "Müller", "Weiß"), ("d", "Weiß", "Müller"))
+  start = "{each(",", "1,2028-01-01")},{parcel},{each("", "Müller", "Weiß", "nobody")}"
+  expect read("{start},{other},refused").refusals.size == 1
+  expect problem("{start},{own},refused")
+    == "2: parcel {parcel} can't be refused for {own}, who already farms it"
+  expect read("{start},{own},") == Answers {}
+}
+
 test "bad CSV, a missing heading and any other answer are mistakes" {
   expect problem(each(",,a,,Weiß", ",,a,,Weiß,,", ",,a,,\"Weiß,")).starts_with("2: ")
   expect problem(",,a,,Weiß,{each("no", "refuse")}").starts_with("2: answer must be")
