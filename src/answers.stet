@@ -45,10 +45,7 @@ pub fn parse(bytes: [u8], land: Land) -> Answers {
   var file = CsvFile(text, sheet.columns), groups = Map<Text, Group>(), refusals = Set<Refusal>()
   while file.next() {
     answer = read_answer(file)
-    if answer is :refused {
-      refusals.add(Refusal { parcel: names.parcel(file), to: names.tenant(file, "to") })
-    }
-
+    if answer is :refused { refusals.add(read_refusal(file, names, land)) }
     edit group = groups.get_or_insert(file.cell("exchange"), Group { first_line: file.line() })
     if answer is :agreed { group.add_agreed(file, names) } else { group.check_not_agreed(file) }
   }
@@ -63,6 +60,17 @@ fn read_answer(row: CsvFile) -> Answer {
     "" => :unanswered
     else => fail row.bad_cell("answer", "agreed, refused or empty")
   }
+}
+
+fn read_refusal(row: CsvFile, names: Names, land: Land) -> Refusal {
+  refusal = Refusal { parcel: names.parcel(row), to: names.tenant(row, "to") }
+  (parcel, tenant) = (land.parcels[refusal.parcel], land.tenants[refusal.to])
+  if refusal.to == parcel.tenant {
+    message = "parcel {parcel.name} can't be refused for {tenant}, who already farms it"
+    fail BadFile { line: row.line(), message }
+  }
+
+  refusal
 }
 
 fn Group.add_agreed(edit self, row: CsvFile, names: Names) {

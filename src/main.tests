@@ -386,7 +386,9 @@ fn rows_of(land: Land, name_and_date: Str, moves: [Transfer], answer: Str) -> Te
 
 test "a random round's answers give its plan, and so does the sheet of that plan" (seed: u64)
     with scenarios {
-  job = job_with_refusals(seed)
+  var job = job_with_refusals(seed)
+  first_holders = job.land.first_holders()
+  job.terms.refusals.retain(each => each.to != first_holders[each.parcel])
   (land, options) = (job.land, options_of(job))
   (kept, _) = model.sort_out(land, job.terms, random_agreements(job, seed))
   plan = proposal.propose(land, job.terms, job.max_size, kept)
