@@ -296,6 +296,22 @@ test "a refusal that's the wrong way round gets no plan" with scenarios {
   })
 }
 
+fn expect_one_sheet_wanted(result: CommandResult) {
+  expect result is CommandResult { exit_code: 2, stdout: "", .. }
+  expect result.stderr.starts_with(
+    "lease-swaps: --answers can be given only once, so put the answers in one sheet\n"
+  )
+}
+
+test "a second sheet of answers gets no plan" with scenarios {
+  with_tool(() => {
+    scenarios.write_file("conrad.csv", sheet_headings + ",,c2,Albers,Conrad,refused\n")
+    scenarios.write_file("brandt.csv", sheet_headings + ",,c1,Albers,Brandt,refused\n")
+    result = run_command("village.csv {agreed} --answers conrad.csv --answers brandt.csv")
+    expect_one_sheet_wanted(result)
+  })
+}
+
 fn run_answered_case(name: Str, options: Str) -> CommandResult {
   rows = case_file("{name}.answers.csv").trim_prefix(sheet_headings)
   run_with_answers(case_file("{name}.csv"), rows, options)
