@@ -26,7 +26,8 @@ None.
 17. Rounding never changes who gets which parcel, or when.
 18. After an exchange that I agreed to, I have no more blocks than the agreed exchanges alone would
     have left me.
-19. A refusal is never silently lost because its parcel is already that tenant's.
+19. A refusal is never silently lost because its parcel is already that tenant's, or because another
+    sheet was given.
 
 ## Other rules
 - A tenant who has a field without access joins only an exchange that leaves them none, by giving away

@@ -312,6 +312,21 @@ test "a second sheet of answers gets no plan" with scenarios {
   })
 }
 
+test "--answers can't be repeated in any form, even before a file is read" with scenarios {
+  forms = ["--answers a.csv", "--answers=b.csv", "--answers -"]
+  (first, second, third) = (each(forms), each(forms), each("", "--answers a.csv"))
+  with_tool(() => expect_one_sheet_wanted(run_command("{first} x.csv {second} {agreed} {third}")))
+}
+
+test "any other option may be repeated, and its last value counts" with scenarios {
+  first = "--tolerance 0 --rate 1 --from 2040-01-01 --until 2020-01-01 --circle 2 --round 1"
+  last = "{agreed} --until 2028-12-31 --circle 3 --round 5 {each("", "--sheet --sheet")}"
+  with_tool(
+    () => expect run_command("village.csv {first} {last}")
+      == CommandResult { stdout: village_with(last) }
+  )
+}
+
 fn run_answered_case(name: Str, options: Str) -> CommandResult {
   rows = case_file("{name}.answers.csv").trim_prefix(sheet_headings)
   run_with_answers(case_file("{name}.csv"), rows, options)
