@@ -44,6 +44,12 @@ const program = "lease-swaps"
 
 fn main() -> u8 {
   options = cli.read<Options>(program) catch e { return cli.report(e) }
+  if times_given("--answers") > 1 {
+    return cli.report(
+      cli.invalid(program, "--answers can be given only once, so put the answers in one sheet")
+    )
+  }
+
   first_day = options.from else time.date(Clock.now())
   var terms = Terms {
     tolerance: options.tolerance,
@@ -85,6 +91,15 @@ fn main() -> u8 {
   }
 
   0
+}
+
+// cli keeps just the last value of a repeated option. A List would have them all, but the help
+// would then say that it can be repeated. cli never takes an argument that looks like an option as
+// a value.
+fn times_given(option: Str) -> Int {
+  args = Env.args()
+  end = args.find_where(arg => arg == "--") else args.size
+  args[..end].count(arg => arg.cut('=').0 == option)
 }
 
 fn read_input(file: cli.FileOrDash) -> List<u8> { io.reader_or_stdin(file.path()).read_all() }

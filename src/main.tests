@@ -299,7 +299,7 @@ test "a refusal that's the wrong way round gets no plan" with scenarios {
 fn expect_one_sheet_wanted(result: CommandResult) {
   expect result is CommandResult { exit_code: 2, stdout: "", .. }
   expect result.stderr.starts_with(
-    "lease-swaps: --answers can be given only once, so put the answers in one sheet\n"
+    "lease-swaps: --answers can be given only once, so put the answers in one sheet"
   )
 }
 
@@ -316,6 +316,14 @@ test "--answers can't be repeated in any form, even before a file is read" with 
   forms = ["--answers a.csv", "--answers=b.csv", "--answers -"]
   (first, second, third) = (each(forms), each(forms), each("", "--answers a.csv"))
   with_tool(() => expect_one_sheet_wanted(run_command("{first} x.csv {second} {agreed} {third}")))
+}
+
+test "a file's name isn't taken for a second --answers" with scenarios {
+  with_tool(() => {
+    scenarios.write_file("--answers", village)
+    result = run_command("{agreed} --answers - -- --answers", input: sheet_headings)
+    expect result == CommandResult { stdout: village_plan.utf8_lossy() }
+  })
 }
 
 test "any other option may be repeated, and its last value counts" with scenarios {
