@@ -398,6 +398,47 @@ test "each agreed exchange that can't be kept has one line, in date order" with 
   })
 }
 
+test "a day's agreed exchanges go by their numbers, and then come other names" with scenarios {
+  mixed = """
+    10,2035-10-01,b2,Brandt,Conrad,agreed
+    9,2035-10-01,a3,Brandt,Conrad,agreed
+    10,2035-10-01,c1,Conrad,Brandt,agreed
+    9,2035-10-01,c2,Conrad,Brandt,agreed
+    """
+  named = """
+    1b,2035-10-01,b2,Brandt,Conrad,agreed
+    1b,2035-10-01,c1,Conrad,Brandt,agreed
+    7,2035-10-01,a3,Brandt,Conrad,agreed
+    7,2035-10-01,c2,Conrad,Brandt,agreed
+    """
+  in_order = """
+    1,2035-10-01,a3,Brandt,Conrad,agreed
+    1,2035-10-01,c2,Conrad,Brandt,agreed
+    2,2035-10-01,b2,Brandt,Conrad,agreed
+    2,2035-10-01,c1,Conrad,Brandt,agreed
+
+    """
+  with_tool(() => {
+    result =
+      run_with_answers(case_file("two-on-one-day.csv"), each(mixed, named), "{agreed} --sheet")
+    expect result == CommandResult { stdout: sheet_headings + in_order }
+  })
+}
+
+test "no order is tried but that of the numbers" with scenarios {
+  rows = """
+    2,2035-10-01,a3,Brandt,Conrad,agreed
+    2,2035-10-01,c2,Conrad,Brandt,agreed
+    1,2035-10-01,b2,Brandt,Conrad,agreed
+    1,2035-10-01,c1,Conrad,Brandt,agreed
+    """
+  with_tool(() => {
+    result = run_with_answers(case_file("two-on-one-day.csv"), rows, agreed)
+    expect result is CommandResult { exit_code: 1, stdout: "", .. }
+    expect result.stderr.starts_with("lease-swaps: agreed exchange 1 can't be kept: ")
+  })
+}
+
 test "an exchange that's only partly agreed gets no plan" with scenarios {
   rows = """
     1,2028-10-01,c2,Albers,Conrad,
