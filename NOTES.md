@@ -28,6 +28,8 @@ None.
     have left me.
 19. A refusal is never silently lost because its parcel is already that tenant's, or because another
     sheet was given.
+20. If the agreed exchanges have different numbers, sorting the sheet's rows never changes their
+    order, or whether they can be kept.
 
 ## Other rules
 - A tenant who has a field without access joins only an exchange that leaves them none, by giving away

@@ -1,8 +1,9 @@
 // These tests run the real main on a simulated machine.
+import random
 import server/scenarios { CommandResult, run_command }
 import ./exchange { Transfer }
 import ./helpers {
-  Job, file_of, headings, job_with_refusals, random_agreements, random_job, sheet_headings,
+  Job, day, file_of, headings, job_with_refusals, random_agreements, random_job, sheet_headings,
 }
 import ./model
 
@@ -492,6 +493,25 @@ test "a random round's answers give its plan, and so does the sheet of that plan
       == CommandResult { stdout: sheet_headings + rows + refused_rows }
     expect run_with_answers(file_of(land), rows + refused_rows, options)
       == CommandResult { stdout: report.write(plan) }
+  })
+}
+
+test "an agreed sheet is kept in its order, however its rows are shuffled" (seed: u64)
+    with scenarios {
+  // All the leases have ended by then, so the exchanges share a day.
+  job = Job {
+    land: random_job(seed).land,
+    terms: Terms { ..helpers.terms(30), first_day: day("2040-01-01") },
+  }
+
+  (parcels, options) = (file_of(job.land), "{options_of(job)} --sheet")
+  with_tool(() => {
+    first = run_command("- {options}", input: parcels).stdout
+    var rng = random.new(seed), rows = first.lines()[1..].map(row => "{row}agreed\n")
+    rng.shuffle(edit rows)
+    by_number = rows.sorted_by(row => row.cut(',').0.to_int() else panic("exchanges are numbered"))
+    second = run_with_answers(parcels, rows.join(""), options).stdout
+    expect second.starts_with(sheet_headings + by_number.join(""))
   })
 }
 

@@ -153,6 +153,15 @@ fn is_two_sided(exchange: Exchange) -> Bool {
     == Set.of(exchange.transfers.map(move => move.to))
 }
 
+fn is_number(name: Str) -> Bool { name.bytes.all(byte => "0123456789".has(byte)) }
+
+fn numbers_first(agreements: [Agreement]) -> List<Agreement> {
+  width = agreements.map(each => each.name.size).max() else 0
+  numbered = agreements.filter(each => is_number(each.name))
+  numbered.sorted_by(each => each.name.pad_start(width, '0'))
+    + agreements.filter(each => not is_number(each.name))
+}
+
 // The agreements that can be kept and those that can't, each in the order in which they're checked.
 pub fn sort_out(
   land: Land,
@@ -161,7 +170,7 @@ pub fn sort_out(
 ) -> (List<Agreement>, List<Agreement>) {
   var kept = List<Agreement>(), failed = List<Agreement>()
   for date in Set.of(agreements.map(each => each.date)).keys().sorted() {
-    for next in agreements.filter(each => each.date == date) {
+    for next in numbers_first(agreements.filter(each => each.date == date)) {
       plan = (kept + [next]).map(each => Exchange {
         date: each.date,
         transfers: each.transfers,

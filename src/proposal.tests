@@ -1,3 +1,4 @@
+import random
 import ./helpers {
   Job, day, job_with_refusals, random_agreements, random_job, random_land, sketch, sketch_with,
   swap_of, terms,
@@ -80,16 +81,40 @@ fn any_job(seed: u64) -> Job {
   if seed % 3 == 0 { job_with_refusals(seed) } else { random_job(seed) }
 }
 
+fn names_unkept(job: Job, agreements: [Agreement]) -> List<Text> {
+  _ = propose(job.land, job.terms, job.max_size, agreements) catch unkept {
+    return unkept.reasons.map(reason => reason.0)
+  }
+
+  []
+}
+
 test "just the agreements that the model can't keep are named, in its order" (seed: u64) {
   job = any_job(seed)
   agreements = random_agreements(job, seed)
   (_, failed) = model.sort_out(job.land, job.terms, agreements)
-  var named = List<Text>()
-  _ = propose(job.land, job.terms, job.max_size, agreements) catch unkept {
-    named = unkept.reasons.map(reason => reason.0)
+  expect names_unkept(job, agreements) == failed.map(agreement => agreement.name)
+}
+
+// Mostly a number, which may have zeros in front or be too long for any integer type.
+fn random_name(edit rng: random.Rng) -> Text {
+  starts: List<Text> = ["", "", "", "", "0", "000", "9".repeat(40), "+", "-", "1.", "1 ", "b", "٣"]
+  "{starts[rng.below(starts.size)]}{rng.below(12)}{if rng.chance(0.1) { "b" } else { "" }}"
+}
+
+test "whatever their names, agreements are checked and planned in the model's order" (seed: u64) {
+  job = any_job(seed)
+  var rng = random.new(seed), agreements = random_agreements(job, seed)
+  for edit agreement in agreements {
+    agreement.name = random_name(edit rng)
+    agreement.date = day(if rng.chance(0.8) { "2035-01-02" } else { "2035-01-01" })
   }
 
-  expect named == failed.map(agreement => agreement.name)
+  (kept, failed) = model.sort_out(job.land, job.terms, agreements)
+  expect names_unkept(job, agreements) == failed.map(agreement => agreement.name)
+  plan =
+    propose(job.land, job.terms, job.max_size, kept.sorted_by(each => agreements.find(each) else 0))
+  expect exchanges_of(plan).filter(each => each.is_agreed) == kept.map(each => each.exchange())
 }
 
 // A random job, the agreements that can be kept in it, and the plan around them.

@@ -236,7 +236,8 @@ def audit(result, agreed, refused, unit=1):
 
 
 def sheet(numbers, refused):
-    """Agrees to these exchanges of the first round."""
+    """Agrees to these exchanges of the first round, in no order."""
+    numbers = rng.sample(numbers, len(numbers))
     lines = ["exchange,date,parcel,from,to,answer"]
     lines += [f"{n},{plan[n][0]},{','.join(move)},agreed" for n in numbers for move in plan[n][1]]
     lines += [f",,{name},,{taker},refused" for name, taker in sorted(refused)]
