@@ -12,6 +12,14 @@ pub fn Agreement.exchange(self) -> Exchange {
   Exchange { date: @date, transfers: @transfers, is_agreed: true }
 }
 
+// Numbers come first, in order of value, and all other names tie. A number may be of any length,
+// so it's compared by its digits.
+fn Agreement.place_in_day(self) -> (Bool, Int, Text) {
+  if not @name.bytes.all(byte => byte.is_digit()) { return (true, 0, "") }
+  digits = @name[@name.skip(0, "0")..]
+  (false, digits.size, digits)
+}
+
 spec fn is_as_agreed(exchange: Exchange, agreement: Agreement) -> Bool {
   exchange.is_agreed
     and exchange.date == agreement.date
@@ -21,7 +29,7 @@ spec fn is_as_agreed(exchange: Exchange, agreement: Agreement) -> Bool {
 // The name of each agreement that can't be kept, and the reason.
 pub data Unkept { reasons: List<(Text, Text)> }
 
-// Agreements of the same day are carried out in the order given.
+// Agreements that have the same date and the same place in it are carried out in the order given.
 pub fn propose(
   land: Land,
   terms: Terms,
@@ -46,7 +54,7 @@ pub fn propose(
     }
   }
 
-  in_order = agreements.sorted_by(agreement => agreement.date)
+  in_order = agreements.sorted_by(agreement => (agreement.date, agreement.place_in_day()))
   check_by_themselves(land, terms, in_order)
   agreed = in_order.map(agreement => agreement.exchange())
   found = search.find_exchanges(land, terms, max_size, agreed)
