@@ -59,23 +59,16 @@ pub fn Schedule.new(land: Land, terms: Terms, agreed: [Exchange]) -> Schedule {
   schedule
 }
 
-// What the tenant of `gives` would gain by a trade on the last day, or none if it or a later one
-// would break a rule.
+// What the tenant of `gives` would gain by a trade on the last day, or none if it would itself
+// break a rule.
 pub inline fn Schedule.gain_on_last_day(edit self, gives: Lot, takes: Lot) -> Gain? {
   // This is the search's inner loop, so it takes a short cut where no trade can be later.
   if @eves[gives.tenant].is_empty() {
     return @histories[gives.tenant].gain_at_end(@land, @terms, gives, takes)
   }
 
-  @gain_on(@last_day, gives, takes)
-}
-
-fn Schedule.gain_on(edit self, day: time.Date, gives: Lot, takes: Lot) -> Gain? {
-  slot = @end_of(day)
-  edit history = @histories[gives.tenant]
-  gain = try history.gain(@land, @terms, slot, gives, takes)
-  _ = try history.losses(@land, @terms, slot, gives, takes)
-  gain
+  slot = @end_of(@last_day)
+  @histories[gives.tenant].gain(@land, @terms, slot, gives, takes)
 }
 
 pub fn Schedule.outlook(edit self, tenant: TenantId, lots: [Lot], ids: [Size]) -> Outlook {
