@@ -80,10 +80,12 @@ None.
   the file of parcels is moved, so an agreed exchange has the same rents in every round.
 - Input with too many decimals is refused, and never rounded. The rate is at most 100,000. In an
   option, zeros at the end don't count, so `--round 5.000` is 5.00.
+- If an option other than `--answers` is repeated, its last value counts.
 - In the answers, `agreed` and `refused` may be in capitals. Exchanges' names match exactly, and may
   hold any character. A tenant's name that's only too like one in the file of parcels is unknown.
 - A refused row counts as not agreed, so it's a mistake for it to have an agreed exchange's name.
 - Only the first mistake that's met in the answers is reported. For an exchange that's only partly
   agreed, it names the first row that isn't. Bytes that aren't UTF-8 are bad CSV, on their own line.
 - An agreed exchange needn't be a single circle, so long as each participant both gives and takes.
+- The message for a parcel that's refused for its own tenant spells the name as the report does.
 - A refusal is printed with the parcel's tenant in `from`, whatever that cell held.

@@ -36,7 +36,7 @@ by itself without breaking a rule for someone, and the report then says that it 
 | `--circle N` | The most tenants in one new exchange. It's otherwise 4, and 2 allows only swaps. |
 | `--round AMOUNT` | [Rounds the rent adjustments](#round-sums) to multiples of AMOUNT, which is from 0.01 to 1000, with up to 2 decimals. |
 | `--sheet` | Prints the plan as CSV in place of the report. |
-| `--answers FILE` | Plans again around the answers in such a sheet. |
+| `--answers FILE` | Plans again around the answers in such a sheet. It can be given only once, so put all the answers in one sheet. |
 
 It exits with 0 for a plan, even an empty one, 1 for a mistake in a file or an agreed exchange that
 can't be kept, 2 for a wrong option or a file that can't be read, and 3 if output was lost. If a
@@ -84,21 +84,26 @@ you get the report, in which the circle is marked `(agreed)`.
 | `answer` | Meaning |
 |-|-|
 | `agreed` | Rows with the same `exchange`, which may be any name, are one exchange. All of them have to be agreed, with one date. It's in the plan with just those moves, on that date. |
-| `refused` | The row's parcel never goes to the tenant in `to`, but may go to anyone else. |
+| `refused` | The row's parcel never goes to the tenant in `to`, but may go to anyone else. It's a mistake if `to` is the parcel's tenant in the file of parcels. `from` is ignored. |
 | empty | The row is ignored, and its parcel is planned afresh. |
 
 Headings, cells and names are read as in the file of parcels. Either file may be `-`, but not both.
 
-Agreed exchanges have to keep the rules and the refusals by themselves, in date order, and within a
-day in the order of their first rows. `--from`, `--until` and `--circle` don't bind them. So if one
-relies on an earlier exchange, agree to that too. Otherwise no plan is printed, and each that fails
-gets a line such as:
+Agreed exchanges go in date order. Within a day, those whose names are only the digits 0 to 9 come
+first, in order of value, so you can sort the rows of a printed sheet as you like. Those with other
+names follow. Among those, and between equal values such as 1 and 01, their first rows decide.
+
+They have to keep the rules and the refusals by themselves in that order, and no other is tried. So if
+one relies on an earlier exchange, agree to that too. `--from`, `--until` and `--circle` don't bind
+them. If any fails, no plan is printed, and each that does gets a line such as:
 
     lease-swaps: agreed exchange 2 can't be kept: Brandt would have more blocks
 
 A new exchange may come before or after an agreed one, but follows those of its own day. It waits, or
-is left out, if it would spoil one. Some work only ahead of an agreed exchange, so even a plan that's
-agreed in full may gain new ones. The tolerance always counts from the file of parcels.
+is left out, if it would spoil one. An agreed exchange is spoiled if it would break a rule, or leave
+any of its participants more blocks than they would have at that point with the agreed exchanges
+alone. Some new exchanges work only ahead of an agreed one, so even a plan that's agreed in full may
+gain some. The tolerance always counts from the file of parcels.
 
 ## The file of parcels
 It's CSV in UTF-8, with commas, and `-` reads it from standard input. All these headings are
@@ -141,6 +146,8 @@ sheet, are only tested, except where this says otherwise.
 - Each exchange lists just the tenants who take part, with their block counts before and after it.
 - If a plan is made, each agreed exchange is in it with the same moves and date, and no other is
   marked as agreed.
+- Answers that are accepted have no refusal of a parcel for its own tenant. That such a row is
+  reported, and not skipped, is only tested.
 - Points and changes in value are rounded to the nearest hundredth. Average distances are rounded to
   the nearest tenth, with a half going up.
 - A tenant's name is refused if it's too like an earlier tenant's, and never mistaken for one that
@@ -153,6 +160,8 @@ memory runs out. [src/rules.stet](src/rules.stet) has their exact terms.
   does so twice.
 - Each participant both gives and takes, so nobody is left without land.
 - Somebody saves a block, nobody gets more, and no participant is left with a field without access.
+- Just after an agreed exchange, none of its participants has more blocks than they would have at that
+  point with the agreed exchanges alone.
 - A participant who saves no block isn't moved further from the farmyard, counting the borders to
   their average hectare. This doesn't protect a tenant with no farmyard. A field that no chain of
   borders links to the farmyard counts as the furthest, even if it's just across the road.
@@ -170,6 +179,8 @@ memory runs out. [src/rules.stet](src/rules.stet) has their exact terms.
   day, and on the day before each agreed exchange of either tenant.
 - That a plan is made whenever the agreed exchanges can be kept, and otherwise which are named, in
   what order and for what reason.
+- The order of a day's agreed exchanges, and that sorting a numbered sheet doesn't change it.
+- That a second `--answers` is refused.
 - Who gets the other multiple when the nearest ones don't sum to zero, and that they're as few as
   possible.
 - That `--round` changes no exchange or date.
@@ -185,7 +196,9 @@ The search is greedy, so a better plan may exist, and so may earlier dates if se
 together. It takes a second or two for 2,000 parcels among 50 tenants, and a minute or two for 40,000
 among 1,000. Large blocks add little to that, which test/large_farms.py checks. But tenants who each
 have thousands of scattered parcels take minutes, and `--circle 50` takes some 20 times as long as 4.
-A round with agreed exchanges takes some two to five times as long as one without.
+A round with agreed exchanges takes at most five times as long as one without, which test/rounds.py
+and slow/rounds.sh check for farms of up to some 500 parcels. Where each tenant has 1,000 scattered
+parcels or more, some rounds have taken 6 to 23 times as long.
 Memory is about 5 bytes times the parcels times the tenants, so 200 MB for that larger district.
 
 [NOTES.md](NOTES.md) has the rules, including those on which the spec is silent.

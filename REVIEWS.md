@@ -1,4 +1,6 @@
 # Reviews
+Since these reviews, the slow round of answers and findings 2, 11 and 13 have been fixed, and the owner
+has let 4 stand.
 
 ## 2027-01-07, at 13dce0a
 One bug was found, and it's about speed. No plan broke a rule, and no figure was wrong.
