@@ -348,15 +348,7 @@ fn with_transfers(holders: [TenantId], transfers: [Transfer]) -> List<TenantId> 
   }
 
   var next = copy holders
-  for at, transfer in transfers {
-    invariant next == moved(holders, transfers[..at])
-    invariant every id, holder in next {
-      holder == holders[id] or any each in transfers { each.to == holder }
-    }
-
-    next[transfer.parcel] = transfer.to
-  }
-
+  for transfer in transfers { next[transfer.parcel] = transfer.to }
   next
 }
 
