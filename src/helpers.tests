@@ -150,19 +150,19 @@ pub data Job { land: Land, terms: Terms, max_size: Int = 4 }
 
 // A rough map or a ring, with a period that often starts or ends within a day of a lease.
 pub fn random_job(seed: u64) -> Job {
-  var rng = random.new(seed +% 1), agreed = terms(5)
+  var rng = random.new(seed +% 1), terms = terms(5)
   if rng.below(2) == 0 {
-    agreed.first_day = near(day("{2026 + rng.below(4)}-10-01"), edit rng)
+    terms.first_day = near(day("{2026 + rng.below(4)}-10-01"), edit rng)
   }
 
   if rng.below(2) == 0 {
-    agreed.last_day = max(agreed.first_day, near(day("{2027 + rng.below(4)}-10-01"), edit rng))
+    terms.last_day = max(terms.first_day, near(day("{2027 + rng.below(4)}-10-01"), edit rng))
   }
 
-  agreed.tolerance = Percent.units(if rng.below(10) == 0 { 10_000 } else { rng.below(3000) })
-  agreed.rate = Money.units(rng.below(2000))
+  terms.tolerance = Percent.units(if rng.below(10) == 0 { 10_000 } else { rng.below(3000) })
+  terms.rate = Money.units(rng.below(2000))
   land = if rng.chance(0.15) { ring_land(seed) } else { rough_land(seed) }
-  Job { land, terms: agreed, max_size: rng.between(2, 6) }
+  Job { land, terms, max_size: rng.between(2, 6) }
 }
 
 // The same, with up to a third of all the possible moves refused.

@@ -1,7 +1,7 @@
 import ./helpers { day, sketch, sketch_with, terms }
 
-fn groups_of(land: Land, kinds: Kinds, agreed: Terms = terms(5)) -> List<List<ParcelId>> {
-  find(land, agreed, land.first_holders(), kinds).map(lot => lot.parcels).sorted()
+fn groups_of(land: Land, kinds: Kinds, terms: Terms = terms(5)) -> List<List<ParcelId>> {
+  find(land, terms, land.first_holders(), kinds).map(lot => lot.parcels).sorted()
 }
 
 test "plain lots are parcels and whole blocks" {

@@ -10,7 +10,7 @@ import ./model
 const village: [u8] = embed "../examples/village.csv"
 const village_plan: [u8] = embed "../examples/village.txt"
 const cases = embed "../test/cases/"
-const agreed = "--tolerance 5 --rate 7.25 --from 2027-01-07"
+const usual_options = "--tolerance 5 --rate 7.25 --from 2027-01-07"
 
 fn with_tool(scene: fn()) {
   scenarios.run(main, autostart: false, files: [("village.csv", village.utf8_lossy())], scene)
@@ -19,8 +19,8 @@ fn with_tool(scene: fn()) {
 test "the example's whole report" with scenarios {
   with_tool(() => {
     expected = CommandResult { stdout: village_plan.utf8_lossy() }
-    expect run_command("village.csv {agreed}") == expected
-    expect run_command("- {agreed}", input: village.utf8_lossy()) == expected
+    expect run_command("village.csv {usual_options}") == expected
+    expect run_command("- {usual_options}", input: village.utf8_lossy()) == expected
   })
 }
 
@@ -49,7 +49,9 @@ test "an exchange is held back only when it must be" with scenarios {
   )
 
   expected = CommandResult { stdout: case_file("{name}.txt") }
-  with_tool(() => expect run_command("- {agreed}", input: case_file("{name}.csv")) == expected)
+  with_tool(
+    () => expect run_command("- {usual_options}", input: case_file("{name}.csv")) == expected
+  )
 }
 
 test "two families with names that are too alike get no plan" with scenarios {
@@ -60,7 +62,7 @@ test "two families with names that are too alike get no plan" with scenarios {
       + "spell them alike if they are one tenant, and otherwise tell them apart\n",
   }
 
-  with_tool(() => expect run_command("- {agreed}", input: input) == expected)
+  with_tool(() => expect run_command("- {usual_options}", input: input) == expected)
 }
 
 test "names that are too alike are shown as they're spelled" with scenarios {
@@ -75,7 +77,7 @@ test "names that are too alike are shown as they're spelled" with scenarios {
     p3,{third},4,50,,yes,2027-09-30,,
     """
   with_tool(() => {
-    result = run_command("- {agreed}", input: headings + rows)
+    result = run_command("- {usual_options}", input: headings + rows)
     expect result is CommandResult { exit_code: 1, stdout: "", .. }
     expect result.stderr.contains("line 4: tenant \"{third}\" is too like {earlier}:")
   })
@@ -84,20 +86,22 @@ test "names that are too alike are shown as they're spelled" with scenarios {
 test "names that are the same or far enough apart get their plan" with scenarios {
   name = each("two-families", "one-tenant-spelled-three-ways")
   expected = CommandResult { stdout: case_file("{name}.txt") }
-  with_tool(() => expect run_command("- {agreed}", input: case_file("{name}.csv")) == expected)
+  with_tool(
+    () => expect run_command("- {usual_options}", input: case_file("{name}.csv")) == expected
+  )
 }
 
 test "a distance that's halfway between two tenths is rounded up" with scenarios {
   input = case_file("halfway-distances.csv")
   expected = CommandResult { stdout: case_file("halfway-distances.txt") }
-  with_tool(() => expect run_command("- {agreed}", input: input) == expected)
+  with_tool(() => expect run_command("- {usual_options}", input: input) == expected)
 }
 
 test "each option narrows the plan" with scenarios {
   with_tool(() => {
-    expect village_with("{agreed} --circle 2").contains("a swap")
-    expect not village_with("{agreed} --circle 2").contains("a circle")
-    expect village_with("{agreed} --until 2027-09-30")
+    expect village_with("{usual_options} --circle 2").contains("a swap")
+    expect not village_with("{usual_options} --circle 2").contains("a circle")
+    expect village_with("{usual_options} --until 2027-09-30")
       .starts_with("0 exchanges for 3 tenants, from 2027-01-07 until 2027-09-30\n")
 
     // Only a2 and a3 are worth exactly the same.
@@ -135,7 +139,7 @@ test "the first day is today unless it's given" with scenarios {
 test "a tenant who is kept out by a field without access is told so" with scenarios {
   rows = "a,Ann,1,0,b,no,2027-09-30,,\nb,Bo,1,50,,yes,2027-09-30,,\n"
   with_tool(() => {
-    output = run_command("- {agreed}", input: headings + rows).stdout
+    output = run_command("- {usual_options}", input: headings + rows).stdout
     expect output.contains("1.0000 ha  a - no access\n") and output.contains("? -> ?")
     expect output.contains("No exchange was found")
     expect output.ends_with(
@@ -156,14 +160,14 @@ test "a swap that ends a lack of access is found, however many other fields are 
     b,Bo,1,50,,no,2027-09-30,,
     """
   with_tool(() => {
-    output = run_command("- {agreed}", input: headings + crowd + rows).stdout
+    output = run_command("- {usual_options}", input: headings + crowd + rows).stdout
     expect output.starts_with("1 exchange") and not output.contains("Ann takes no part")
   })
 }
 
 test "a file with no parcels has an empty plan" with scenarios {
   with_tool(
-    () => expect run_command("- {agreed}", input: headings).stdout.starts_with("0 exchanges")
+    () => expect run_command("- {usual_options}", input: headings).stdout.starts_with("0 exchanges")
   )
 }
 
@@ -194,29 +198,30 @@ test "a large farm that saves no block isn't moved further, even by a hair" with
     wood,Cy,1,50,,yes,,yes,
     """
   with_tool(
-    () => expect run_command("- {agreed}", input: headings + rows).stdout.starts_with(start)
+    () => expect run_command("- {usual_options}", input: headings + rows).stdout.starts_with(start)
   )
 }
 
 test "a mistake in the file exits with 1, and one in the command with 2" with scenarios {
   with_tool(() => {
-    expect run_command("- {agreed}", input: headings + "a,Ann,1,1,x,,,yes,") == CommandResult {
-      exit_code: 1,
-      stderr: "lease-swaps: line 2: borders names \"x\", which has no row\n",
-    }
+    expect run_command("- {usual_options}", input: headings + "a,Ann,1,1,x,,,yes,")
+      == CommandResult {
+        exit_code: 1,
+        stderr: "lease-swaps: line 2: borders names \"x\", which has no row\n",
+      }
 
     scenarios.write_file("latin1.csv", [u8(0xe9)])
-    expect run_command("latin1.csv {agreed}")
+    expect run_command("latin1.csv {usual_options}")
       == CommandResult { exit_code: 1, stderr: "lease-swaps: the file isn't UTF-8 text\n" }
-    expect run_command("x {agreed}")
+    expect run_command("x {usual_options}")
       == CommandResult { exit_code: 2, stderr: "lease-swaps: \"x\": no such file or folder\n" }
     for options in [
       "--rate 7",
       "--tolerance 5",
       "--tolerance 100.01 --rate 7",
       "--tolerance 5 --rate 7.001",
-      "{agreed} --circle 1",
-      "{agreed} --until 2027-01-06",
+      "{usual_options} --circle 1",
+      "{usual_options} --until 2027-01-06",
     ] {
       expect run_command("village.csv {options}") is CommandResult { exit_code: 2, stdout: "", .. }
     }
@@ -234,9 +239,9 @@ test "the sheet has a row for each parcel that moves, quoted only where needed" 
 
     """
   with_tool(() => {
-    expect run_command("- {agreed} --sheet", input: input)
+    expect run_command("- {usual_options} --sheet", input: input)
       == CommandResult { stdout: sheet_headings + rows }
-    expect village_with("{agreed} --until 2027-09-30 --sheet") == sheet_headings
+    expect village_with("{usual_options} --until 2027-09-30 --sheet") == sheet_headings
   })
 }
 
@@ -260,29 +265,32 @@ test "a refused parcel goes to another tenant, and the refusal stays on the shee
     + "1,2028-10-01,b1,Brandt,Albers,\n1,2028-10-01,a1,Albers,Brandt,\n"
     + ",,a1,Albers,Conrad,refused\n"
   with_tool(() => {
-    result = run_with_answers(headings + parcels, rows, "{agreed} --circle 2 --sheet")
+    result = run_with_answers(headings + parcels, rows, "{usual_options} --circle 2 --sheet")
     expect result == CommandResult { stdout: expected }
   })
 }
 
 test "a sheet with no answers changes nothing" with scenarios {
   with_tool(() => {
-    result =
-      run_command("village.csv {agreed} --answers -", input: village_with("{agreed} --sheet"))
+    result = run_command(
+      "village.csv {usual_options} --answers -",
+      input: village_with("{usual_options} --sheet"),
+    )
     expect result == CommandResult { stdout: village_plan.utf8_lossy() }
   })
 }
 
 test "a mistake in the answers exits with 1, and answers that can't be read with 2" with scenarios {
   with_tool(() => {
-    expect run_with_answers(village.utf8_lossy(), ",,x,,Albers,refused", agreed) == CommandResult {
-      exit_code: 1,
-      stderr: "lease-swaps: answers line 2: parcel must be in the file of parcels, but is \"x\"\n",
-    }
+    expect run_with_answers(village.utf8_lossy(), ",,x,,Albers,refused", usual_options)
+      == CommandResult {
+        exit_code: 1,
+        stderr: "lease-swaps: answers line 2: parcel must be in the file of parcels, but is \"x\"\n",
+      }
 
-    expect run_command("village.csv {agreed} --answers x")
+    expect run_command("village.csv {usual_options} --answers x")
       == CommandResult { exit_code: 2, stderr: "lease-swaps: \"x\": no such file or folder\n" }
-    expect run_command("- {agreed} --answers -", input: village.utf8_lossy())
+    expect run_command("- {usual_options} --answers -", input: village.utf8_lossy())
       is CommandResult { exit_code: 2, stdout: "", .. }
   })
 }
@@ -292,7 +300,7 @@ test "a refusal that's the wrong way round gets no plan" with scenarios {
   stderr =
     "lease-swaps: answers line 3: parcel c2 can't be refused for Albers, who already farms it\n"
   with_tool(() => {
-    result = run_with_answers(village.utf8_lossy(), rows, "{agreed} {each("", "--sheet")}")
+    result = run_with_answers(village.utf8_lossy(), rows, "{usual_options} {each("", "--sheet")}")
     expect result == CommandResult { exit_code: 1, stderr }
   })
 }
@@ -308,7 +316,7 @@ test "a second sheet of answers gets no plan" with scenarios {
   with_tool(() => {
     scenarios.write_file("conrad.csv", sheet_headings + ",,c2,Albers,Conrad,refused\n")
     scenarios.write_file("brandt.csv", sheet_headings + ",,c1,Albers,Brandt,refused\n")
-    result = run_command("village.csv {agreed} --answers conrad.csv --answers brandt.csv")
+    result = run_command("village.csv {usual_options} --answers conrad.csv --answers brandt.csv")
     expect_one_sheet_wanted(result)
   })
 }
@@ -316,20 +324,22 @@ test "a second sheet of answers gets no plan" with scenarios {
 test "--answers can't be repeated in any form, even before a file is read" with scenarios {
   forms = ["--answers a.csv", "--answers=b.csv", "--answers -"]
   (first, second, third) = (each(forms), each(forms), each("", "--answers a.csv"))
-  with_tool(() => expect_one_sheet_wanted(run_command("{first} x.csv {second} {agreed} {third}")))
+  with_tool(
+    () => expect_one_sheet_wanted(run_command("{first} x.csv {second} {usual_options} {third}"))
+  )
 }
 
 test "a file's name isn't taken for a second --answers" with scenarios {
   with_tool(() => {
     scenarios.write_file("--answers", village)
-    result = run_command("{agreed} --answers - -- --answers", input: sheet_headings)
+    result = run_command("{usual_options} --answers - -- --answers", input: sheet_headings)
     expect result == CommandResult { stdout: village_plan.utf8_lossy() }
   })
 }
 
 test "any other option may be repeated, and its last value counts" with scenarios {
   first = "--tolerance 0 --rate 1 --from 2040-01-01 --until 2020-01-01 --circle 2 --round 1"
-  last = "{agreed} --until 2028-12-31 --circle 3 --round 5 {each("", "--sheet --sheet")}"
+  last = "{usual_options} --until 2028-12-31 --circle 3 --round 5 {each("", "--sheet --sheet")}"
   with_tool(
     () => expect run_command("village.csv {first} {last}")
       == CommandResult { stdout: village_with(last) }
@@ -356,7 +366,7 @@ test "new exchanges are planned around the agreed ones" with scenarios {
 test "no new exchange leaves a tenant more blocks than they agreed to" with scenarios {
   name = each("would-worsen-an-agreed-circle", "would-worsen-an-agreed-swap")
   expected = CommandResult { stdout: case_file("{name}.answers.csv") }
-  with_tool(() => expect run_answered_case(name, "{agreed} --sheet") == expected)
+  with_tool(() => expect run_answered_case(name, "{usual_options} --sheet") == expected)
 }
 
 test "a new exchange comes before an agreed one if the tolerance allows both" with scenarios {
@@ -379,7 +389,7 @@ test "an agreed exchange that relied on a refused one gets no plan" with scenari
       + "the value of Brandt's land would be outside the tolerance\n",
   }
 
-  with_tool(() => expect run_answered_case("relies-on-a-refused-one", agreed) == expected)
+  with_tool(() => expect run_answered_case("relies-on-a-refused-one", usual_options) == expected)
 }
 
 test "each agreed exchange that can't be kept has one line, in date order" with scenarios {
@@ -394,7 +404,7 @@ test "each agreed exchange that can't be kept has one line, in date order" with 
     + `lease-swaps: agreed exchange two\x0alines can't be kept: `
     + "parcel b2 is refused for Albers\n"
   with_tool(() => {
-    result = run_with_answers(village.utf8_lossy(), rows, "{agreed} {each("", "--sheet")}")
+    result = run_with_answers(village.utf8_lossy(), rows, "{usual_options} {each("", "--sheet")}")
     expect result == CommandResult { exit_code: 1, stderr }
   })
 }
@@ -420,8 +430,11 @@ test "a day's agreed exchanges go by their numbers, and then come other names" w
 
     """
   with_tool(() => {
-    result =
-      run_with_answers(case_file("two-on-one-day.csv"), each(mixed, named), "{agreed} --sheet")
+    result = run_with_answers(
+      case_file("two-on-one-day.csv"),
+      each(mixed, named),
+      "{usual_options} --sheet",
+    )
     expect result == CommandResult { stdout: sheet_headings + in_order }
   })
 }
@@ -434,7 +447,7 @@ test "no order is tried but that of the numbers" with scenarios {
     1,2035-10-01,c1,Conrad,Brandt,agreed
     """
   with_tool(() => {
-    result = run_with_answers(case_file("two-on-one-day.csv"), rows, agreed)
+    result = run_with_answers(case_file("two-on-one-day.csv"), rows, usual_options)
     expect result is CommandResult { exit_code: 1, stdout: "", .. }
     expect result.stderr.starts_with("lease-swaps: agreed exchange 1 can't be kept: ")
   })
@@ -450,7 +463,7 @@ test "an exchange that's only partly agreed gets no plan" with scenarios {
     """
   stderr = "lease-swaps: answers line 6: exchange 2 is agreed on line 5, but not here\n"
   with_tool(
-    () => expect run_with_answers(village.utf8_lossy(), rows, agreed)
+    () => expect run_with_answers(village.utf8_lossy(), rows, usual_options)
       == CommandResult { exit_code: 1, stderr }
   )
 }
@@ -529,7 +542,7 @@ test "the round that README.md shows" with scenarios {
   }
 
   with_tool(
-    () => expect run_with_answers(village.utf8_lossy(), rows, "{agreed} --sheet") == expected
+    () => expect run_with_answers(village.utf8_lossy(), rows, "{usual_options} --sheet") == expected
   )
 }
 
@@ -581,16 +594,17 @@ test "an agreed exchange is rounded too" with scenarios {
     """
   expected = CommandResult { stdout: case_file("round-an-agreed-one.txt") }
   with_tool(
-    () => expect run_with_answers(village.utf8_lossy(), rows, "{agreed} --round 0.5") == expected
+    () => expect run_with_answers(village.utf8_lossy(), rows, "{usual_options} --round 0.5")
+      == expected
   )
 }
 
 test "rounding doesn't change the sheet, and rounding to cents only adds a line" with scenarios {
   line = "less.\nRent adjustments are in multiples of 0.01.\n"
   with_tool(() => {
-    expect run_command("village.csv {agreed} --round 1000 --sheet")
-      == CommandResult { stdout: village_with("{agreed} --sheet") }
-    expect village_with("{agreed} --round 0.01")
+    expect run_command("village.csv {usual_options} --round 1000 --sheet")
+      == CommandResult { stdout: village_with("{usual_options} --sheet") }
+    expect village_with("{usual_options} --round 0.01")
       == village_plan.utf8_lossy().replace("less.\n", line)
   })
 }
@@ -598,7 +612,7 @@ test "rounding doesn't change the sheet, and rounding to cents only adds a line"
 test "--round takes only 0.01 to 1000, with at most two decimals" with scenarios {
   amount = each("0", "0.015", "0.001", "-5", "1000.01", "five", "")
   with_tool(() => {
-    result = run_command("village.csv {agreed} {each("", "--sheet")} --round {amount}")
+    result = run_command("village.csv {usual_options} {each("", "--sheet")} --round {amount}")
     expect result is CommandResult { exit_code: 2, stdout: "", .. }
     expect result.stderr.contains("--round")
   })

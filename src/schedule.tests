@@ -120,15 +120,15 @@ test "one exchange's move changes what the others can do" {
 }
 
 fn expect_fair(job: Job) {
-  (land, agreed) = (job.land, job.terms)
-  plan = propose(land, agreed, job.max_size)
-  var holders = land.first_holders(), today = agreed.first_day
+  (land, terms) = (job.land, job.terms)
+  plan = propose(land, terms, job.max_size)
+  var holders = land.first_holders(), today = terms.first_day
   for step in plan.steps {
     was = copy holders
     expect step.exchange.date >= today
     today = step.exchange.date
     for transfer in step.exchange.transfers {
-      expect model.may_move(land, agreed, transfer.parcel, today)
+      expect model.may_move(land, terms, transfer.parcel, today)
       holders[transfer.parcel] = transfer.to
     }
 
@@ -137,7 +137,7 @@ fn expect_fair(job: Job) {
     expect givers == Set.of(step.exchange.transfers.map(transfer => transfer.to))
     expect givers.size <= job.max_size
 
-    expect model.blocks_saved(land, agreed, was, holders) is some(saved) and saved > 0
+    expect model.blocks_saved(land, terms, was, holders) is some(saved) and saved > 0
     for change in step.changes {
       expect change.blocks_before == model.standing(land, was, change.tenant).blocks
       expect change.blocks_after == model.standing(land, holders, change.tenant).blocks
@@ -148,15 +148,15 @@ fn expect_fair(job: Job) {
 }
 
 fn expect_no_needless_wait(job: Job) {
-  (land, agreed) = (job.land, job.terms)
-  exchanges = propose(land, agreed, job.max_size).steps.map(step => step.exchange)
+  (land, terms) = (job.land, job.terms)
+  exchanges = propose(land, terms, job.max_size).steps.map(step => step.exchange)
 
   // Nothing changes between these days.
-  var days = Set.of([agreed.first_day])
+  var days = Set.of([terms.first_day])
   days.extend(land.parcels.filter_map(parcel => parcel.free_from()))
   days.extend(exchanges.map(each => each.date))
   for at, dated in exchanges {
-    sooner = days.keys().filter(other => agreed.first_day <= other < dated.date)
-    expect sooner.filter(other => model.can_move(land, agreed, exchanges, at, other)) == []
+    sooner = days.keys().filter(other => terms.first_day <= other < dated.date)
+    expect sooner.filter(other => model.can_move(land, terms, exchanges, at, other)) == []
   }
 }

@@ -98,25 +98,23 @@ test "by the model, it holds however few lots a tenant weighs up" (seed: u64, li
 }
 
 fn expect_fair_and_finished(job: Job, max_choices: Int = usual_choices) {
-  (land, agreed) = (job.land, job.terms)
-  found = find_exchanges(land, agreed, job.max_size, max_choices: max_choices)
+  (land, terms) = (job.land, job.terms)
+  found = find_exchanges(land, terms, job.max_size, max_choices: max_choices)
   for at in 0..found.size {
     (was, now) = (holders_after(land, found[..at]), holders_after(land, found[..at + 1]))
-    expect model.blocks_saved(land, agreed, was, now) is some(saved) and saved > 0
+    expect model.blocks_saved(land, terms, was, now) is some(saved) and saved > 0
   }
 
   last = holders_after(land, found)
-  last_day = agreed.last_day else day("9999-12-31")
+  last_day = terms.last_day else day("9999-12-31")
   unmoved = List
     .filled_by(last.size, id => ParcelId(id))
-    .filter(
-      id => last[id] == land.parcels[id].tenant and model.may_move(land, agreed, id, last_day)
-    )
+    .filter(id => last[id] == land.parcels[id].tenant and model.may_move(land, terms, id, last_day))
   for at, a in unmoved {
     for b in unmoved[..at] {
       var swapped = copy last
       swapped.swap(a, b)
-      expect model.blocks_saved(land, agreed, last, swapped) is none | some(0)
+      expect model.blocks_saved(land, terms, last, swapped) is none | some(0)
     }
   }
 }
