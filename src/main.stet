@@ -42,7 +42,7 @@ Options is cli.Cli {
 
 const program = "lease-swaps"
 
-fn main() -> u8 {
+pub fn main() -> u8 {
   options = cli.read<Options>(program) catch e { return cli.report(e) }
   if times_given("--answers") > 1 {
     return cli.report(

@@ -1,20 +1,15 @@
 // These tests run the real main on a simulated machine.
 import random
 import server/scenarios { CommandResult, run_command }
+import ./command/tool {
+  case_file, options_of, run_with_answers, usual_options, village, village_answers, village_plan,
+  village_with, with_tool,
+}
 import ./exchange { Transfer }
 import ./helpers {
   Job, day, file_of, headings, job_with_refusals, random_agreements, random_job, sheet_headings,
 }
 import ./model
-
-const village: [u8] = embed "../examples/village.csv"
-const village_plan: [u8] = embed "../examples/village.txt"
-const cases = embed "../test/cases/"
-const usual_options = "--tolerance 5 --rate 7.25 --from 2027-01-07"
-
-fn with_tool(scene: fn()) {
-  scenarios.run(main, autostart: false, files: [("village.csv", village.utf8_lossy())], scene)
-}
 
 test "the example's whole report" with scenarios {
   with_tool(() => {
@@ -24,18 +19,11 @@ test "the example's whole report" with scenarios {
   })
 }
 
-fn village_with(options: Str) -> Text { run_command("village.csv {options}").stdout }
-
 test "an exchange whose leases have ended comes on the first day" with scenarios {
   expected = village_plan.utf8_lossy()
     .replace("2027-01-07", "2029-01-01")
     .replace("2028-10-01", "2029-01-01")
   with_tool(() => expect village_with("--tolerance 5 --rate 7.25 --from 2029-01-01") == expected)
-}
-
-fn case_file(name: Str) -> Text {
-  (_, bytes) = cases.first_where(file => file.0 == name) else panic("test/cases has the file")
-  bytes.utf8_lossy()
 }
 
 test "an exchange is held back only when it must be" with scenarios {
@@ -110,13 +98,6 @@ test "each option narrows the plan" with scenarios {
     expect village_with("--tolerance 5 --rate 7 --from 2040-01-01")
       .contains("1: a swap on 2040-01-01")
   })
-}
-
-fn options_of(job: Job) -> Text {
-  terms = job.terms
-  until = if terms.last_day is some(last_day) { " --until {last_day}" } else { "" }
-  period = "--from {terms.first_day}{until}"
-  "--tolerance {terms.tolerance} --rate {terms.rate} --circle {job.max_size} {period}"
 }
 
 // The tests against the model start from a job, so this carries them over to the command.
@@ -243,12 +224,6 @@ test "the sheet has a row for each parcel that moves, quoted only where needed" 
       == CommandResult { stdout: sheet_headings + rows }
     expect village_with("{usual_options} --until 2027-09-30 --sheet") == sheet_headings
   })
-}
-
-// Plans the parcels around these rows of a sheet.
-fn run_with_answers(parcels: Str, rows: Str, options: Str) -> CommandResult {
-  scenarios.write_file("answers.csv", sheet_headings + rows)
-  run_command("- --answers answers.csv {options}", input: parcels)
 }
 
 test "a refused parcel goes to another tenant, and the refusal stays on the sheet" with scenarios {
@@ -529,21 +504,19 @@ test "an agreed sheet is kept in its order, however its rows are shuffled" (seed
 }
 
 test "the round that README.md shows" with scenarios {
-  circle = """
+  next = """
     1,2028-10-01,c2,Albers,Conrad,agreed
     1,2028-10-01,a2,Brandt,Albers,agreed
     1,2028-10-01,a3,Conrad,Brandt,agreed
+    2,2030-10-01,c1,Albers,Conrad,
+    2,2030-10-01,b2,Conrad,Albers,
+    ,,b3,Albers,Conrad,refused
 
     """
-  rows = circle + "2,2029-10-01,b3,Albers,Conrad,refused\n2,2029-10-01,b2,Conrad,Albers,\n"
-  swap = "2,2030-10-01,c1,Albers,Conrad,\n2,2030-10-01,b2,Conrad,Albers,\n"
-  expected = CommandResult {
-    stdout: sheet_headings + circle + swap + ",,b3,Albers,Conrad,refused\n",
-  }
-
-  with_tool(
-    () => expect run_with_answers(village.utf8_lossy(), rows, "{usual_options} --sheet") == expected
-  )
+  with_tool(() => {
+    result = run_command("village.csv {usual_options} --answers - --sheet", input: village_answers)
+    expect result == CommandResult { stdout: sheet_headings + next }
+  })
 }
 
 test "rents are rounded in each exchange, and the summary adds those up" with scenarios {
@@ -585,18 +558,9 @@ test "a circle whose nearest multiples don't sum to zero is balanced" with scena
 }
 
 test "an agreed exchange is rounded too" with scenarios {
-  rows = """
-    1,2028-10-01,c2,Albers,Conrad,agreed
-    1,2028-10-01,a2,Brandt,Albers,agreed
-    1,2028-10-01,a3,Conrad,Brandt,agreed
-    2,2029-10-01,b3,Albers,Conrad,refused
-    2,2029-10-01,b2,Conrad,Albers,
-    """
+  options = "{usual_options} --answers - --round 0.5"
   expected = CommandResult { stdout: case_file("round-an-agreed-one.txt") }
-  with_tool(
-    () => expect run_with_answers(village.utf8_lossy(), rows, "{usual_options} --round 0.5")
-      == expected
-  )
+  with_tool(() => expect run_command("village.csv {options}", input: village_answers) == expected)
 }
 
 test "rounding doesn't change the sheet, and rounding to cents only adds a line" with scenarios {
