@@ -40,6 +40,22 @@ test "a new exchange comes before an agreed one if the tolerance allows both" wi
   })
 }
 
+test "a circle that works only ahead of an agreed exchange is found" with scenarios {
+  rows = """
+    1,2027-10-01,b3,Brandt,Conrad,
+    1,2027-10-01,a1,Albers,Brandt,
+    1,2027-10-01,c1,Conrad,Albers,
+    2,2030-10-01,b1,Brandt,Dreyer,agreed
+    2,2030-10-01,d2,Dreyer,Brandt,agreed
+    ,,b3,Brandt,Albers,refused
+
+    """
+  with_tool(() => {
+    result = run_answered_case("circle-ahead-of-an-agreed-swap", "{usual_options} --sheet")
+    expect result == CommandResult { stdout: sheet_headings + rows }
+  })
+}
+
 test "an agreed exchange that relied on a refused one gets no plan" with scenarios {
   // By itself it adds 0.4 ha to Brandt's 7.8 ha.
   expected = CommandResult {

@@ -1,6 +1,6 @@
-// The report, where there are no answers yet.
+// Plans that are made before there are any answers.
 import server/scenarios { CommandResult, run_command }
-import /src/helpers { file_of, headings, random_job }
+import /src/helpers { file_of, headings, random_job, sheet_headings }
 import /src/proposal
 import /src/report
 import ./tool {
@@ -32,11 +32,65 @@ test "a file with no parcels has an empty plan" with scenarios {
   )
 }
 
+test "two small fields go for one large one, once the later lease has ended" with scenarios {
+  parcels = """
+    ya,Albers,10,50,b1,yes,,,yes
+    b1,Brandt,4,50,c1,yes,2027-09-30,,
+    c1,Conrad,5,50,yb,yes,,,yes
+    yb,Brandt,10,50,a1;a2,yes,,,yes
+    a1,Albers,1.5,50,,yes,2028-09-30,,
+    a2,Albers,2.5,50,,yes,2029-09-30,,
+    """
+  rows = """
+    1,2029-10-01,a1,Albers,Brandt,
+    1,2029-10-01,a2,Albers,Brandt,
+    1,2029-10-01,b1,Brandt,Albers,
+
+    """
+  options = "--tolerance 0 --rate 7.25 --from 2027-01-07 --sheet"
+  expected = CommandResult { stdout: sheet_headings + rows }
+  with_tool(() => expect run_command("- {options}", input: headings + parcels) == expected)
+}
+
+test "--circle 5 allows a circle of five" with scenarios {
+  parcels = """
+    ya,Albers,10,50,b1,yes,,,yes
+    yb,Brandt,10,50,c1,yes,,,yes
+    yc,Conrad,10,50,d1,yes,,,yes
+    yd,Dreyer,10,50,e1,yes,,,yes
+    ye,Ehlers,10,50,a1,yes,,,yes
+    a1,Albers,2,50,,no,2027-09-30,,
+    b1,Brandt,2,50,,no,2028-09-30,,
+    c1,Conrad,2,50,,no,2029-09-30,,
+    d1,Dreyer,2,50,,no,2027-09-30,,
+    e1,Ehlers,2,50,,no,2028-09-30,,
+    """
+  rows = """
+    1,2029-10-01,b1,Brandt,Albers,
+    1,2029-10-01,c1,Conrad,Brandt,
+    1,2029-10-01,d1,Dreyer,Conrad,
+    1,2029-10-01,e1,Ehlers,Dreyer,
+    1,2029-10-01,a1,Albers,Ehlers,
+
+    """
+  options = "{usual_options} --circle 5 --sheet"
+  expected = CommandResult { stdout: sheet_headings + rows }
+  with_tool(() => expect run_command("- {options}", input: headings + parcels) == expected)
+}
+
 test "an exchange whose leases have ended comes on the first day" with scenarios {
   expected = village_plan.utf8_lossy()
     .replace("2027-01-07", "2029-01-01")
     .replace("2028-10-01", "2029-01-01")
   with_tool(() => expect village_with("--tolerance 5 --rate 7.25 --from 2029-01-01") == expected)
+}
+
+test "an exchange may come on the last day, but not if a lease ends only then" with scenarios {
+  input = case_file("on-the-last-day.csv")
+  expected = CommandResult { stdout: case_file("on-the-last-day.txt") }
+  with_tool(
+    () => expect run_command("- {usual_options} --until 2028-10-01", input: input) == expected
+  )
 }
 
 test "an exchange is held back only when it must be" with scenarios {
@@ -65,6 +119,12 @@ test "a tenant who is kept out by a field without access is told so" with scenar
       "Ann takes no part, as no exchange was found that ends the lack of access to a.\n"
     )
   })
+}
+
+test "a fixed field without access keeps its tenant out of a swap elsewhere" with scenarios {
+  input = case_file("kept-out-by-a-fixed-field.csv")
+  expected = CommandResult { stdout: case_file("kept-out-by-a-fixed-field.txt") }
+  with_tool(() => expect run_command("- {usual_options}", input: input) == expected)
 }
 
 test "a swap that ends a lack of access is found, however many other fields are near"

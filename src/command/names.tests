@@ -1,7 +1,7 @@
 // Names that are spelled in more than one way.
 import server/scenarios { CommandResult, run_command }
 import /src/helpers { headings }
-import ./tool { case_file, usual_options, with_tool }
+import ./tool { case_file, usual_options, village, with_tool }
 
 test "two families with names that are too alike get no plan" with scenarios {
   input = case_file("two-families.csv").replace("Weiss-Nord", "Weiss")
@@ -38,4 +38,14 @@ test "names that are the same or far enough apart get their plan" with scenarios
   with_tool(
     () => expect run_command("- {usual_options}", input: case_file("{name}.csv")) == expected
   )
+}
+
+test "a parcel's name has to match in its capitals too" with scenarios {
+  input = village.utf8_lossy().replace("b3;c2", "b3;C2")
+  expected = CommandResult {
+    exit_code: 1,
+    stderr: "lease-swaps: line 7: borders names \"C2\", which has no row\n",
+  }
+
+  with_tool(() => expect run_command("- {usual_options}", input: input) == expected)
 }

@@ -42,6 +42,15 @@ test "a circle whose nearest multiples don't sum to zero is balanced" with scena
   })
 }
 
+test "of two equal adjustments, that of the first tenant in the file is moved" with scenarios {
+  // Albers and Brandt both have +12.00 before rounding.
+  options = "--tolerance 5 --rate 6 --from 2027-01-07 --round 5"
+  expected = CommandResult { stdout: case_file("round-a-tie.txt") }
+  with_tool(
+    () => expect run_command("- {options}", input: case_file("round-a-tie.csv")) == expected
+  )
+}
+
 test "an agreed exchange is rounded too" with scenarios {
   options = "{usual_options} --answers - --round 0.5"
   expected = CommandResult { stdout: case_file("round-an-agreed-one.txt") }

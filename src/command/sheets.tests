@@ -11,6 +11,17 @@ import ./tool {
   with_tool,
 }
 
+// The village's sheet after the answers in examples/answers.csv.
+const second_rows = """
+  1,2028-10-01,c2,Albers,Conrad,agreed
+  1,2028-10-01,a2,Brandt,Albers,agreed
+  1,2028-10-01,a3,Conrad,Brandt,agreed
+  2,2030-10-01,c1,Albers,Conrad,
+  2,2030-10-01,b2,Conrad,Albers,
+  ,,b3,Albers,Conrad,refused
+
+  """
+
 fn rows_of(land: Land, name_and_date: Str, moves: [Transfer], answer: Str) -> Text {
   var rows = ""
   for move in moves {
@@ -22,18 +33,24 @@ fn rows_of(land: Land, name_and_date: Str, moves: [Transfer], answer: Str) -> Te
 }
 
 test "the round that README.md shows" with scenarios {
-  next = """
-    1,2028-10-01,c2,Albers,Conrad,agreed
-    1,2028-10-01,a2,Brandt,Albers,agreed
-    1,2028-10-01,a3,Conrad,Brandt,agreed
-    2,2030-10-01,c1,Albers,Conrad,
-    2,2030-10-01,b2,Conrad,Albers,
-    ,,b3,Albers,Conrad,refused
-
-    """
   with_tool(() => {
     result = run_command("village.csv {usual_options} --answers - --sheet", input: village_answers)
-    expect result == CommandResult { stdout: sheet_headings + next }
+    expect result == CommandResult { stdout: sheet_headings + second_rows }
+  })
+}
+
+test "the same answers may be typed loosely, with notes and in any order" with scenarios {
+  answers = """
+    Answer,Note,Parcel,From,To,Date,Exchange
+    AGREED,,c2,albers,CONRAD,2028-10-01,north
+    ,,,,,,
+    Refused,"wet, stony",b3,,Conrad,,
+    agreed,, a2 ,Brandt,Albers,2028-10-01,north
+    Agreed,by phone,a3,Conrad,Brandt,2028-10-01,north
+    """
+  with_tool(() => {
+    result = run_command("village.csv {usual_options} --sheet --answers -", input: answers)
+    expect result == CommandResult { stdout: sheet_headings + second_rows }
   })
 }
 
