@@ -8,7 +8,8 @@ import ./csv_file { BadFile }
 import ./exchange { Rate, Terms, Tolerance }
 import ./land { Land }
 import ./parcel_file
-import ./proposal
+import ./plan { Plan }
+import ./proposal { Unkept }
 import ./report
 import ./round_sums { Unit }
 import ./search { CircleSize }
@@ -42,55 +43,35 @@ Options is cli.Cli {
 
 const program = "lease-swaps"
 
+// What can go wrong once the options have been accepted.
+type Failure =
+  | unreadable(io.Error)
+  | parcels_not_utf8
+  | bad_parcels(BadFile)
+  | bad_answers(BadFile)
+  | unkept(Unkept)
+  | output_lost(io.Error)
+
 pub fn main() -> u8 {
   options = cli.read<Options>(program) catch e { return cli.report(e) }
-  if times_given("--answers") > 1 {
-    return cli.report(
-      cli.invalid(program, "--answers can be given only once, so put the answers in one sheet")
-    )
-  }
-
   first_day = options.from else time.date(Clock.now())
-  var terms = Terms {
-    tolerance: options.tolerance,
-    rate: options.rate,
-    first_day,
-    last_day: options.until,
+  check_options(options, first_day) catch e { return cli.report(e) }
+  print_plan(make_plan(options, first_day), options) catch e { return report_failure(e) }
+  0
+}
+
+fn check_options(options: Options, first_day: time.Date) {
+  if times_given("--answers") > 1 {
+    fail cli.invalid(program, "--answers can be given only once, so put the answers in one sheet")
   }
 
-  if not terms.allows_date(first_day) {
-    return cli.report(cli.invalid(program, "--until is before the first day, {first_day}"))
+  if options.until is some(last_day) and last_day < first_day {
+    fail cli.invalid(program, "--until is before the first day, {first_day}")
   }
 
   if options.file.path() is none and options.answers is some(file) and file.path() is none {
-    return cli.report(cli.invalid(program, "FILE and --answers can't both be standard input"))
+    fail cli.invalid(program, "FILE and --answers can't both be standard input")
   }
-
-  bytes = read_input(options.file) catch e { return report_error(2, "{e}") }
-  text = bytes.utf8() else return report_error(1, "the file isn't UTF-8 text")
-  land = parcel_file.parse(text) catch e { return report_error(1, "line {e.line}: {e.message}") }
-  answered = read_answers(options.answers, land) catch e {
-    return match e {
-      io.Error(reason) => report_error(2, "{reason}")
-      BadFile(mistake) => report_error(1, "answers line {mistake.line}: {mistake.message}")
-    }
-  }
-
-  terms.refusals = answered.refusals
-  plan = proposal.propose(land, terms, options.circle, answered.agreements) catch e {
-    for (name, reason) in e.reasons {
-      _ = report_error(1, "agreed exchange {name} can't be kept: {reason}")
-    }
-
-    return 1
-  }
-
-  output = if options.sheet { sheet.write(plan) } else { report.write(plan, options.round) }
-  io.with_stdout(add => add(output)) catch e {
-    return report_error(3, "the output is incomplete: {e}")
-  }
-
-  0
 }
 
 // cli keeps just the last value of a repeated option. A List would have them all, but the help
@@ -102,10 +83,57 @@ fn times_given(option: Str) -> Int {
   args[..end].count(arg => arg.cut('=').0 == option)
 }
 
-fn read_input(file: cli.FileOrDash) -> List<u8> { io.reader_or_stdin(file.path()).read_all() }
+fn make_plan(options: Options, first_day: time.Date) -> Plan {
+  land = read_parcels(options.file)
+  answered = if options.answers is some(file) { read_answers(file, land) } else { Answers {} }
+  terms = Terms {
+    tolerance: options.tolerance,
+    rate: options.rate,
+    first_day,
+    last_day: options.until,
+    refusals: answered.refusals,
+  }
 
-fn read_answers(file: cli.FileOrDash?, land: Land) -> Answers {
-  answers.parse(read_input(file else return Answers {}), land)
+  proposal.propose(land, terms, options.circle, answered.agreements) catch e {
+    fail Failure.unkept(e)
+  }
+}
+
+fn read_parcels(file: cli.FileOrDash) -> Land {
+  text = read_input(file).into_text() else fail Failure.parcels_not_utf8
+  parcel_file.parse(text) catch e { fail Failure.bad_parcels(e) }
+}
+
+fn read_answers(file: cli.FileOrDash, land: Land) -> Answers {
+  bytes = read_input(file)
+  answers.parse(bytes, land) catch e { fail Failure.bad_answers(e) }
+}
+
+fn read_input(file: cli.FileOrDash) -> List<u8> {
+  io.reader_or_stdin(file.path()).read_all() catch e { fail Failure.unreadable(e) }
+}
+
+fn print_plan(plan: Plan, options: Options) {
+  output = if options.sheet { sheet.write(plan) } else { report.write(plan, options.round) }
+  io.with_stdout(add => add(output)) catch e { fail Failure.output_lost(e) }
+}
+
+// Returns the exit code.
+fn report_failure(failure: Failure) -> u8 {
+  match failure {
+    :unreadable(error) => report_error(2, "{error}")
+    :parcels_not_utf8 => report_error(1, "the file isn't UTF-8 text")
+    :bad_parcels(mistake) => report_error(1, "line {mistake.line}: {mistake.message}")
+    :bad_answers(mistake) => report_error(1, "answers line {mistake.line}: {mistake.message}")
+    :unkept(unkept) => {
+      for (name, reason) in unkept.reasons {
+        _ = report_error(1, "agreed exchange {name} can't be kept: {reason}")
+      }
+
+      1
+    }
+    :output_lost(error) => report_error(3, "the output is incomplete: {error}")
+  }
 }
 
 fn report_error(exit_code: u8, message: Str) -> u8 {
