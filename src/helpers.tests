@@ -3,6 +3,7 @@ import random
 import time
 import ./exchange { Exchange, Money, Percent, Refusal, Terms, Tolerance, Transfer }
 import ./land { Hectares, Land, Parcel, ParcelId, Rating, TenantId }
+import ./plan { Plan }
 import ./proposal { Agreement }
 
 pub fn day(text: Str) -> time.Date { time.Date.parse(text) else panic("a test's date is valid") }
@@ -63,6 +64,8 @@ pub fn swap_of(land: Land, a: ParcelId, b: ParcelId, date: Str = "2027-10-01") -
     ],
   }
 }
+
+pub fn exchanges_of(plan: Plan) -> List<Exchange> { plan.steps.map(step => step.exchange) }
 
 // A map of 6 to 30 parcels among 2 to 5 tenants, with some of every complication.
 pub fn random_land(seed: u64) -> Land {

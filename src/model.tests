@@ -32,6 +32,13 @@ fn settle(
   }
 }
 
+// The tenant of each parcel after these exchanges.
+pub fn holders_after(land: Land, exchanges: [Exchange]) -> List<TenantId> {
+  var holders = land.parcels.map(parcel => parcel.tenant)
+  for move in exchanges.flat_map(each => each.transfers) { holders[move.parcel] = move.to }
+  holders
+}
+
 // The parcels of each of the tenant's blocks.
 pub fn blocks(land: Land, holders: [TenantId], tenant: Int) -> List<List<Int>> {
   ids = List.filled_by(holders.size, id => id)

@@ -15,11 +15,7 @@ test "by the model, no swap saves more blocks on any day than its outlooks say" 
   outlooks = List.filled_by(land.tenants.size, tenant => schedule.outlook(tenant, offers, ids))
 
   for day in Set.of(exchanges.map(each => each.date) + [job.terms.first_day]) {
-    var was = land.first_holders()
-    for move in exchanges.filter(each => each.date <= day).flat_map(each => each.transfers) {
-      was[move.parcel] = move.to
-    }
-
+    was = model.holders_after(land, exchanges.filter(each => each.date <= day))
     for a in ids {
       for b in ids[..a].filter(id => offers[id].tenant != offers[a].tenant) {
         var now = copy was

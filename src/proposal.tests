@@ -1,17 +1,15 @@
 import random
 import ./helpers {
-  Job, day, job_with_refusals, random_agreements, random_job, random_land, sketch, sketch_with,
-  swap_of, terms,
+  Job, day, exchanges_of, job_with_refusals, random_agreements, random_job, random_land, sketch,
+  sketch_with, swap_of, terms,
 }
 import ./exchange { Refusal }
-import ./land { TenantId }
 import ./model
+import ./model_checks { expect_fair, expect_fair_and_finished, expect_no_needless_wait }
 
 fn agree(name: Str, swap: Exchange) -> Agreement {
   Agreement { name, date: swap.date, transfers: swap.transfers }
 }
-
-fn exchanges_of(plan: Plan) -> List<Exchange> { plan.steps.map(step => step.exchange) }
 
 test "an agreed exchange keeps its date, outside the period and however long it waits" {
   land = sketch("ABAB")
@@ -130,8 +128,7 @@ test "by the model, the plan has the agreed exchanges as they are, and keeps eve
   (job, kept, exchanges) = random_round(seed)
   expect exchanges.filter(each => each.is_agreed).map(each => (each.date, each.transfers))
     == kept.map(each => (each.date, each.transfers))
-  expect model.keeps_every_rule(job.land, job.terms, exchanges)
-  expect exchanges.all(each => each.is_agreed or each.participants().size <= job.max_size)
+  expect_fair(job, exchanges)
 }
 
 // A first plan, and the next round's if the tenants agree to all of it.
@@ -144,7 +141,7 @@ fn agreed_in_full(job: Job) -> (Plan, Plan) {
 test "nobody ends with more blocks than in a plan that was agreed in full" (seed: u64) {
   job = each(any_job(seed), Job { land: random_land(seed), terms: terms(30) })
   (first, second) = agreed_in_full(job)
-  expect model.keeps_every_rule(job.land, job.terms, exchanges_of(second))
+  expect_fair(job, exchanges_of(second))
   for tenant, count in second.after.block_counts {
     expect count <= first.after.block_counts[tenant]
   }
@@ -152,73 +149,30 @@ test "nobody ends with more blocks than in a plan that was agreed in full" (seed
 
 test "by the model, no new exchange could come sooner by itself" (seed: u64) {
   (job, _, exchanges) = random_round(seed)
-  var days = Set.of([job.terms.first_day])
-  days.extend(job.land.parcels.filter_map(parcel => parcel.free_from()))
-  days.extend(exchanges.map(each => each.date))
-  for at, dated in exchanges {
-    sooner = days.keys().filter(other => other < dated.date and not dated.is_agreed)
-    expect sooner.filter(other => model.can_move(job.land, job.terms, exchanges, at, other)) == []
-  }
-}
-
-// The parcels that never move, singly and in the whole blocks that they make after `done`.
-fn lots_left(land: Land, exchanges: [Exchange], done: [Exchange], tenant: Int) -> List<List<Int>> {
-  moved = exchanges.flat_map(each => each.parcels())
-  var holders = land.first_holders(), lots = Set<List<Int>>()
-  for transfer in done.flat_map(each => each.transfers) { holders[transfer.parcel] = transfer.to }
-  for block in model.blocks(land, holders, tenant) {
-    lots.add(block)
-    for id in block { lots.add([id]) }
-  }
-
-  lots.keys().filter(lot => not lot.any(id => moved.has(id)))
-}
-
-fn expect_no_swap_left(job: Job, exchanges: [Exchange], a: TenantId, b: TenantId) {
-  eves = exchanges
-    .filter(each => each.is_agreed and (each.involves(a) or each.involves(b)))
-    .filter_map(each => each.date.plus_days(-1))
-  for date in Set.of(eves + [job.terms.last_day else day("9999-12-31")]) {
-    before = exchanges.filter(each => each.date <= date)
-    returns = lots_left(job.land, exchanges, before, b)
-    for gives in lots_left(job.land, exchanges, before, a) {
-      for takes in returns {
-        transfers = gives.map(parcel => Transfer { parcel, from: a, to: b })
-          + takes.map(parcel => Transfer { parcel, from: b, to: a })
-        plan = before + [Exchange { date, transfers }] + exchanges[before.size..]
-        expect not model.keeps_every_rule(job.land, job.terms, plan)
-      }
-    }
-  }
+  expect_no_needless_wait(job, exchanges)
 }
 
 // A small limit on the choices does to a small map what the usual one does to a large map.
-fn expect_finished(seed: u64) {
+fn check_round(seed: u64) {
   (job, kept, usual) = random_round(seed)
   agreed = kept.map(agreement => agreement.exchange())
   narrow = search.find_exchanges(job.land, job.terms, job.max_size, agreed, max_choices: 1)
-  for exchanges in [usual, (agreed + narrow).sorted_by(each => each.date)] {
-    for a in 0..job.land.tenants.size {
-      for b in 0..a { expect_no_swap_left(job, exchanges, a, b) }
-    }
-  }
+  expect_fair_and_finished(job, usual)
+  expect_fair_and_finished(job, (agreed + narrow).sorted_by(each => each.date))
 }
 
 test "by the model, no swap is left for the last day, or for an agreed exchange's eve" (seed: u64) {
-  expect_finished(seed)
+  check_round(seed)
 }
 
 test "by the model, no swap is left around a plan that was agreed in full" (seed: u64) {
   job = Job { land: random_land(seed), terms: terms(30) }
-  exchanges = exchanges_of(agreed_in_full(job).1)
-  for a in 0..job.land.tenants.size {
-    for b in 0..a { expect_no_swap_left(job, exchanges, a, b) }
-  }
+  expect_fair_and_finished(job, exchanges_of(agreed_in_full(job).1))
 }
 
 // The first of these rounds has a swap that's crowded out, and the second has a swap of a block
 // that's whole only until it's added to. Few others do.
-test "no swap is left in two rare rounds" { expect_finished(each(49, 2109)) }
+test "no swap is left in two rare rounds" { check_round(each(49, 2109)) }
 
 test "the random rounds lead to each case that they're meant to try" {
   var seen = Set<Text>()

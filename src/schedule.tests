@@ -1,8 +1,9 @@
 import ./helpers {
-  Job, day, job_with_refusals, random_job, random_land, sketch, sketch_with, terms,
+  Job, day, exchanges_of, job_with_refusals, random_job, random_land, sketch, sketch_with, terms,
 }
 import ./land { ParcelId }
 import ./model
+import ./model_checks { expect_fair, expect_no_needless_wait }
 import ./proposal { propose }
 
 // Dates these swaps, which were found in this order. The lease of parcel `late` runs to 2030.
@@ -18,6 +19,27 @@ fn dates(picture: Str, late: Int, swaps: [(ParcelId, ParcelId)]) -> List<Text> {
 
   schedule.settle()
   schedule.new_exchanges().map(each => "{each.transfers[0].parcel} on {each.date}")
+}
+
+// Each step is fair on its date, and has the block counts of that moment.
+fn check_steps(job: Job) {
+  plan = propose(job.land, job.terms, job.max_size)
+  exchanges = exchanges_of(plan)
+  expect_fair(job, exchanges)
+  for at, step in plan.steps {
+    was = model.holders_after(job.land, exchanges[..at])
+    now = model.holders_after(job.land, exchanges[..at + 1])
+    for change in step.changes {
+      expect change.blocks_before == model.standing(job.land, was, change.tenant).blocks
+      expect change.blocks_after == model.standing(job.land, now, change.tenant).blocks
+    }
+  }
+
+  expect plan.after.holders == model.holders_after(job.land, exchanges)
+}
+
+fn check_waits(job: Job) {
+  expect_no_needless_wait(job, exchanges_of(propose(job.land, job.terms, job.max_size)))
 }
 
 test "an exchange comes on the day after its last lease ends" {
@@ -41,21 +63,21 @@ test "an exchange waits for the one that brings its way to the road" {
 type Percent = Int where 0 <= it <= 30
 
 test "by the model, every exchange is fair on its date" (seed: u64, percent: Percent) {
-  expect_fair(Job { land: random_land(seed), terms: terms(exchange.Percent(percent)) })
+  check_steps(Job { land: random_land(seed), terms: terms(exchange.Percent(percent)) })
 }
 
 test "by the model, no exchange could come sooner by itself" (seed: u64, percent: Percent) {
-  expect_no_needless_wait(Job { land: random_land(seed), terms: terms(exchange.Percent(percent)) })
+  check_waits(Job { land: random_land(seed), terms: terms(exchange.Percent(percent)) })
 }
 
 test "by the model, both hold on rough maps, in any period and with any circles" (seed: u64) {
-  expect_fair(random_job(seed))
-  expect_no_needless_wait(random_job(seed))
+  check_steps(random_job(seed))
+  check_waits(random_job(seed))
 }
 
 test "by the model, both hold when some moves are refused" (seed: u64) {
-  expect_fair(job_with_refusals(seed))
-  expect_no_needless_wait(job_with_refusals(seed))
+  check_steps(job_with_refusals(seed))
+  check_waits(job_with_refusals(seed))
 }
 
 test "the random jobs lead to each kind of exchange that they're meant to try" {
@@ -115,48 +137,6 @@ test "one exchange's move changes what the others can do" {
     }
   })
 
-  expect_fair(Job { land, terms: terms(5) })
-  expect_no_needless_wait(Job { land, terms: terms(5) })
-}
-
-fn expect_fair(job: Job) {
-  (land, terms) = (job.land, job.terms)
-  plan = propose(land, terms, job.max_size)
-  var holders = land.first_holders(), today = terms.first_day
-  for step in plan.steps {
-    was = copy holders
-    expect step.exchange.date >= today
-    today = step.exchange.date
-    for transfer in step.exchange.transfers {
-      expect model.may_move(land, terms, transfer.parcel, today)
-      holders[transfer.parcel] = transfer.to
-    }
-
-    // Each participant both gives and takes.
-    givers = Set.of(step.exchange.transfers.map(transfer => transfer.from))
-    expect givers == Set.of(step.exchange.transfers.map(transfer => transfer.to))
-    expect givers.size <= job.max_size
-
-    expect model.blocks_saved(land, terms, was, holders) is some(saved) and saved > 0
-    for change in step.changes {
-      expect change.blocks_before == model.standing(land, was, change.tenant).blocks
-      expect change.blocks_after == model.standing(land, holders, change.tenant).blocks
-    }
-  }
-
-  expect holders == plan.after.holders
-}
-
-fn expect_no_needless_wait(job: Job) {
-  (land, terms) = (job.land, job.terms)
-  exchanges = propose(land, terms, job.max_size).steps.map(step => step.exchange)
-
-  // Nothing changes between these days.
-  var days = Set.of([terms.first_day])
-  days.extend(land.parcels.filter_map(parcel => parcel.free_from()))
-  days.extend(exchanges.map(each => each.date))
-  for at, dated in exchanges {
-    sooner = days.keys().filter(other => terms.first_day <= other < dated.date)
-    expect sooner.filter(other => model.can_move(land, terms, exchanges, at, other)) == []
-  }
+  check_steps(Job { land, terms: terms(5) })
+  check_waits(Job { land, terms: terms(5) })
 }

@@ -1,20 +1,11 @@
 import ./helpers {
   Job, day, job_with_refusals, random_job, random_land, sketch, sketch_with, terms,
 }
-import ./land { ParcelId }
 import ./model
-
-fn holders_after(land: Land, exchanges: [Exchange]) -> List<TenantId> {
-  var holders = land.first_holders()
-  for each in exchanges {
-    for transfer in each.transfers { holders[transfer.parcel] = transfer.to }
-  }
-
-  holders
-}
+import ./model_checks { expect_fair_and_finished }
 
 fn outcome(land: Land, max_size: CircleSize = 4) -> Text {
-  holders_after(land, find_exchanges(land, terms(0), max_size))
+  model.holders_after(land, find_exchanges(land, terms(0), max_size))
     .map(holder => land.tenants[holder])
     .join("")
 }
@@ -22,6 +13,11 @@ fn outcome(land: Land, max_size: CircleSize = 4) -> Text {
 // Each parcel that's listed is a farmyard.
 fn with_yards(picture: Str, yards: [Int]) -> Land {
   sketch_with(picture, (id, edit parcel) => if yards.has(id) { parcel.tenure = :farmyard })
+}
+
+fn check_search(job: Job, max_choices: Int = usual_choices) {
+  found = find_exchanges(job.land, job.terms, job.max_size, max_choices: max_choices)
+  expect_fair_and_finished(job, found)
 }
 
 test "two neighbors swap their stray fields" {
@@ -79,42 +75,20 @@ test "a field by the farmyard is chosen over one that would bridge two far block
 type Percent = Int where 0 <= it <= 30
 
 test "by the model, each circle is fair, and no fair swap is left" (seed: u64, percent: Percent) {
-  expect_fair_and_finished(Job { land: random_land(seed), terms: terms(exchange.Percent(percent)) })
+  check_search(Job { land: random_land(seed), terms: terms(exchange.Percent(percent)) })
 }
 
 test "by the model, that holds on rough maps, in any period and with any circles" (seed: u64) {
-  expect_fair_and_finished(random_job(seed))
+  check_search(random_job(seed))
 }
 
 test "by the model, it holds when some moves are refused" (seed: u64) {
-  expect_fair_and_finished(job_with_refusals(seed))
+  check_search(job_with_refusals(seed))
 }
 
 type FewChoices = Int where 1 <= it <= 2
 
 // A small limit does to a small map what the usual one does to a large map.
 test "by the model, it holds however few lots a tenant weighs up" (seed: u64, limit: FewChoices) {
-  expect_fair_and_finished(random_job(seed), limit)
-}
-
-fn expect_fair_and_finished(job: Job, max_choices: Int = usual_choices) {
-  (land, terms) = (job.land, job.terms)
-  found = find_exchanges(land, terms, job.max_size, max_choices: max_choices)
-  for at in 0..found.size {
-    (was, now) = (holders_after(land, found[..at]), holders_after(land, found[..at + 1]))
-    expect model.blocks_saved(land, terms, was, now) is some(saved) and saved > 0
-  }
-
-  last = holders_after(land, found)
-  last_day = terms.last_day else day("9999-12-31")
-  unmoved = List
-    .filled_by(last.size, id => ParcelId(id))
-    .filter(id => last[id] == land.parcels[id].tenant and model.may_move(land, terms, id, last_day))
-  for at, a in unmoved {
-    for b in unmoved[..at] {
-      var swapped = copy last
-      swapped.swap(a, b)
-      expect model.blocks_saved(land, terms, last, swapped) is none | some(0)
-    }
-  }
+  check_search(random_job(seed), limit)
 }
