@@ -5,18 +5,13 @@ import ./exchange { Terms }
 import ./fields { Fields, Tally }
 import ./land { Land, ParcelId, Points, TenantId }
 
-// Parcels of one tenant that change hands together. What a tenant takes in an agreed exchange may
-// come from several, and then `tenant` is the first of them.
-pub data Lot { tenant: TenantId, parcels: List<ParcelId>, value: Points }
+// The parcels that a tenant gives in one exchange, or those that they take.
+pub data Lot { parcels: List<ParcelId>, value: Points }
 
 pub fn Lot.of(land: Land, take parcels: List<ParcelId>) -> Lot {
   require not parcels.is_empty()
 
-  Lot {
-    tenant: land.parcels[parcels[0]].tenant,
-    value: parcels.sum(id => land.parcels[id].value()),
-    parcels,
-  }
+  Lot { value: parcels.sum(id => land.parcels[id].value()), parcels }
 }
 
 pub fn Lot.is_refused(self, terms: Terms, to: TenantId) -> Bool {
@@ -63,6 +58,7 @@ pub inline fn Gain.of(saved: Int, before: Spread, after: Spread, fields: Size) -
 pub data Figures { value: Points, spread: Spread }
 
 pub type Farm {
+  tenant: TenantId,
   pub readonly distances: Distances,
   fields: Fields,
   pub readonly first_count: Size,
@@ -79,6 +75,7 @@ pub fn Farm.new(land: Land, tenant: TenantId) -> Farm {
 
   value = own.sum(id => land.parcels[id].value())
   var farm = Farm {
+    tenant,
     distances: Distances(land, tenant),
     fields: Fields(land),
     first_count: own.size,
@@ -102,7 +99,7 @@ pub fn Farm.gain(edit self, land: Land, terms: Terms, gives: Lot, takes: Lot) ->
     return none
   }
 
-  if takes.is_refused(terms, gives.tenant) { return none }
+  if takes.is_refused(terms, @tenant) { return none }
   after = @fields.try_trade(land, gives.parcels, takes.parcels)
   saved = @fields.tally.blocks - after.blocks
   if saved < 0 or after.landlocked > 0 { return none }

@@ -4,6 +4,13 @@ import ./exchange { Terms }
 import ./farm { Lot }
 import ./land { Land, ParcelId, TenantId }
 
+// A lot whose parcels all belong to one tenant, who might give it in a new exchange.
+pub data Offer { tenant: TenantId, lot: Lot }
+
+pub fn Offer.of(land: Land, take parcels: List<ParcelId>) -> Offer {
+  Offer { tenant: land.parcels[parcels[0]].tenant, lot: Lot.of(land, parcels) }
+}
+
 // A plain lot is one parcel or one whole block. A bundle lets a tenant match the value of a larger
 // field, or be rid of several fields without access at once.
 pub type Kinds = plain | with_bundles
@@ -18,7 +25,7 @@ fn is_available(land: Land, terms: Terms, holders: [TenantId], id: ParcelId) -> 
   holders[id] == parcel.tenant and terms.allows_date(max(free_from, terms.first_day))
 }
 
-pub fn find(land: Land, terms: Terms, holders: [TenantId], kinds: Kinds) -> List<Lot> {
+pub fn find(land: Land, terms: Terms, holders: [TenantId], kinds: Kinds) -> List<Offer> {
   available = List.filled_by(holders.size, id => is_available(land, terms, holders, id))
   ids = List.filled_by(holders.size, id => ParcelId(id))
   free_ids = ids.filter(id => available[id])
@@ -41,7 +48,7 @@ pub fn find(land: Land, terms: Terms, holders: [TenantId], kinds: Kinds) -> List
     groups.extend(free_ids.filter(id => not has_access[id]).group_by(id => holders[id]).values())
   }
 
-  groups.keys().map(group => Lot.of(land, group))
+  groups.keys().map(group => Offer.of(land, group))
 }
 
 fn pairs(own_blocks: [List<ParcelId>]) -> List<List<ParcelId>> {

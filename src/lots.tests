@@ -1,7 +1,7 @@
 import ./helpers { day, sketch, sketch_with, terms }
 
 fn groups_of(land: Land, kinds: Kinds, terms: Terms = terms(5)) -> List<List<ParcelId>> {
-  find(land, terms, land.first_holders(), kinds).map(lot => lot.parcels).sorted()
+  find(land, terms, land.first_holders(), kinds).map(offer => offer.lot.parcels).sorted()
 }
 
 test "plain lots are parcels and whole blocks" {
@@ -24,5 +24,5 @@ test "no lot has a parcel that's fixed, has moved, or is leased past the last da
 
   expect groups_of(land, :with_bundles) == [[2], [2, 3], [3]]
   expect groups_of(land, :with_bundles, Terms { ..terms(5), last_day: day("2027-10-01") }) == [[3]]
-  expect find(land, terms(5), [0, 0, 0, 1], :with_bundles).map(lot => lot.parcels) == [[2]]
+  expect find(land, terms(5), [0, 0, 0, 1], :with_bundles).map(offer => offer.lot.parcels) == [[2]]
 }

@@ -4,9 +4,10 @@
 // itself, and most pairs are ruled out just by adding up what their two lots can save.
 import time
 import ./exchange { Terms }
-import ./farm { Figures, Gain, Lot }
+import ./farm { Figures, Gain }
 import ./history { History }
 import ./land { Land, Points }
+import ./lots { Offer }
 
 // The farm as it stands from the end of one day until its next trade.
 data Stage { from: time.Date, figures: Figures }
@@ -16,16 +17,16 @@ pub type Outlook {
   first_value: Points,
   first_count: Size,
   stages: List<Stage> = [],                  // with the latest first
-  most_saved: Map<Size, List<i32>> = Map(),  // by lot, and then by stage
+  most_saved: Map<Size, List<i32>> = Map(),  // by offer, and then by stage
   apart: List<i32> = [],                     // the same, for a lot that never borders the farm
 }
 
-// `ids` has the positions of the tenant's own lots, and of those that border the farm on any day.
+// `ids` has the positions of the tenant's own offers, and of those that ever border the farm.
 pub fn Outlook.new(
   land: Land,
   terms: Terms,
   edit history: History,
-  lots: [Lot],
+  offers: [Offer],
   ids: [Size],
 ) -> Outlook {
   var days: List<time.Date> = [terms.first_day]
@@ -42,7 +43,9 @@ pub fn Outlook.new(
     history.go_to_end_of(land, from)
     outlook.stages.push(Stage { from, figures: history.farm.figures() })
     outlook.apart.push(-1)
-    for id, edit saved in outlook.most_saved { saved.push(i32(history.most_saved(land, lots[id]))) }
+    for id, edit saved in outlook.most_saved {
+      saved.push(i32(history.most_saved(land, offers[id].lot)))
+    }
   }
 
   outlook
@@ -54,7 +57,7 @@ pub type Prospect { outlook: read Outlook, given: [i32], taken: [i32], change: F
 pub fn Outlook.prospect(self, gives: Size, takes: Size, change: Figures) -> Prospect {
   Prospect {
     outlook: self,
-    given: @most_saved.get(gives) else panic("an outlook has all of its tenant's lots"),
+    given: @most_saved.get(gives) else panic("an outlook has all of its tenant's offers"),
     taken: @most_saved.get(takes) else @apart,
     change,
   }

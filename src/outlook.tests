@@ -19,13 +19,14 @@ test "by the model, no swap saves more blocks on any day than its outlooks say" 
     for a in ids {
       for b in ids[..a].filter(id => offers[id].tenant != offers[a].tenant) {
         var now = copy was
-        for id in offers[a].parcels { now[id] = offers[b].tenant }
-        for id in offers[b].parcels { now[id] = offers[a].tenant }
+        for id in offers[a].lot.parcels { now[id] = offers[b].tenant }
+        for id in offers[b].lot.parcels { now[id] = offers[a].tenant }
         saved = model.blocks_saved(land, job.terms, was, now) else continue
         var most = 0
         for (gives, takes) in [(a, b), (b, a)] {
           tenant = offers[gives].tenant
-          change = schedule.histories[tenant].farm.change(land, offers[gives], offers[takes])
+          change =
+            schedule.histories[tenant].farm.change(land, offers[gives].lot, offers[takes].lot)
           prospect = outlooks[tenant].prospect(gives, takes, change)
           most += prospect.gain_on(day)?.blocks else panic("a fair trade was ruled out")
         }

@@ -8,12 +8,13 @@ import ./exchange { Exchange, Terms, Transfer }
 import ./farm { Gain, Lot }
 import ./history { History, Slot, Trade }
 import ./land { Land, ParcelId, TenantId }
+import ./lots { Offer }
 import ./outlook { Outlook }
 
-// Each lot's tenant gives it up and takes the next lot, and the last tenant takes the first.
-pub data Circle { lots: List<Lot> }
+// Each tenant gives their own offer and takes the next, and the last tenant takes the first.
+pub data Circle { offers: List<Offer> }
 
-pub fn Circle.taken_for(self, at: Size) -> read Lot { @lots[(at + 1) % @lots.size] }
+pub fn Circle.taken_for(self, at: Size) -> read Offer { @offers[(at + 1) % @offers.size] }
 
 // A circle's place in the schedule. `soonest` is the first day that its leases and the terms allow,
 // or the day that was agreed.
@@ -61,18 +62,18 @@ pub fn Schedule.new(land: Land, terms: Terms, agreed: [Exchange]) -> Schedule {
 
 // What the tenant of `gives` would gain by a trade on the last day, or none if it would itself
 // break a rule.
-pub inline fn Schedule.gain_on_last_day(edit self, gives: Lot, takes: Lot) -> Gain? {
+pub inline fn Schedule.gain_on_last_day(edit self, gives: Offer, takes: Offer) -> Gain? {
   // This is the search's inner loop, so it takes a short cut where no trade can be later.
   if @eves[gives.tenant].is_empty() {
-    return @histories[gives.tenant].gain_at_end(@land, @terms, gives, takes)
+    return @histories[gives.tenant].gain_at_end(@land, @terms, gives.lot, takes.lot)
   }
 
   slot = @end_of(@last_day)
-  @histories[gives.tenant].gain(@land, @terms, slot, gives, takes)
+  @histories[gives.tenant].gain(@land, @terms, slot, gives.lot, takes.lot)
 }
 
-pub fn Schedule.outlook(edit self, tenant: TenantId, lots: [Lot], ids: [Size]) -> Outlook {
-  Outlook(@land, @terms, edit @histories[tenant], lots, ids)
+pub fn Schedule.outlook(edit self, tenant: TenantId, offers: [Offer], ids: [Size]) -> Outlook {
+  Outlook(@land, @terms, edit @histories[tenant], offers, ids)
 }
 
 // The latest day from `soonest` on when the circle could be added, among the last day and the eves
@@ -90,7 +91,7 @@ pub fn Schedule.find_opening(
       return if @spoils_another(circle, day) { none } else { Opening { day, gain } }
     }
 
-    day = try circle.lots.filter_map(lot => @eve_before(lot.tenant, day)).max()
+    day = try circle.offers.filter_map(offer => @eve_before(offer.tenant, day)).max()
   }
 
   none
@@ -110,9 +111,9 @@ pub fn Schedule.soonest(self, parcels: [ParcelId]) -> time.Date {
 fn Schedule.total_gain(edit self, circle: Circle, day: time.Date) -> Gain? {
   slot = @end_of(day)
   var total = Gain {}
-  for at, gives in circle.lots {
+  for at, gives in circle.offers {
     edit history = @histories[gives.tenant]
-    total = total.plus(try history.gain(@land, @terms, slot, gives, circle.taken_for(at)))
+    total = total.plus(try history.gain(@land, @terms, slot, gives.lot, circle.taken_for(at).lot))
   }
 
   if total.blocks == 0 { none } else { total }
@@ -123,9 +124,10 @@ fn Schedule.total_gain(edit self, circle: Circle, day: time.Date) -> Gain? {
 fn Schedule.spoils_another(edit self, circle: Circle, day: time.Date) -> Bool {
   slot = @end_of(day)
   var lost = Map<Size, Int>()
-  for at, gives in circle.lots {
+  for at, gives in circle.offers {
     edit history = @histories[gives.tenant]
-    losses = history.losses(@land, @terms, slot, gives, circle.taken_for(at)) else return true
+    losses =
+      history.losses(@land, @terms, slot, gives.lot, circle.taken_for(at).lot) else return true
     for loss in losses { lost.get_or_insert(loss.circle, 0) += loss.blocks }
   }
 
@@ -139,9 +141,9 @@ fn Schedule.blocks_saved(self, booking: Booking) -> Int {
 // Books a circle that has an opening on this day, and brings it forward.
 pub fn Schedule.add(edit self, circle: Circle, day: time.Date) {
   var transfers = List<Transfer>()
-  for at, gives in circle.lots {
+  for at, gives in circle.offers {
     takes = circle.taken_for(at)
-    for parcel in takes.parcels {
+    for parcel in takes.lot.parcels {
       transfers.push(Transfer { parcel, from: takes.tenant, to: gives.tenant })
     }
   }
@@ -149,8 +151,8 @@ pub fn Schedule.add(edit self, circle: Circle, day: time.Date) {
   // It starts just behind the other exchanges that its tenants have by then.
   soonest = @soonest(transfers.map(transfer => transfer.parcel))
   var date = soonest
-  for lot in circle.lots {
-    if @last_trade_by(lot.tenant, day) is some(last) { date = max(date, last) }
+  for offer in circle.offers {
+    if @last_trade_by(offer.tenant, day) is some(last) { date = max(date, last) }
   }
 
   @book(Exchange { date, transfers }, soonest)

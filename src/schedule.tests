@@ -14,7 +14,7 @@ fn dates(picture: Str, late: Int, swaps: [(ParcelId, ParcelId)]) -> List<Text> {
 
   var schedule = Schedule(land, terms(5), [])
   for (a, b) in swaps {
-    schedule.add(Circle { lots: [Lot.of(land, [a]), Lot.of(land, [b])] }, schedule.last_day)
+    schedule.add(Circle { offers: [Offer.of(land, [a]), Offer.of(land, [b])] }, schedule.last_day)
   }
 
   schedule.settle()

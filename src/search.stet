@@ -7,7 +7,7 @@ import ./blocks
 import ./exchange { Exchange, Terms }
 import ./farm { Gain, Lot }
 import ./land { Land, ParcelId, TenantId }
-import ./lots
+import ./lots { Offer }
 import ./outlook { Outlook, Prospect }
 import ./schedule { Circle, Opening, Schedule }
 
@@ -21,7 +21,7 @@ const beam_width = 4
 const usual_choices = 64
 const choices_on_eves = 16
 
-// A circle, finished or not, as positions in `Round.lots`.
+// A circle, finished or not, as positions in `Round.offers`.
 data Chain { lots: List<Size>, gain: Gain, soonest: time.Date }
 
 // The gain is shared among the participants, so a long circle has to achieve more than a swap.
@@ -45,13 +45,15 @@ data Scope { kinds: lots.Kinds, max_size: CircleSize, max_choices: Int?, days: D
 // Only a round that tries the eves has `outlooks`, which are by tenant.
 data Round {
   scope: Scope,
-  lots: List<Lot>,
+  offers: List<Offer>,
   wanted: List<List<Size>>,
   soonest: List<time.Date>,
   outlooks: List<Outlook>,
 }
 
-fn Round.circle(self, chain: Chain) -> Circle { Circle { lots: chain.lots.map(id => @lots[id]) } }
+fn Round.circle(self, chain: Chain) -> Circle {
+  Circle { offers: chain.lots.map(id => @offers[id]) }
+}
 
 // Returns the new exchanges, in date order. The agreed ones have to be in order too, and keep the
 // rules by themselves.
@@ -103,7 +105,7 @@ pub fn find_exchanges(
 fn Search.run_round(edit self, scope: Scope) -> Bool {
   round = @new_round(scope)
   var queue = Heap<Chain>(), has_found = false
-  for first in 0..round.lots.size {
+  for first in 0..round.offers.size {
     if @best_circle(round, first) is some(chain) { queue.push(chain, Chain.is_better) }
   }
 
@@ -126,11 +128,12 @@ fn Search.new_round(edit self, scope: Scope) -> Round {
     lots.find(@land, @terms, if looks_back { @steady_holders() } else { @holders }, scope.kinds)
   heads = blocks.find_heads(@land, @holders)
   var ranked = List.filled(@land.tenants.size, List<(Int, Size)>())
-  for id, lot in offers {
+  for id, offer in offers {
+    lot = offer.lot
     var touched = Set<(TenantId, ParcelId)>(), is_whole = true
     for parcel in lot.parcels {
       for next in @land.neighbors[parcel] {
-        if @holders[next] != lot.tenant {
+        if @holders[next] != offer.tenant {
           touched.add((@holders[next], heads[next]))
         } else if not lot.parcels.has(next) {
           is_whole = false
@@ -138,7 +141,7 @@ fn Search.new_round(edit self, scope: Scope) -> Round {
 
         // Until it moves, the neighbor is still part of its first tenant's farm.
         first = @land.parcels[next].tenant
-        if looks_back and first != lot.tenant { touched.add((first, heads[next])) }
+        if looks_back and first != offer.tenant { touched.add((first, heads[next])) }
       }
     }
 
@@ -146,21 +149,25 @@ fn Search.new_round(edit self, scope: Scope) -> Round {
     for tenant, joined in touched.keys().group_by(block => block.0) {
       // A refused lot mustn't use up one of the tenant's choices.
       if lot.is_refused(@terms, tenant) { continue }
-      nearer = @distance(lot.tenant, lot) - @distance(tenant, lot)
+      nearer = @distance(offer.tenant, lot) - @distance(tenant, lot)
       promise = (joined.size + Int(is_whole)) * farm.borders_per_block + nearer
       ranked[tenant].push((-promise, id))
     }
   }
 
   wanted = ranked.map(own => own.sorted().map(entry => entry.1))
-  soonest =
-    offers.map(lot => if looks_back { @schedule.soonest(lot.parcels) } else { @schedule.last_day })
+  soonest = offers.map(offer => if looks_back {
+    @schedule.soonest(offer.lot.parcels)
+  } else {
+    @schedule.last_day
+  })
+
   outlooks = if looks_back { @outlooks(offers, wanted) } else { [] }
-  Round { scope, lots: offers, wanted, soonest, outlooks }
+  Round { scope, offers, wanted, soonest, outlooks }
 }
 
-fn Search.outlooks(edit self, offers: [Lot], take wanted: List<List<Size>>) -> List<Outlook> {
-  for id, lot in offers { wanted[lot.tenant].push(id) }
+fn Search.outlooks(edit self, offers: [Offer], take wanted: List<List<Size>>) -> List<Outlook> {
+  for id, offer in offers { wanted[offer.tenant].push(id) }
   List.filled_by(wanted.size, tenant => @schedule.outlook(tenant, offers, wanted[tenant]))
 }
 
@@ -175,14 +182,16 @@ fn Search.steady_holders(self) -> List<TenantId> {
   })
 }
 
-fn Search.is_on_offer(self, lot: Lot) -> Bool { lot.parcels.all(id => @holders[id] == lot.tenant) }
+fn Search.is_on_offer(self, offer: Offer) -> Bool {
+  offer.lot.parcels.all(id => @holders[id] == offer.tenant)
+}
 
 fn Search.distance(self, tenant: TenantId, lot: Lot) -> Int {
   @schedule.histories[tenant].farm.distances.to(lot.parcels[0])
 }
 
 fn Search.opening_now(edit self, round: Round, chain: Chain) -> Opening? {
-  if not chain.lots.all(id => @is_on_offer(round.lots[id])) { return none }
+  if not chain.lots.all(id => @is_on_offer(round.offers[id])) { return none }
   circle = round.circle(chain)
   if round.scope.days is :last {
     return @schedule.find_opening(circle, chain.soonest, _ => true)
@@ -202,7 +211,7 @@ inline fn Search.best_gain(
   soonest: time.Date,
 ) -> Gain? {
   match round.scope.days {
-    :last => @schedule.gain_on_last_day(round.lots[gives], round.lots[takes])
+    :last => @schedule.gain_on_last_day(round.offers[gives], round.offers[takes])
     :last_and_eves => @prospect(round, gives, takes).best_gain(@terms, soonest)
   }
 }
@@ -210,14 +219,15 @@ inline fn Search.best_gain(
 fn Search.prospect(self, round: Round, gives: Size, takes: Size) -> Prospect {
   from round
 
-  tenant = round.lots[gives].tenant
-  change = @schedule.histories[tenant].farm.change(@land, round.lots[gives], round.lots[takes])
+  tenant = round.offers[gives].tenant
+  change =
+    @schedule.histories[tenant].farm.change(@land, round.offers[gives].lot, round.offers[takes].lot)
   round.outlooks[tenant].prospect(gives, takes, change)
 }
 
 // Only a circle that saves a block is worth its paperwork.
 fn Search.best_circle(edit self, round: Round, first: Size) -> Chain? {
-  if not @is_on_offer(round.lots[first]) { return none }
+  if not @is_on_offer(round.offers[first]) { return none }
   var best: Chain? = none
   var beam: List<Chain> = [Chain { lots: [first], gain: Gain {}, soonest: round.soonest[first] }]
   while not beam.is_empty() {
@@ -247,16 +257,16 @@ fn Search.best_circle(edit self, round: Round, first: Size) -> Chain? {
 // Adds a chain to `longer` for each lot that the last tenant would take.
 fn Search.extend(edit self, round: Round, chain: Chain, edit longer: List<Chain>) {
   last = chain.lots[chain.lots.size - 1]
-  gives = round.lots[last]
+  gives = round.offers[last]
   var choices = 0
   for id in round.wanted[gives.tenant] {
-    takes = round.lots[id]
-    if not @schedule.histories[gives.tenant].can_afford(@terms, gives, takes)
+    takes = round.offers[id]
+    if not @schedule.histories[gives.tenant].can_afford(@terms, gives.lot, takes.lot)
         or not @is_on_offer(takes) {
       continue
     }
 
-    if chain.lots.any(other => round.lots[other].tenant == takes.tenant) { continue }
+    if chain.lots.any(other => round.offers[other].tenant == takes.tenant) { continue }
     soonest = max(chain.soonest, round.soonest[id])
     if @best_gain(round, last, id, soonest) is some(gain) {
       longer.push(Chain { lots: chain.lots + [id], gain: chain.gain.plus(gain), soonest })
@@ -268,8 +278,8 @@ fn Search.extend(edit self, round: Round, chain: Chain, edit longer: List<Chain>
 }
 
 fn Search.carry_out(edit self, circle: Circle, day: time.Date) {
-  for at, gives in circle.lots {
-    for id in circle.taken_for(at).parcels { @holders[id] = gives.tenant }
+  for at, gives in circle.offers {
+    for id in circle.taken_for(at).lot.parcels { @holders[id] = gives.tenant }
   }
 
   @schedule.add(circle, day)
