@@ -10,10 +10,14 @@ pub data Slot { date: time.Date, turn: Int }
 
 pub Slot is Ordered
 
-// The tenant's part in one circle. In its present slot, it finds their farm with the tally
-// `before`, and saves them `blocks_saved`. If it's agreed, it may leave them `most_blocks`.
+// An exchange's position in `Schedule.bookings`, which stays the same when its slot changes.
+pub type BookingId = Size
+
+// The tenant's part in one exchange. In its present slot, it finds their farm with the tally
+// `before`, and saves them `blocks_saved`. An agreed trade has `most_blocks`, which is how many it
+// would leave them with the agreed trades alone. It must never leave them more.
 pub data Trade {
-  circle: Size,
+  booking: BookingId,
   slot: Slot,
   gives: Lot,
   takes: Lot,
@@ -24,7 +28,8 @@ pub data Trade {
 
 fn Trade.blocks_after(self) -> Int { @before.blocks - @blocks_saved }
 
-pub data Loss { circle: Size, blocks: Int }
+// How many blocks fewer an exchange would save the tenant.
+pub data Loss { booking: BookingId, blocks: Int }
 
 // The farm has the first `done` trades carried out. It stays where it was last needed, since the
 // next question is usually about a slot nearby.
@@ -35,14 +40,13 @@ pub type History {
   last_value: Points,  // after all the trades
 }
 
-pub fn History.new(land: Land, tenant: TenantId) -> History {
+// The agreed trades have to be in order, and keep the rules by themselves.
+pub fn History.new(land: Land, terms: Terms, tenant: TenantId, agreed: [Trade]) -> History {
   farm = Farm(land, tenant)
-  History { last_value: farm.first_value, farm }
-}
-
-// From now on, none of the trades so far may leave the tenant more blocks than it does today.
-pub fn History.mark_agreed(edit self) {
-  for edit trade in @trades { trade.most_blocks = trade.blocks_after() }
+  var history = History { last_value: farm.first_value, farm }
+  for trade in agreed { history.add(land, terms, trade) }
+  for edit trade in history.trades { trade.most_blocks = trade.blocks_after() }
+  history
 }
 
 // Whether one more trade would leave the tenant inside the tolerance in the end.
@@ -75,8 +79,8 @@ pub fn History.gain(
   @farm.gain(land, terms, gives, takes)
 }
 
-// The blocks that such a trade would take off the savings of each later circle, or none if it would
-// make one of them break a rule.
+// The blocks that such a trade would take off the savings of each later exchange, or none if it
+// would make one of them break a rule.
 pub fn History.losses(
   edit self,
   land: Land,
@@ -95,7 +99,7 @@ pub fn History.losses(
   var losses = List<Loss>()
   for at in start..@trades.size {
     saved = try @saved_behind(land, terms, at, gives, takes)
-    losses.push(Loss { circle: @trades[at].circle, blocks: @trades[at].blocks_saved - saved })
+    losses.push(Loss { booking: @trades[at].booking, blocks: @trades[at].blocks_saved - saved })
   }
 
   losses

@@ -1,12 +1,13 @@
-// Gives each circle a date. The search finds circles in order of merit, and one may rely on another
-// that was found before it, as when it adds to a field that the other brings in. So each starts
-// behind those, and is brought forward as far as the rules allow.
+// Keeps all the exchanges in date order. The agreed ones are there from the start and never move,
+// so they lead their days.
 //
-// Agreed exchanges are booked first, as circles that can't move. So they lead their days.
+// The search adds circles in order of merit, and one may rely on another that was found before it,
+// as when it adds to a field that the other brings in. So each starts behind those, and is brought
+// forward as far as the rules allow.
 import time
 import ./exchange { Exchange, Terms, Transfer }
 import ./farm { Gain, Lot }
-import ./history { History, Slot, Trade }
+import ./history { BookingId, History, Slot, Trade }
 import ./land { Land, ParcelId, TenantId }
 import ./lots { Offer }
 import ./outlook { Outlook }
@@ -14,10 +15,22 @@ import ./outlook { Outlook }
 // Each tenant gives their own offer and takes the next, and the last tenant takes the first.
 pub data Circle { offers: List<Offer> }
 
-pub fn Circle.taken_for(self, at: Size) -> read Offer { @offers[(at + 1) % @offers.size] }
+fn Circle.taken_for(self, at: Size) -> read Offer { @offers[(at + 1) % @offers.size] }
 
-// A circle's place in the schedule. `soonest` is the first day that its leases and the terms allow,
-// or the day that was agreed.
+fn Circle.transfers(self) -> List<Transfer> {
+  var transfers = List<Transfer>()
+  for at, gives in @offers {
+    takes = @taken_for(at)
+    for parcel in takes.lot.parcels {
+      transfers.push(Transfer { parcel, from: takes.tenant, to: gives.tenant })
+    }
+  }
+
+  transfers
+}
+
+// An exchange and its place in the schedule. `soonest` is the first day that its leases and the
+// terms allow, or the day that was agreed.
 data Booking {
   tenants: List<TenantId>,
   transfers: List<Transfer>,
@@ -26,38 +39,63 @@ data Booking {
   slot: Slot,
 }
 
+fn Booking.new(booked: Exchange, turn: Int, soonest: time.Date) -> Booking {
+  Booking {
+    tenants: booked.participants(),
+    transfers: booked.transfers,
+    is_agreed: booked.is_agreed,
+    soonest,
+    slot: Slot { date: booked.date, turn },
+  }
+}
+
+fn Booking.trade_of(self, land: Land, id: BookingId, tenant: TenantId) -> Trade {
+  gives = @transfers.filter(each => each.from == tenant).map(each => each.parcel)
+  takes = @transfers.filter(each => each.to == tenant).map(each => each.parcel)
+  Trade { booking: id, slot: @slot, gives: Lot.of(land, gives), takes: Lot.of(land, takes) }
+}
+
+fn Booking.hand_over(self, edit holders: List<TenantId>) {
+  for transfer in @transfers { holders[transfer.parcel] = transfer.to }
+}
+
 const end_of_calendar = time.Date { year: 9999, month: 12, day: 31 }
 
 // A day at whose end a new circle could be added, and what it would gain there.
 pub data Opening { day: time.Date, gain: Gain }
 
-// Every circle keeps the rules in its slot, at each stage of the work.
+// Every exchange keeps the rules in its slot, at each stage of the work.
 pub type Schedule {
-  land: read Land,
-  terms: Terms,
-  pub readonly last_day: time.Date,       // for a new circle
+  pub readonly land: read Land,
+  pub readonly terms: Terms,
+  pub readonly last_day: time.Date,       // for a new exchange
   eves: List<List<time.Date>>,            // by tenant, the day before each agreed exchange
   pub readonly histories: List<History>,  // by tenant
-  bookings: List<Booking> = [],           // by circle
-  next_turn: Int = 0,
+  pub readonly holders: List<TenantId>,   // by parcel, after all the exchanges
+  bookings: List<Booking>,
+  next_turn: Int,
 }
 
 // The agreed exchanges have to be in order, and keep the rules by themselves.
 pub fn Schedule.new(land: Land, terms: Terms, agreed: [Exchange]) -> Schedule {
-  histories = List.filled_by(land.tenants.size, tenant => History(land, tenant))
-  var schedule = Schedule {
+  bookings =
+    List.filled_by(agreed.size, at => Booking(agreed[at], turn: at, soonest: agreed[at].date))
+  var holders = land.first_holders(), trades = List.filled(land.tenants.size, List<Trade>())
+  for id, booking in bookings {
+    booking.hand_over(edit holders)
+    for tenant in booking.tenants { trades[tenant].push(booking.trade_of(land, id, tenant)) }
+  }
+
+  Schedule {
     land,
     terms,
     last_day: terms.last_day else end_of_calendar,
-    eves: [],
-    histories,
+    eves: trades.map(own => own.filter_map(trade => trade.slot.date.plus_days(-1))),
+    histories: List.filled_by(trades.size, tenant => History(land, terms, tenant, trades[tenant])),
+    holders,
+    next_turn: bookings.size,
+    bookings,
   }
-
-  for each in agreed { schedule.book(each, soonest: each.date) }
-  for edit history in schedule.histories { history.mark_agreed() }
-  schedule.eves =
-    schedule.histories.map(own => own.trades.filter_map(trade => trade.slot.date.plus_days(-1)))
-  schedule
 }
 
 // What the tenant of `gives` would gain by a trade on the last day, or none if it would itself
@@ -87,7 +125,7 @@ pub fn Schedule.find_opening(
   var day = @last_day
   while day >= soonest {
     if might_work(day) and @total_gain(circle, day) is some(gain) {
-      // A later circle that it spoils from here, it would spoil from any earlier day too.
+      // A later exchange that it spoils from here, it would spoil from any earlier day too.
       return if @spoils_another(circle, day) { none } else { Opening { day, gain } }
     }
 
@@ -119,16 +157,16 @@ fn Schedule.total_gain(edit self, circle: Circle, day: time.Date) -> Gain? {
   if total.blocks == 0 { none } else { total }
 }
 
-// Whether a circle at the end of this day would make a later one break a rule. That includes the
-// rule that each saves somebody a block.
+// Whether a circle at the end of this day would make a later exchange break a rule. That includes
+// the rule that each saves somebody a block.
 fn Schedule.spoils_another(edit self, circle: Circle, day: time.Date) -> Bool {
   slot = @end_of(day)
-  var lost = Map<Size, Int>()
+  var lost = Map<BookingId, Int>()
   for at, gives in circle.offers {
     edit history = @histories[gives.tenant]
     losses =
       history.losses(@land, @terms, slot, gives.lot, circle.taken_for(at).lot) else return true
-    for loss in losses { lost.get_or_insert(loss.circle, 0) += loss.blocks }
+    for loss in losses { lost.get_or_insert(loss.booking, 0) += loss.blocks }
   }
 
   lost.any((id, blocks) => blocks >= @blocks_saved(@bookings[id]))
@@ -140,26 +178,28 @@ fn Schedule.blocks_saved(self, booking: Booking) -> Int {
 
 // Books a circle that has an opening on this day, and brings it forward.
 pub fn Schedule.add(edit self, circle: Circle, day: time.Date) {
-  var transfers = List<Transfer>()
-  for at, gives in circle.offers {
-    takes = circle.taken_for(at)
-    for parcel in takes.lot.parcels {
-      transfers.push(Transfer { parcel, from: takes.tenant, to: gives.tenant })
-    }
-  }
+  transfers = circle.transfers()
+  soonest = @soonest(transfers.map(transfer => transfer.parcel))
 
   // It starts just behind the other exchanges that its tenants have by then.
-  soonest = @soonest(transfers.map(transfer => transfer.parcel))
   var date = soonest
   for offer in circle.offers {
     if @last_trade_by(offer.tenant, day) is some(last) { date = max(date, last) }
   }
 
-  @book(Exchange { date, transfers }, soonest)
-  _ = @bring_forward(@bookings.size - 1)
+  id = @bookings.size
+  booking = Booking(Exchange { date, transfers }, @next_turn, soonest)
+  booking.hand_over(edit @holders)
+  for tenant in booking.tenants {
+    @histories[tenant].add(@land, @terms, booking.trade_of(@land, id, tenant))
+  }
+
+  @bookings.push(booking)
+  @next_turn += 1
+  _ = @bring_forward(id)
 }
 
-// Leaves no circle that could come sooner by itself.
+// Leaves no new exchange that could come sooner by itself.
 pub fn Schedule.settle(edit self) {
   // One move can clear the way for another. Dates only get earlier, so this ends.
   while @bring_each_forward() {}
@@ -182,31 +222,20 @@ fn Schedule.last_trade_by(self, tenant: TenantId, day: time.Date) -> time.Date? 
   history.trades[..history.count_before(@end_of(day))].last()?.slot.date
 }
 
-// Puts the exchange at the end of its day.
-fn Schedule.book(edit self, booked: Exchange, soonest: time.Date) {
-  (slot, tenants, transfers) = (@end_of(booked.date), booked.participants(), booked.transfers)
-  for tenant in tenants {
-    gives = Lot.of(@land, transfers.filter(each => each.from == tenant).map(each => each.parcel))
-    takes = Lot.of(@land, transfers.filter(each => each.to == tenant).map(each => each.parcel))
-    @histories[tenant].add(@land, @terms, Trade { circle: @bookings.size, slot, gives, takes })
-  }
-
-  @bookings.push(Booking { tenants, transfers, is_agreed: booked.is_agreed, soonest, slot })
-  @next_turn += 1
-}
-
-// Returns whether any circle moved.
+// Returns whether any exchange moved.
 fn Schedule.bring_each_forward(edit self) -> Bool {
   var has_moved = false
-  for id in List.filled_by(@bookings.size, id => Size(id)).sorted_by(id => @bookings[id].slot) {
+  for id in List
+      .filled_by(@bookings.size, id => BookingId(id))
+      .sorted_by(id => @bookings[id].slot) {
     if @bring_forward(id) { has_moved = true }
   }
 
   has_moved
 }
 
-// Returns whether the circle moved.
-fn Schedule.bring_forward(edit self, id: Size) -> Bool {
+// Returns whether the exchange moved.
+fn Schedule.bring_forward(edit self, id: BookingId) -> Bool {
   booking = copy @bookings[id]
   slot = @end_of(@earliest_date(booking))
   if slot.date == booking.slot.date { return false }
@@ -216,39 +245,41 @@ fn Schedule.bring_forward(edit self, id: Size) -> Bool {
   true
 }
 
-// The first day to whose end the circle could be moved alone, or else the date that it has.
+// The first day to whose end the exchange could be moved alone, or else the date that it has.
 fn Schedule.earliest_date(edit self, booking: Booking) -> time.Date {
   var earliest = booking.slot.date, day = booking.slot.date
   if day == booking.soonest { return day }
-  for id in reverse @circles_to_pass(booking) {
+  for id in reverse @bookings_to_pass(booking) {
     other = copy @bookings[id]
 
-    // A circle that doesn't work on one day may still work on an earlier one.
+    // An exchange that doesn't work on one day may still work on an earlier one.
     if other.slot.date < day {
       day = other.slot.date
       if @works_on(booking, day) { earliest = day }
     }
 
-    // But what it does to a circle that it passes is the same however far ahead it goes.
+    // But what it does to another that it passes is the same however far ahead it goes.
     if not @can_pass(booking, other) { return earliest }
   }
 
   if @works_on(booking, booking.soonest) { booking.soonest } else { earliest }
 }
 
-// The circles of the same tenants that lie between the soonest day and this circle, in order.
-fn Schedule.circles_to_pass(self, booking: Booking) -> List<Size> {
-  var ids = Set<Size>()
+// The exchanges of the same tenants that lie between the soonest day and this one, in order.
+fn Schedule.bookings_to_pass(self, booking: Booking) -> List<BookingId> {
+  var ids = Set<BookingId>()
   for tenant in booking.tenants {
     history = @histories[tenant]
     start = history.count_before(@end_of(booking.soonest))
-    for trade in history.trades[start..history.count_before(booking.slot)] { ids.add(trade.circle) }
+    for trade in history.trades[start..history.count_before(booking.slot)] {
+      ids.add(trade.booking)
+    }
   }
 
   ids.keys().sorted_by(id => @bookings[id].slot)
 }
 
-// Whether the circle itself would keep the rules at the end of an earlier day.
+// Whether the exchange itself would keep the rules at the end of an earlier day.
 fn Schedule.works_on(edit self, booking: Booking, day: time.Date) -> Bool {
   slot = @end_of(day)
   var saved = 0

@@ -31,8 +31,7 @@ fn Chain.is_better(self, other: Chain) -> Bool {
 
 fn Chain.beats(self, best: Chain?) -> Bool { not (best is some(other) and not @is_better(other)) }
 
-// `holders` has each parcel's tenant after all the exchanges, so one that's agreed isn't on offer.
-type Search { land: read Land, terms: Terms, holders: List<TenantId>, schedule: Schedule }
+type Search { land: read Land, terms: Terms, schedule: Schedule }
 
 // When a round tries a circle: on the last day, or also on the eve of each agreed exchange.
 type Days = last | last_and_eves
@@ -66,9 +65,7 @@ pub fn find_exchanges(
 ) -> List<Exchange> {
   claim every each in result { not each.is_agreed }
 
-  var holders = land.first_holders()
-  for transfer in agreed.flat_map(each => each.transfers) { holders[transfer.parcel] = transfer.to }
-  var search = Search { land, terms, holders, schedule: Schedule(land, terms, agreed) }
+  var search = Search { land, terms, schedule: Schedule(land, terms, agreed) }
   plain = Scope { kinds: :plain, max_size, max_choices }
   with_bundles = Scope { ..plain, kinds: :with_bundles }
 
@@ -112,7 +109,7 @@ fn Search.run_round(edit self, scope: Scope) -> Bool {
   while queue.pop(Chain.is_better) is some(chain) {
     // An exchange that was taken since may have spoiled this one.
     if @opening_now(round, chain) is some(opening) and opening.gain.blocks >= chain.gain.blocks {
-      @carry_out(round.circle(chain), opening.day)
+      @schedule.add(round.circle(chain), opening.day)
       has_found = true
     } else if @best_circle(round, chain.lots[0]) is some(other) {
       queue.push(other, Chain.is_better)
@@ -124,17 +121,21 @@ fn Search.run_round(edit self, scope: Scope) -> Bool {
 
 fn Search.new_round(edit self, scope: Scope) -> Round {
   looks_back = scope.days is :last_and_eves
-  offers =
-    lots.find(@land, @terms, if looks_back { @steady_holders() } else { @holders }, scope.kinds)
-  heads = blocks.find_heads(@land, @holders)
+  offers = lots.find(
+    @land,
+    @terms,
+    if looks_back { @steady_holders() } else { @schedule.holders },
+    scope.kinds,
+  )
+  heads = blocks.find_heads(@land, @schedule.holders)
   var ranked = List.filled(@land.tenants.size, List<(Int, Size)>())
   for id, offer in offers {
     lot = offer.lot
     var touched = Set<(TenantId, ParcelId)>(), is_whole = true
     for parcel in lot.parcels {
       for next in @land.neighbors[parcel] {
-        if @holders[next] != offer.tenant {
-          touched.add((@holders[next], heads[next]))
+        if @schedule.holders[next] != offer.tenant {
+          touched.add((@schedule.holders[next], heads[next]))
         } else if not lot.parcels.has(next) {
           is_whole = false
         }
@@ -175,15 +176,18 @@ fn Search.outlooks(edit self, offers: [Offer], take wanted: List<List<Size>>) ->
 // a whole block among them on any day, it's a block here too.
 fn Search.steady_holders(self) -> List<TenantId> {
   nobody = @land.tenants.size
-  List.filled_by(@holders.size, id => if @holders[id] == @land.parcels[id].tenant {
-    @holders[id]
-  } else {
-    nobody
-  })
+  List.filled_by(
+    @schedule.holders.size,
+    id => if @schedule.holders[id] == @land.parcels[id].tenant {
+      @schedule.holders[id]
+    } else {
+      nobody
+    },
+  )
 }
 
 fn Search.is_on_offer(self, offer: Offer) -> Bool {
-  offer.lot.parcels.all(id => @holders[id] == offer.tenant)
+  offer.lot.parcels.all(id => @schedule.holders[id] == offer.tenant)
 }
 
 fn Search.distance(self, tenant: TenantId, lot: Lot) -> Int {
@@ -275,12 +279,4 @@ fn Search.extend(edit self, round: Round, chain: Chain, edit longer: List<Chain>
     choices += 1
     if choices == round.scope.max_choices { return }
   }
-}
-
-fn Search.carry_out(edit self, circle: Circle, day: time.Date) {
-  for at, gives in circle.offers {
-    for id in circle.taken_for(at).lot.parcels { @holders[id] = gives.tenant }
-  }
-
-  @schedule.add(circle, day)
 }
