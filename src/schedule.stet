@@ -135,6 +135,11 @@ pub fn Schedule.find_opening(
   none
 }
 
+// An eve that's before the first day is too early for any new exchange.
+pub fn Schedule.has_eve_to_try(self) -> Bool {
+  @eves.any(own => own.any(eve => eve >= @terms.first_day))
+}
+
 fn Schedule.eve_before(self, tenant: TenantId, day: time.Date) -> time.Date? {
   eves = @eves[tenant]
   eves[..eves.partition_point(eve => eve < day)].last()

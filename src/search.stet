@@ -21,7 +21,7 @@ const beam_width = 4
 const usual_choices = 64
 const choices_on_eves = 16
 
-// A circle, finished or not, as positions in `Round.offers`.
+// A circle, finished or not, as positions in `Pass.offers`.
 data Chain { lots: List<Size>, gain: Gain, soonest: time.Date }
 
 // The gain is shared among the participants, so a long circle has to achieve more than a swap.
@@ -33,16 +33,20 @@ fn Chain.beats(self, best: Chain?) -> Bool { not (best is some(other) and not @i
 
 type Search { land: read Land, terms: Terms, schedule: Schedule }
 
-// When a round tries a circle: on the last day, or also on the eve of each agreed exchange.
+// When a pass tries a circle: on the last day, or also on the eve of each agreed exchange.
 type Days = last | last_and_eves
 
-// Which exchanges a round looks for. With no `max_choices`, a tenant weighs up every lot.
+// Which exchanges a pass looks for. With no `max_choices`, a tenant weighs up every lot.
 data Scope { kinds: lots.Kinds, max_size: CircleSize, max_choices: Int?, days: Days = :last }
 
-// What's on offer at the start of a round. `wanted` has, for each tenant, the lots that border the
+// The offers that look best may all be ones that their tenants won't give, so in the end no swap is
+// left untried.
+const every_swap = Scope { kinds: :plain, max_size: 2, max_choices: none }
+
+// What's on offer at the start of a pass. `wanted` has, for each tenant, the lots that border the
 // farm, with the most promising first. `soonest` has the first day on which each lot is tried.
-// Only a round that tries the eves has `outlooks`, which are by tenant.
-data Round {
+// Only a pass that tries the eves has `outlooks`, which are by tenant.
+data Pass {
   scope: Scope,
   offers: List<Offer>,
   wanted: List<List<Size>>,
@@ -50,7 +54,7 @@ data Round {
   outlooks: List<Outlook>,
 }
 
-fn Round.circle(self, chain: Chain) -> Circle {
+fn Pass.circle(self, chain: Chain) -> Circle {
   Circle { offers: chain.lots.map(id => @offers[id]) }
 }
 
@@ -66,52 +70,49 @@ pub fn find_exchanges(
   claim every each in result { not each.is_agreed }
 
   var search = Search { land, terms, schedule: Schedule(land, terms, agreed) }
-  plain = Scope { kinds: :plain, max_size, max_choices }
-  with_bundles = Scope { ..plain, kinds: :with_bundles }
+  plain_circles = Scope { kinds: :plain, max_size, max_choices }
+  all_circles = Scope { ..plain_circles, kinds: :with_bundles }
 
-  // The lots that look best may all be ones that their tenants won't give, so in the end no swap is
-  // left untried. One may let in a tenant who lacked access, and open the way for more circles.
-  every_swap = Scope { kinds: :plain, max_size: 2, max_choices: none }
-
-  // What's left may work only ahead of an agreed exchange. These rounds are slower, so they come
-  // last, when few lots are on offer, and circles and bundles get just one brief round.
-  swaps_on_eves = Scope { ..every_swap, days: :last_and_eves }
-  circles_on_eves = Scope {
-    ..with_bundles,
-    max_choices: min(max_choices, choices_on_eves),
-    days: :last_and_eves,
-  }
-
-  // A round that finds a circle moves some parcels, and none moves twice, so these loops end.
-  while search.run_round(plain) {}
-  var has_tried_eves = false
-  loop {
-    while search.run_round(with_bundles) or search.run_round(every_swap) {}
-    search.schedule.settle()
-    if agreed.all(each => each.date <= terms.first_day) { break }
-    has_found =
-      (not has_tried_eves and search.run_round(circles_on_eves)) or search.run_round(swaps_on_eves)
-    if not has_found { break }
-    has_tried_eves = true
-  }
-
+  // A pass that finds a circle moves some parcels, and none moves twice, so each loop of them ends.
+  while search.run_pass(plain_circles) {}
+  search.finish_last_day(all_circles)
+  if search.schedule.has_eve_to_try() { search.finish_eves(all_circles) }
   search.schedule.new_exchanges()
 }
 
+// Takes circles until none is found for the last day, and leaves none waiting needlessly.
+fn Search.finish_last_day(edit self, circles: Scope) {
+  // A swap may let in a tenant who lacked access, and open the way for more circles.
+  while @run_pass(circles) or @run_pass(every_swap) {}
+  @schedule.settle()
+}
+
+// Takes what works only ahead of an agreed exchange, and whatever that opens the way for. These
+// passes are slower, so they come last, when little is on offer, and only swaps get more than one.
+fn Search.finish_eves(edit self, circles: Scope) {
+  brief = Scope {
+    ..circles,
+    max_choices: circles.max_choices.map(most => min(most, choices_on_eves)),
+  }
+
+  if @run_pass(Scope { ..brief, days: :last_and_eves }) { @finish_last_day(circles) }
+  while @run_pass(Scope { ..every_swap, days: :last_and_eves }) { @finish_last_day(circles) }
+}
+
 // Returns whether it found any circle.
-fn Search.run_round(edit self, scope: Scope) -> Bool {
-  round = @new_round(scope)
+fn Search.run_pass(edit self, scope: Scope) -> Bool {
+  pass = @new_pass(scope)
   var queue = Heap<Chain>(), has_found = false
-  for first in 0..round.offers.size {
-    if @best_circle(round, first) is some(chain) { queue.push(chain, Chain.is_better) }
+  for first in 0..pass.offers.size {
+    if @best_circle(pass, first) is some(chain) { queue.push(chain, Chain.is_better) }
   }
 
   while queue.pop(Chain.is_better) is some(chain) {
     // An exchange that was taken since may have spoiled this one.
-    if @opening_now(round, chain) is some(opening) and opening.gain.blocks >= chain.gain.blocks {
-      @schedule.add(round.circle(chain), opening.day)
+    if @opening_now(pass, chain) is some(opening) and opening.gain.blocks >= chain.gain.blocks {
+      @schedule.add(pass.circle(chain), opening.day)
       has_found = true
-    } else if @best_circle(round, chain.lots[0]) is some(other) {
+    } else if @best_circle(pass, chain.lots[0]) is some(other) {
       queue.push(other, Chain.is_better)
     }
   }
@@ -119,7 +120,7 @@ fn Search.run_round(edit self, scope: Scope) -> Bool {
   has_found
 }
 
-fn Search.new_round(edit self, scope: Scope) -> Round {
+fn Search.new_pass(edit self, scope: Scope) -> Pass {
   looks_back = scope.days is :last_and_eves
   offers = lots.find(
     @land,
@@ -164,7 +165,7 @@ fn Search.new_round(edit self, scope: Scope) -> Round {
   })
 
   outlooks = if looks_back { @outlooks(offers, wanted) } else { [] }
-  Round { scope, offers, wanted, soonest, outlooks }
+  Pass { scope, offers, wanted, soonest, outlooks }
 }
 
 fn Search.outlooks(edit self, offers: [Offer], take wanted: List<List<Size>>) -> List<Outlook> {
@@ -194,62 +195,62 @@ fn Search.distance(self, tenant: TenantId, lot: Lot) -> Int {
   @schedule.histories[tenant].farm.distances.to(lot.parcels[0])
 }
 
-fn Search.opening_now(edit self, round: Round, chain: Chain) -> Opening? {
-  if not chain.lots.all(id => @is_on_offer(round.offers[id])) { return none }
-  circle = round.circle(chain)
-  if round.scope.days is :last {
+fn Search.opening_now(edit self, pass: Pass, chain: Chain) -> Opening? {
+  if not chain.lots.all(id => @is_on_offer(pass.offers[id])) { return none }
+  circle = pass.circle(chain)
+  if pass.scope.days is :last {
     return @schedule.find_opening(circle, chain.soonest, _ => true)
   }
 
   ids = chain.lots
-  prospects = List.filled_by(ids.size, at => @prospect(round, ids[at], ids[(at + 1) % ids.size]))
+  prospects = List.filled_by(ids.size, at => @prospect(pass, ids[at], ids[(at + 1) % ids.size]))
   @schedule.find_opening(circle, chain.soonest, day => outlook.might_work(prospects, day))
 }
 
-// The most that a tenant might gain by a trade on one of the round's days, from `soonest` on.
+// The most that a tenant might gain by a trade on one of the pass's days, from `soonest` on.
 inline fn Search.best_gain(
   edit self,
-  round: Round,
+  pass: Pass,
   gives: Size,
   takes: Size,
   soonest: time.Date,
 ) -> Gain? {
-  match round.scope.days {
-    :last => @schedule.gain_on_last_day(round.offers[gives], round.offers[takes])
-    :last_and_eves => @prospect(round, gives, takes).best_gain(@terms, soonest)
+  match pass.scope.days {
+    :last => @schedule.gain_on_last_day(pass.offers[gives], pass.offers[takes])
+    :last_and_eves => @prospect(pass, gives, takes).best_gain(@terms, soonest)
   }
 }
 
-fn Search.prospect(self, round: Round, gives: Size, takes: Size) -> Prospect {
-  from round
+fn Search.prospect(self, pass: Pass, gives: Size, takes: Size) -> Prospect {
+  from pass
 
-  tenant = round.offers[gives].tenant
+  tenant = pass.offers[gives].tenant
   change =
-    @schedule.histories[tenant].farm.change(@land, round.offers[gives].lot, round.offers[takes].lot)
-  round.outlooks[tenant].prospect(gives, takes, change)
+    @schedule.histories[tenant].farm.change(@land, pass.offers[gives].lot, pass.offers[takes].lot)
+  pass.outlooks[tenant].prospect(gives, takes, change)
 }
 
 // Only a circle that saves a block is worth its paperwork.
-fn Search.best_circle(edit self, round: Round, first: Size) -> Chain? {
-  if not @is_on_offer(round.offers[first]) { return none }
+fn Search.best_circle(edit self, pass: Pass, first: Size) -> Chain? {
+  if not @is_on_offer(pass.offers[first]) { return none }
   var best: Chain? = none
-  var beam: List<Chain> = [Chain { lots: [first], gain: Gain {}, soonest: round.soonest[first] }]
+  var beam: List<Chain> = [Chain { lots: [first], gain: Gain {}, soonest: pass.soonest[first] }]
   while not beam.is_empty() {
     var longer = List<Chain>()
-    for chain in beam { @extend(round, chain, edit longer) }
+    for chain in beam { @extend(pass, chain, edit longer) }
     for chain in longer {
       last = chain.lots[chain.lots.size - 1]
-      last_gain = @best_gain(round, last, first, chain.soonest) else continue
+      last_gain = @best_gain(pass, last, first, chain.soonest) else continue
       var closed = Chain { ..chain, gain: chain.gain.plus(last_gain) }
       if closed.gain.blocks == 0 or not closed.beats(best) { continue }
 
       // Each tenant would join, but maybe on different days, and together they may leave a later
       // exchange no block to save.
-      closed.gain = @opening_now(round, closed)?.gain else continue
+      closed.gain = @opening_now(pass, closed)?.gain else continue
       if closed.beats(best) { best = closed }
     }
 
-    if beam[0].lots.size + 1 == round.scope.max_size { break }
+    if beam[0].lots.size + 1 == pass.scope.max_size { break }
     longer.sort_with(Chain.is_better)
     longer.truncate(beam_width)
     beam = longer
@@ -259,24 +260,24 @@ fn Search.best_circle(edit self, round: Round, first: Size) -> Chain? {
 }
 
 // Adds a chain to `longer` for each lot that the last tenant would take.
-fn Search.extend(edit self, round: Round, chain: Chain, edit longer: List<Chain>) {
+fn Search.extend(edit self, pass: Pass, chain: Chain, edit longer: List<Chain>) {
   last = chain.lots[chain.lots.size - 1]
-  gives = round.offers[last]
+  gives = pass.offers[last]
   var choices = 0
-  for id in round.wanted[gives.tenant] {
-    takes = round.offers[id]
+  for id in pass.wanted[gives.tenant] {
+    takes = pass.offers[id]
     if not @schedule.histories[gives.tenant].can_afford(@terms, gives.lot, takes.lot)
         or not @is_on_offer(takes) {
       continue
     }
 
-    if chain.lots.any(other => round.offers[other].tenant == takes.tenant) { continue }
-    soonest = max(chain.soonest, round.soonest[id])
-    if @best_gain(round, last, id, soonest) is some(gain) {
+    if chain.lots.any(other => pass.offers[other].tenant == takes.tenant) { continue }
+    soonest = max(chain.soonest, pass.soonest[id])
+    if @best_gain(pass, last, id, soonest) is some(gain) {
       longer.push(Chain { lots: chain.lots + [id], gain: chain.gain.plus(gain), soonest })
     }
 
     choices += 1
-    if choices == round.scope.max_choices { return }
+    if choices == pass.scope.max_choices { return }
   }
 }
