@@ -7,6 +7,9 @@ import ./land { Land, ParcelId, TenantId }
 // A lot whose parcels all belong to one tenant, who might give it in a new exchange.
 pub data Offer { tenant: TenantId, lot: Lot }
 
+// A position in the list that `find` returns.
+pub type OfferId = Size
+
 pub fn Offer.of(land: Land, take parcels: List<ParcelId>) -> Offer {
   Offer { tenant: land.parcels[parcels[0]].tenant, lot: Lot.of(land, parcels) }
 }

@@ -7,7 +7,7 @@ import ./exchange { Terms }
 import ./farm { Figures, Gain }
 import ./history { History }
 import ./land { Land, Points }
-import ./lots { Offer }
+import ./lots { Offer, OfferId }
 
 // The farm as it stands from the end of one day until its next trade.
 data Stage { from: time.Date, figures: Figures }
@@ -16,18 +16,18 @@ data Stage { from: time.Date, figures: Figures }
 pub type Outlook {
   first_value: Points,
   first_count: Size,
-  stages: List<Stage> = [],                  // with the latest first
-  most_saved: Map<Size, List<i32>> = Map(),  // by offer, and then by stage
-  apart: List<i32> = [],                     // the same, for a lot that never borders the farm
+  stages: List<Stage> = [],                     // with the latest first
+  most_saved: Map<OfferId, List<i32>> = Map(),  // by offer, and then by stage
+  apart: List<i32> = [],                        // the same, for a lot that never borders the farm
 }
 
-// `ids` has the positions of the tenant's own offers, and of those that ever border the farm.
+// `ids` has the tenant's own offers, and those that border the farm on any day.
 pub fn Outlook.new(
   land: Land,
   terms: Terms,
   edit history: History,
   offers: [Offer],
-  ids: [Size],
+  ids: [OfferId],
 ) -> Outlook {
   var days: List<time.Date> = [terms.first_day]
   days.extend(history.trades.map(trade => max(trade.slot.date, terms.first_day)))
@@ -54,7 +54,7 @@ pub fn Outlook.new(
 // The outlook for one trade.
 pub type Prospect { outlook: read Outlook, given: [i32], taken: [i32], change: Figures }
 
-pub fn Outlook.prospect(self, gives: Size, takes: Size, change: Figures) -> Prospect {
+pub fn Outlook.prospect(self, gives: OfferId, takes: OfferId, change: Figures) -> Prospect {
   Prospect {
     outlook: self,
     given: @most_saved.get(gives) else panic("an outlook has all of its tenant's offers"),

@@ -9,7 +9,7 @@ import ./exchange { Exchange, Terms, Transfer }
 import ./farm { Gain, Lot }
 import ./history { BookingId, History, Slot, Trade }
 import ./land { Land, ParcelId, TenantId }
-import ./lots { Offer }
+import ./lots { Offer, OfferId }
 import ./outlook { Outlook }
 
 // Each tenant gives their own offer and takes the next, and the last tenant takes the first.
@@ -98,6 +98,11 @@ pub fn Schedule.new(land: Land, terms: Terms, agreed: [Exchange]) -> Schedule {
   }
 }
 
+// Whether none of the offer's parcels is in an exchange yet.
+pub fn Schedule.is_open(self, offer: Offer) -> Bool {
+  offer.lot.parcels.all(id => @holders[id] == offer.tenant)
+}
+
 // What the tenant of `gives` would gain by a trade on the last day, or none if it would itself
 // break a rule.
 pub inline fn Schedule.gain_on_last_day(edit self, gives: Offer, takes: Offer) -> Gain? {
@@ -110,7 +115,7 @@ pub inline fn Schedule.gain_on_last_day(edit self, gives: Offer, takes: Offer) -
   @histories[gives.tenant].gain(@land, @terms, slot, gives.lot, takes.lot)
 }
 
-pub fn Schedule.outlook(edit self, tenant: TenantId, offers: [Offer], ids: [Size]) -> Outlook {
+pub fn Schedule.outlook(edit self, tenant: TenantId, offers: [Offer], ids: [OfferId]) -> Outlook {
   Outlook(@land, @terms, edit @histories[tenant], offers, ids)
 }
 
