@@ -1,58 +1,49 @@
 #!/usr/bin/env python3
 """Runs the built program on a large map for two rounds, the first also with --round, and checks every rule from the printed reports."""
-import os
 import random
 import re
-import subprocess
 from collections import Counter, defaultdict, namedtuple
 from fractions import Fraction
 from functools import cache
 
-SIDE, TOLERANCE, RATE_CENTS = 100, 5, 725
+import harness
+from harness import FIRST_DAY, RATE_CENTS, TOLERANCE, Parcel, position
+
+SIDE = 100
 rng = random.Random(1)
 
-# Each tenant has a farmyard in a 6 by 6 square, and fields scattered around it.
-tenant_of, value, lease_end, neighbors = {}, {}, {}, defaultdict(set)
-roads, immovable, area, yard_of = set(), set(), {}, {}
-rows = ["parcel,tenant,hectares,soil,borders,road,lease_end,fixed,farmyard"]
-for y in range(SIDE):
-    for x in range(SIDE):
-        name, is_yard, is_fixed = f"{x}/{y}", x % 6 == y % 6 == 2, rng.random() < 0.04
-        home = [(n if is_yard else min(max(n + rng.randint(-6, 6), 0), SIDE - 1)) // 6 for n in (x, y)]
-        ares, soil = rng.randint(50, 600), rng.randint(30, 80)
-        borders = [f"{a}/{b}" for a, b in [(x - 1, y), (x, y - 1)] if min(a, b) >= 0]
-        tenant_of[name], value[name] = f"farm-{home[0]}-{home[1]}", ares * soil
-        lease_end[name] = f"{rng.randint(2025, 2035)}-09-30"
-        area[name] = ares
-        if is_yard:
-            yard_of[tenant_of[name]] = (x, y)
-        for other in borders:
+
+def parcel_at(x, y):
+    """Each tenant has a farmyard in a 6 by 6 square, and fields scattered around it."""
+    is_yard, is_fixed = x % 6 == y % 6 == 2, rng.random() < 0.04
+    home = [(n if is_yard else min(max(n + rng.randint(-6, 6), 0), SIDE - 1)) // 6 for n in (x, y)]
+    ares, soil = harness.random_ares_and_soil(rng)
+    lease_end, has_road = f"{rng.randint(2025, 2035)}-09-30", rng.random() < 0.98
+    return Parcel(f"farm-{home[0]}-{home[1]}", ares, soil, lease_end, has_road, is_fixed, is_yard)
+
+
+def neighbors_in(district):
+    neighbors = defaultdict(set)
+    for name in district:
+        for other in harness.earlier_neighbors(name):
             neighbors[name].add(other)
             neighbors[other].add(name)
-        if rng.random() < 0.98:
-            roads.add(name)
-        if is_yard or is_fixed:
-            immovable.add(name)
-        road, fixed, yard = ("yes" if flag else "no" for flag in (name in roads, is_fixed, is_yard))
-        cells = [name, tenant_of[name], ares / 100, soil, ";".join(borders), road, lease_end[name], fixed, yard]
-        rows.append(",".join(map(str, cells)))
+    return neighbors
 
-with open("parcels.csv", "w") as file:
-    file.write("\n".join(rows))
 
+district = harness.square_district(SIDE, parcel_at)
+neighbors = neighbors_in(district)
+roads = {name for name, parcel in district.items() if parcel.has_road}
+immovable = {name for name, parcel in district.items() if parcel.is_yard or parcel.is_fixed}
+value = {name: parcel.ares * parcel.soil for name, parcel in district.items()}
+yard_of = {parcel.tenant: position(name) for name, parcel in district.items() if parcel.is_yard}
 held = defaultdict(set)
-
-
-def run(*options, answers=""):
-    terms = [f"--tolerance={TOLERANCE}", f"--rate={RATE_CENTS / 100}", "--from=2027-01-07"]
-    command = [os.environ["PROGRAM"], "parcels.csv", *terms, *options]
-    return subprocess.run(command, input=answers, capture_output=True, text=True)
 
 
 def start_afresh():
     held.clear()
-    for name, tenant in tenant_of.items():
-        held[tenant].add(name)
+    for name, parcel in district.items():
+        held[parcel.tenant].add(name)
 
 
 def blocks_in(parcels):
@@ -89,11 +80,11 @@ Exchange = namedtuple("Exchange", "date soonest moves held most_blocks", default
 def standing(tenant, parcels):
     blocks, (yard_x, yard_y), travel = blocks_in(parcels), yard_of[tenant], 0
     for name in parcels:
-        x, y = map(int, name.split("/"))
-        travel += area[name] * (abs(x - yard_x) + abs(y - yard_y))
+        x, y = position(name)
+        travel += district[name].ares * (abs(x - yard_x) + abs(y - yard_y))
     change = sum(value[name] for name in parcels) - first_value[tenant]
     is_allowed = all(block & roads for block in blocks) and abs(change) * 100 <= first_value[tenant] * TOLERANCE
-    return Standing(len(blocks), Fraction(travel, sum(area[name] for name in parcels)), is_allowed)
+    return Standing(len(blocks), Fraction(travel, sum(district[name].ares for name in parcels)), is_allowed)
 
 
 def carried_out(exchange, holdings):
@@ -123,7 +114,7 @@ def can_go_before(exchange, passed):
 
 
 def hectares(parcels):
-    return f"{sum(area[name] for name in parcels) / 100:.4f}"
+    return f"{sum(district[name].ares for name in parcels) / 100:.4f}"
 
 
 def points(parcels):
@@ -165,11 +156,10 @@ def check_rents(printed, exact, unit):
 
 def audit(result, agreed, refused, unit=1):
     """Returns the date and the moves of each exchange. Rents are in multiples of `unit` cents."""
-    assert result.returncode == 0, result.stderr
     report = result.stdout
     start_afresh()
     check_holdings(report, "HOLDINGS BEFORE")
-    today, total_rent, exchanges, moved, kept = "2027-01-07", Counter(), [], set(), []
+    today, total_rent, exchanges, moved, kept = FIRST_DAY, Counter(), [], set(), []
     as_agreed = dict(first_held)
     for section in report.split("HOLDINGS AFTER")[0].split("EXCHANGE ")[1:]:
         date = re.search(r" on (\S+)", section)[1]
@@ -177,7 +167,7 @@ def audit(result, agreed, refused, unit=1):
         today, rent = date, Counter()
         moves = re.findall(r"^  (\d+/\d+) +(\S+) +(\S+)", section, re.M)
         blocks_before = {tenant: len(blocks_of(tenant)) for move in moves for tenant in move[1:]}
-        soonest = max("2027-01-07", max(lease_end[move[0]] for move in moves).replace("09-30", "10-01"))
+        soonest = max(FIRST_DAY, max(district[move[0]].lease_end for move in moves).replace("09-30", "10-01"))
         exchange = Exchange(date, soonest, moves, {tenant: frozenset(held[tenant]) for tenant in blocks_before})
         if " (agreed)\n" in section:
             kept.append((date, moves))
@@ -195,9 +185,9 @@ def audit(result, agreed, refused, unit=1):
         exchanges.append(exchange)
 
         for name, giver, taker in moves:
-            assert name not in immovable and name not in moved and lease_end[name] < date, section
+            assert name not in immovable and name not in moved and district[name].lease_end < date, section
             assert (name, taker) not in refused, section
-            row = [name, giver, taker, hectares([name]), points([name]), lease_end[name]]
+            row = [name, giver, taker, hectares([name]), points([name]), district[name].lease_end]
             assert row in map(str.split, section.splitlines()), section
             held[giver].remove(name)
             held[taker].add(name)
@@ -238,18 +228,17 @@ def audit(result, agreed, refused, unit=1):
 def sheet(numbers, refused):
     """Agrees to these exchanges of the first round, in no order."""
     numbers = rng.sample(numbers, len(numbers))
-    lines = ["exchange,date,parcel,from,to,answer"]
-    lines += [f"{n},{plan[n][0]},{','.join(move)},agreed" for n in numbers for move in plan[n][1]]
+    lines = [f"{n},{plan[n][0]},{','.join(move)},agreed" for n in numbers for move in plan[n][1]]
     lines += [f",,{name},,{taker},refused" for name, taker in sorted(refused)]
-    return "\n".join(lines)
+    return lines
 
 
 start_afresh()
 first_value = {tenant: value_of(tenant) for tenant in held}
 first_held = {tenant: frozenset(held[tenant]) for tenant in held}
 first_blocks = sum(len(blocks_of(tenant)) for tenant in held)
-plan = audit(run(), [], set())
-assert audit(run("--round=5"), [], set(), unit=500) == plan
+plan = audit(harness.plan(district), [], set())
+assert audit(harness.plan(district, "--round=5"), [], set(), unit=500) == plan
 
 # The tenants agree to half of the plan, and refuse a move in each of the other exchanges.
 chosen = sorted(rng.sample(range(len(plan)), len(plan) // 2))
@@ -266,7 +255,6 @@ for n in chosen:
     else:
         impossible.append(n)
 
-result = run("--answers=-", answers=sheet(chosen, refused))
-named = re.findall(r"^lease-swaps: agreed exchange (\d+) can't be kept: .+$", result.stderr, re.M)
-assert (result.returncode, result.stdout) == (1, "") and list(map(int, named)) == impossible
-audit(run("--answers=-", answers=sheet(possible, refused)), [plan[n] for n in possible], refused)
+result = harness.run(district, answers=sheet(chosen, refused))
+assert (result.exit_code, result.stdout) == (1, "") and harness.unkept_numbers(result) == impossible
+audit(harness.plan(district, answers=sheet(possible, refused)), [plan[n] for n in possible], refused)

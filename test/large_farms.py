@@ -1,37 +1,25 @@
 #!/usr/bin/env python3
-"""Checks that a district takes no great time because some of its farms are large."""
-import os
+"""Checks that a district takes no great time because a few of its farms are huge."""
 import random
-import resource
-import subprocess
+
+from harness import Parcel, plan, random_ares_and_soil, square_district
 
 SIDE = 100
 rng = random.Random(1)
 
 
-def cpu_time():
-    usage = resource.getrusage(resource.RUSAGE_CHILDREN)
-    return usage.ru_utime + usage.ru_stime
+def plan_for(tenant_at, road_at):
+    """Each tenant's first parcel is their farmyard, and is on a road."""
+    seen = set()
 
+    def parcel_at(x, y):
+        tenant = tenant_at(x, y)
+        is_yard = tenant not in seen
+        seen.add(tenant)
+        ares, soil = random_ares_and_soil(rng)
+        return Parcel(tenant, ares, soil, "2027-09-30", has_road=road_at(x, y) or is_yard, is_yard=is_yard)
 
-def run(tenant_at, road_at):
-    """Returns the report and the seconds of work that it took."""
-    rows, seen = ["parcel,tenant,hectares,soil,borders,road,lease_end,fixed,farmyard"], set()
-    for y in range(SIDE):
-        for x in range(SIDE):
-            tenant = tenant_at(x, y)
-            borders = ";".join(f"{a}/{b}" for a, b in [(x - 1, y), (x, y - 1)] if min(a, b) >= 0)
-            size = f"{rng.randint(50, 600) / 100},{rng.randint(30, 80)}"
-            road = "yes" if road_at(x, y) or tenant not in seen else "no"
-            yard = "no" if tenant in seen else "yes"
-            seen.add(tenant)
-            rows.append(f"{x}/{y},{tenant},{size},{borders},{road},2027-09-30,no,{yard}")
-    start = cpu_time()
-    report = subprocess.run(
-        [os.environ["PROGRAM"], "-", "--tolerance=5", "--rate=7", "--from=2027-01-07"],
-        input="\n".join(rows), stdout=subprocess.PIPE, text=True, check=True, timeout=120,
-    ).stdout
-    return report, cpu_time() - start
+    return plan(square_district(SIDE, parcel_at), timeout=120)
 
 
 def smallholder(x, y):
@@ -59,7 +47,7 @@ def everywhere(x, y):
 
 
 # The yardstick is a district of as many parcels in small farms, so the machine's speed doesn't count.
-_, usual = run(smallholder, everywhere)
+usual = plan_for(smallholder, everywhere).seconds
 for name, tenant_at, road_at, has_exchanges in [
     ("two blocks", halves, everywhere, False),
     ("two blocks with roads only at the farmyards", halves, lambda x, y: False, False),
@@ -68,7 +56,7 @@ for name, tenant_at, road_at, has_exchanges in [
     ("an estate with one road among small farms", estate, lambda x, y: x >= SIDE * 3 // 4, True),
     ("four farms that lack of access keeps out", scattered, lambda x, y: rng.random() < 0.7, False),
 ]:
-    report, seconds = run(tenant_at, road_at)
-    print(f"{name}: {seconds:.1f} s, against {usual:.1f} s")
-    assert report.startswith("0 exchanges") != has_exchanges, name
-    assert seconds < 5 * usual, name
+    result = plan_for(tenant_at, road_at)
+    print(f"{name}: {result.seconds:.1f} s, against {usual:.1f} s")
+    assert result.stdout.startswith("0 exchanges") != has_exchanges, name
+    assert result.seconds < 5 * usual, name
